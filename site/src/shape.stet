@@ -61,16 +61,16 @@ fn Chamber.volume_below(self, level: F64, slant: F64) -> F64 {
 }
 
 // The most that the chamber can hold before its water reaches the end of its neck.
-pub fn Chamber.brim(self, slant: F64) -> F64 {
-  @volume_below((@neck_end() - @centre).height_at(slant), slant)
-}
+pub fn Chamber.brim(self, slant: F64) -> F64 { @volume_below(@brim_level(slant), slant) }
+
+fn Chamber.brim_level(self, slant: F64) -> F64 { (@neck_end() - @centre).height_at(slant) }
 
 // The water in one chamber, whose surface is `level` above the chamber's centre.
 pub data Pool { chamber: Chamber, level: F64, slant: F64 }
 
 // Finds the level by halving, to well under a thousandth of a millimetre.
 pub fn Chamber.pool(self, volume: Int, slant: F64) -> Pool {
-  var low = -ball_radius, high = @neck_reach
+  var low = -ball_radius, high = max(ball_radius, @brim_level(slant))
   for _ in 0..20 {
     middle = (low + high) / 2.0
     if @volume_below(middle, slant) < F64(volume) { low = middle } else { high = middle }

@@ -1,0 +1,128 @@
+// The whole jar, a tick at a time. Water runs along the tube and squeezes the air in the bird,
+// which leaves by the whistle.
+import ./air { tick_seconds, ticks_per_second }
+import ./shape { Bore }
+import ./sway { Sway }
+import ./tube { Ends }
+import ./water { Place, Water }
+import ./whistle { Cavity, Voice }
+
+const bird_capacity = shape.bird.capacity().to_int_clamped(0)
+
+// How easily air passes the whistle when it's clear, and when it's under water.
+const clear_ease = 13_000.0
+const flooded_ease = 4500.0
+
+// Microlitres a second that dribble from the beak, when the whistle is a millimetre under water.
+const dribble_ease = 2500.0
+
+// Water that's over the spout's brim, or out of place in the tube, evens out by this share a tick.
+const evening_out = 0.06
+
+// The water that's poured in, in millilitres.
+pub type Fill = Int where 0 <= it <= 1200
+
+pub data Design { fill: Fill, bore: Bore, cavity: Cavity }
+
+// `speed` is the stream's, in the tube. `outflow` is the air that left by the whistle in the last
+// tick, in microlitres a second.
+pub type Jar {
+  pub readonly design: Design,
+  pub readonly water: Water,
+  pub readonly sway: Sway = Sway {},
+  pub readonly outflow: Int = 0,
+  air: Int,
+  speed: F64 = 0.0,
+}
+  // The bird never holds more water than fits, and never breathes out air that it doesn't have.
+  claim @water.bird <= bird_capacity and @air >= 0
+
+// A level jar, whose water has settled.
+pub fn Jar.new(design: Design) -> Jar {
+  claim result.design == design and result.water.poured == design.fill and result.water.spill == 0
+
+  var water = Water()
+  water.pour(design.fill)
+  cover = shape.spout.pool(water.spout / 2, 0.0).cover(design.bore)
+  _ = water.move(:spout, :tube, whole(shape.tube_capacity(design.bore) * cover))
+  _ = water.move(:spout, :bird, water.spout / 2)
+  Jar { design, water, air: bird_capacity - water.bird }
+}
+
+// Moves on by one tick, while a hand turns the jar toward the angle `aim`.
+pub fn Jar.tick(edit self, aim: F64) {
+  // Rocking never changes how much has been poured in, and spilled water doesn't climb back.
+  claim @water.poured == old @water.poured and @water.spill >= old @water.spill
+
+  // The whistle sings only if it's clear, and squeezed air really left the bird fast enough.
+  claim if @voice() is :whistling(_, _) {
+    not @is_flooded()
+      and (old @air - @air) * ticks_per_second >= whistle.least_flow(@design.cavity)
+      and @air >= bird_capacity - @water.bird
+  }
+
+  @sway.follow(aim)
+  ends = @ends()
+  @run_stream(ends)
+  @even_out_tube(ends)
+  @overflow(ends)
+  @breathe(ends.air_gap())
+}
+
+pub fn Jar.voice(self) -> Voice { whistle.voice_of(@design.cavity, @outflow, @is_flooded()) }
+
+// Whether the water in the bird has reached the whistle.
+pub fn Jar.is_flooded(self) -> Bool { F64(@water.bird) >= shape.bird.brim(@sway.slant()) }
+
+pub fn Jar.ends(self) -> Ends {
+  Ends {
+    bore: @design.bore,
+    tilt: @sway.tilt,
+    spout: shape.spout.pool(@water.spout, @sway.slant()),
+    bird: shape.bird.pool(@water.bird, @sway.slant()),
+  }
+}
+
+fn Jar.space(self) -> Int { bird_capacity - @water.bird }
+
+fn Jar.run_stream(edit self, ends: Ends) {
+  @speed = ends.next_speed(@speed, air.pressure(@air, @space()))
+
+  // As much leaves the tube as enters it, so the stream is counted straight across.
+  toward_bird = whole(ends.flow(@speed) * tick_seconds)
+  @shift(:spout, :bird, toward_bird)
+  @shift(:bird, :spout, -toward_bird)
+  if @space() == 0 { @speed = min(@speed, 0.0) }
+}
+
+// The tube fills from the end that's better covered, and drains to the end that's lower.
+fn Jar.even_out_tube(edit self, ends: Ends) {
+  lack = whole((ends.holding() - F64(@water.tube)) * evening_out)
+  is_fed_by_bird = ends.bird.cover(ends.bore) > ends.spout.cover(ends.bore)
+  @shift(if is_fed_by_bird { :bird } else { :spout }, :tube, lack)
+  @shift(:tube, if ends.tilt > 0.0 { :bird } else { :spout }, -lack)
+}
+
+fn Jar.overflow(edit self, ends: Ends) {
+  over_brim = F64(@water.spout) - shape.spout.brim(@sway.slant())
+  @shift(:spout, :spill, whole(over_brim * evening_out))
+  over_whistle = max(ends.bird.depth_at(shape.bird.neck_end()), 0.0)
+  @shift(:bird, :spill, whole(dribble_ease * over_whistle.sqrt() * tick_seconds))
+}
+
+// Moves as much of `wanted` as there is, and as there's room for. A negative amount moves nothing.
+fn Jar.shift(edit self, from: Place, to: Place, wanted: Int) {
+  require from != to
+
+  _ = @water.move(from, to, if to == :bird { min(wanted, @space()) } else { wanted })
+}
+
+fn Jar.breathe(edit self, tube_ease: F64) {
+  ease = if @is_flooded() { flooded_ease } else { clear_ease }
+  through_whistle = air.escaping(@air, @space(), ease)
+  @air -= through_whistle
+  @outflow = through_whistle * ticks_per_second
+  @air -= air.escaping(@air, @space(), tube_ease)
+}
+
+fn whole(microlitres: F64) -> Int { microlitres.round().to_int_clamped() }

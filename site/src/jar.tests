@@ -1,0 +1,72 @@
+const narrow = Design { fill: 600, bore: 10, cavity: 12 }
+const brimming = Design { fill: 1200, bore: 16, cavity: 6 }
+
+// Holds the jar at an angle, and returns its voice at each tick.
+fn hold(edit jar: Jar, aim: F64, seconds: Int) -> List<Voice> {
+  List.filled_by(seconds * ticks_per_second, _ => {
+    jar.tick(aim)
+    jar.voice()
+  })
+}
+
+fn is_note(voice: Voice) -> Bool { voice is :whistling(_, _) }
+
+test "a jar that's left alone stays silent" {
+  var jar = Jar(Design { fill: each(0, 50, 300, 1200), bore: each(6, 24), cavity: 14 })
+  expect hold(edit jar, 0.0, 2).all(voice => voice is :silent)
+}
+
+test "it sings on the way toward the bird, and draws breath on the way back" {
+  var jar = Jar(narrow)
+  expect hold(edit jar, 30.0, 4).count(is_note) > 3 * ticks_per_second
+  _ = hold(edit jar, 0.0, 1)
+  back = hold(edit jar, 0.0, 2)
+  expect back.all(voice => voice is :inhaling(_))
+}
+
+test "the song ends when the water stops, though the jar is still tilted" {
+  var jar = Jar(narrow)
+  _ = hold(edit jar, 25.0, 20)
+  expect hold(edit jar, 25.0, 1).all(voice => voice is :silent)
+}
+
+test "the water finds one level in both chambers" {
+  var jar = Jar(Design { fill: 700, bore: 16, cavity: 6 })
+  _ = hold(edit jar, 10.0, 20)
+
+  // The spout's centre is then 160 mm × sin 10° = 27.8 mm above the bird's.
+  expect (jar.ends().bird.level - jar.ends().spout.level).is_near(27.8, 0.1)
+}
+
+test "a tilt that's too gentle moves the water, but only hisses" {
+  var jar = Jar(Design { fill: 700, bore: 16, cavity: 2 })
+  voices = hold(edit jar, 3.0, 5)
+  expect voices.any(voice => voice is :hissing(_)) and not voices.any(is_note)
+}
+
+test "a brimming jar floods its whistle, which bubbles and dribbles" {
+  var jar = Jar(brimming)
+  _ = hold(edit jar, 35.0, 1)
+  expect jar.is_flooded()
+  expect hold(edit jar, 35.0, 1).all(voice => voice is :bubbling(_))
+  expect jar.water.spill > 0
+  _ = hold(edit jar, 0.0, 6)
+  expect not jar.is_flooded()
+}
+
+test "a brimming jar spills from its spout, and a half full one doesn't" {
+  var full = Jar(brimming), half = Jar(narrow)
+  _ = hold(edit full, -35.0, 10)
+  _ = hold(edit half, -35.0, 10)
+  expect full.water.spill > 100_000 and half.water.spill == 0
+}
+
+test "no shaking makes the model fly apart" (design: Design, aims: [i8; 3]) {
+  var jar = Jar(design)
+  for aim in aims {
+    _ = hold(edit jar, F64(aim), 1)
+    expect jar.sway.tilt.abs() <= 35.01 and jar.speed.abs() < 3000.0
+    expect jar.outflow.abs() < 400_000
+    expect F64(jar.water.tube) < shape.tube_capacity(design.bore) + 3000.0
+  }
+}
