@@ -1,6 +1,7 @@
 // The whole jar, a tick at a time. Water runs along the tube and squeezes the air in the bird,
 // which leaves by the whistle.
 import ./air { tick_seconds, ticks_per_second }
+import ./gulp { Gulper }
 import ./shape { Bore }
 import ./sway { Sway }
 import ./tube { Ends }
@@ -31,6 +32,7 @@ pub type Jar {
   pub readonly water: Water,
   pub readonly sway: Sway = Sway {},
   pub readonly outflow: Int = 0,
+  pub readonly gulper: Gulper = Gulper {},
   air: Int,
   speed: F64 = 0.0,
 }
@@ -66,7 +68,8 @@ pub fn Jar.tick(edit self, aim: F64) {
   @run_stream(ends)
   @even_out_tube(ends)
   @overflow(ends)
-  @breathe(ends.air_gap())
+  @gulper.tick(ends, @speed)
+  @breathe(ends.air_gap() + @gulper.ease(ends.bore))
 }
 
 pub fn Jar.voice(self) -> Voice { whistle.voice_of(@design.cavity, @outflow, @is_flooded()) }

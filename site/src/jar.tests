@@ -70,3 +70,38 @@ test "no shaking makes the model fly apart" (design: Design, aims: [i8; 3]) {
     expect F64(jar.water.tube) < shape.tube_capacity(design.bore) + 3000.0
   }
 }
+
+// Tips the jar toward the spout and then toward the bird, and counts the notes that it sings.
+fn notes_in_one_rock(design: Design) -> Int {
+  var jar = Jar(design)
+  _ = hold(edit jar, -30.0, 5)
+  voices = hold(edit jar, 32.0, 6)
+  var notes = 0
+  for i in 1..voices.size {
+    if is_note(voices[i]) and not is_note(voices[i - 1]) { notes += 1 }
+  }
+
+  notes
+}
+
+test "a wider tube and a smaller cavity turn one long note into a run of short ones" {
+  expect notes_in_one_rock(Design { fill: 450, bore: 10, cavity: 12 }) == 1
+  expect notes_in_one_rock(Design { fill: 450, bore: 20, cavity: 2 }) >= 8
+}
+
+test "more water covers the tube's mouth, and so stops the gulps" {
+  expect notes_in_one_rock(Design { fill: 1100, bore: 20, cavity: 2 }) <= 2
+}
+
+test "air gulps toward the spout as water goes to the bird, and the other way as it returns" {
+  var jar = Jar(Design { fill: 400, bore: 20, cavity: 2 })
+  for (aim, is_toward_bird) in [(30.0, false), (-30.0, true)] {
+    var directions = Set<Bool>()
+    for _ in 0..4 * ticks_per_second {
+      jar.tick(aim)
+      if jar.gulper.gulp is some(gulp) { directions.add(gulp.is_toward_bird) }
+    }
+
+    expect directions == Set.of([is_toward_bird])
+  }
+}

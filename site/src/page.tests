@@ -1,0 +1,13 @@
+// Helpers for the tests that open the page.
+import test_tabs { BrowserTab, css }
+
+pub fn number_in(tab: BrowserTab, selector: Str, attribute: Str) -> F64 {
+  text = tab.attribute(css(selector), attribute) else panic("{selector} has no {attribute}")
+  text.to_float() else panic("{text} isn't a number")
+}
+
+// The angle that the jar is drawn at.
+pub fn drawn_tilt(tab: BrowserTab) -> F64 {
+  transform = tab.attribute(css("#jar"), "transform") else panic("the jar has no transform")
+  transform.replace("rotate(", "").replace(")", "").to_float() else panic("it isn't a rotation")
+}

@@ -1,0 +1,93 @@
+// The picture: the jar on its stand, over a basin that catches what it spills.
+import ./clay
+import ./cutaway { Cutaway }
+import ./exhibit
+import ./svg
+
+const width = 500.0
+const height = 335.0
+
+// The pivot is the picture's origin, and is this far from its top.
+const pivot_drop = 222.0
+
+const basin_floor = 98.0
+
+// The basin's water rises a millimetre for each of these.
+const microlitres_per_mm = 70_000.0
+
+pub view Stage() {
+  live jar = exhibit.jar
+
+  <svg
+    class="stage"
+    viewBox="{-width / 2.0} {-pivot_drop} {width} {height}"
+    role="img"
+    aria-label="The jar"
+  >
+    <Paints/>
+    <Stand/>
+    <g id="jar" transform="rotate({svg.number(@jar.sway.tilt)})">
+      <clay.Body bore={@jar.design.bore}/>
+      <Cutaway jar={@jar}/>
+    </g>
+    <circle class="pin" r="4.5"/>
+    <Basin spill={@jar.water.spill}/>
+  </svg>
+}
+
+view Paints() {
+  <defs>
+    <radialGradient id="hollow" fx="0.56" fy="0.55">
+      <stop offset="0" stop-color="#6b3820"/>
+      <stop offset="0.42" stop-color="#331a10"/>
+    </radialGradient>
+    <radialGradient id="roundness" fx="0.6" fy="0.6">
+      <stop offset="0" stop-color="#fff" stop-opacity="0.1"/>
+      <stop offset="0.6" stop-color="#021418" stop-opacity="0.02"/>
+      <stop offset="0.9" stop-color="#021418" stop-opacity="0.16"/>
+      <stop offset="1" stop-color="#021418" stop-opacity="0"/>
+    </radialGradient>
+    <pattern
+      id="grit"
+      width="23"
+      height="19"
+      patternUnits="userSpaceOnUse"
+      patternTransform="rotate(24)"
+    >
+      <path
+        class="grit dark"
+        d="M 2 3 h .6 M 12 1 h .1 M 18 8 h .8 M 7 11 h .1 M 14 16 h .5 M 21 15 h .1"
+      />
+      <path class="grit" d="M 7 5 h .1 M 13 9 h .5 M 3 16 h .4 M 20 2 h .1"/>
+    </pattern>
+  </defs>
+}
+
+view Stand() {
+  <path class="niche" d="M -150 -214 H 150 L 196 104 H -196 Z"/>
+  <path
+    class="stand"
+    d="M -11 -4 A 11 11 0 0 1 11 -4 V 30 H 20 V 52 H 31 V 74 H 44 V 100 H -44 V 74 H -31 V 52 H -20 V 30 H -11 Z"
+  />
+  <path
+    class="inlay"
+    d="M -32 90 v -7 h 11 v -11 h 11 v -11 h 28 v 29 h -22 v -19 h 13 v 11 h -6 M 18 90 h 14"
+  />
+}
+
+view Basin(spill: Int) {
+  live depth = F64(spill) / microlitres_per_mm
+
+  <rect
+    id="spill"
+    class="spill"
+    x="-232"
+    y={svg.number(basin_floor - @depth)}
+    width="464"
+    height={svg.number(@depth)}
+  />
+  <path
+    class="basin"
+    d="M -241 76 H -232 V {basin_floor} H 232 V 76 H 241 V 100 Q 241 108 233 108 H -233 Q -241 108 -241 100 Z"
+  />
+}
