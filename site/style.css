@@ -12,6 +12,7 @@
   --slip: #9c3f1f;
   --clay: #dd9560;
   --cream: #f6e6c8;
+  --faded: #bfab94;
   --gold: #f0bb5c;
   --water: #2fa5ad;
   --foam: #9be3de;

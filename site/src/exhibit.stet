@@ -1,14 +1,33 @@
 // The exhibit's state, and the loop that keeps it moving.
 import ./air { tick_seconds }
+import ./hand { Hand, Rock, Side }
 import ./jar { Design, Jar }
+import ./point { Point }
 
 // A hidden tab gets no frames, so a long gap counts as a short one.
 const longest_frame_seconds = 0.1
 
 pub var jar = Jar(Design { fill: 450, bore: 19, cavity: 3 })
-var aim = 0.0
+pub var hand = Hand.away
 
-pub fn prop_at(degrees: Int) { @aim = F64(degrees) }
+pub fn grab(pointer: Int, at: Point) { @hand.grab(pointer, at, @jar.sway.tilt) }
+pub fn drag(pointer: Int, to: Point) { @hand.drag(pointer, to) }
+pub fn drop(pointer: Int) { @hand.drop(pointer) }
+pub fn press(side: Side) { @hand.press(side) }
+pub fn release(side: Side) { @hand.release(side) }
+pub fn prop_at(degrees: Int) { @hand = :propping(F64(degrees)) }
+
+pub fn toggle_rocking() {
+  @hand = if @hand is :rocking(_) { :away } else { :rocking(Rock { toward: :bird }) }
+}
+
+// A key that's let go in another window is never reported.
+task let_go_on_leaving {
+  loop {
+    await Window.wait_for(["blur"])
+    @hand.lose_touch()
+  }
+}
 
 task run {
   var last_frame = await Window.next_frame(), seconds_owed = 0.0
@@ -18,7 +37,12 @@ task run {
     last_frame = now
     while seconds_owed >= tick_seconds {
       seconds_owed -= tick_seconds
-      @jar.tick(@aim)
+      tick()
     }
   }
+}
+
+fn tick() {
+  @hand.tick(@jar.outflow)
+  @jar.tick(@hand.aim())
 }

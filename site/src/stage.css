@@ -1,4 +1,5 @@
-.stage { display: block; width: 100% }
+.stage { display: block; width: 100%; cursor: grab; touch-action: none; user-select: none; outline: none }
+.stage.held { cursor: grabbing }
 
 .niche { fill: #ffd9a0; fill-opacity: 0.045 }
 .stand { fill: var(--stone) }

@@ -2,6 +2,7 @@
 import ./clay
 import ./cutaway { Cutaway }
 import ./exhibit
+import ./point { Point }
 import ./svg
 
 const width = 500.0
@@ -21,8 +22,14 @@ pub view Stage() {
   <svg
     class="stage"
     viewBox="{-width / 2.0} {-pivot_drop} {width} {height}"
+    class.held={exhibit.hand is :dragging(_)}
     role="img"
     aria-label="The jar"
+    tabindex="-1"
+    on.pointerdown={if event.button == 0 { exhibit.grab(event.id, place_of(event)) }}
+    on.pointermove={exhibit.drag(event.id, place_of(event))}
+    on.pointerup={exhibit.drop(event.id)}
+    on.pointercancel={exhibit.drop(event.id)}
   >
     <Paints/>
     <Stand/>
@@ -33,6 +40,11 @@ pub view Stage() {
     <circle class="pin" r="4.5"/>
     <Basin spill={@jar.water.spill}/>
   </svg>
+}
+
+// The event gives pixels on the screen, and the picture may be drawn at any size.
+fn place_of(event: PointerEvent) -> Point {
+  Point { x: event.x, y: event.y } * (width / event.width) - Point { x: width / 2.0, y: pivot_drop }
 }
 
 view Paints() {

@@ -1,0 +1,78 @@
+import test_tabs { BrowserTab, css, open_blank_tab, open_tab, wait }
+import ./page { drawn_tilt }
+
+with test_tabs
+
+// Its points are millimetres from the pivot. Each drag below goes from 45° to 65° off the vertical.
+const stage = css(".stage")
+
+// Waits for the jar to finish its swing, and gives its tilt to the nearest degree.
+fn settled_tilt(tab: BrowserTab) -> F64 {
+  wait(1100ms)
+  drawn_tilt(tab).round()
+}
+
+test "the jar follows a drag, and swings back when it's let go" {
+  tab = open_tab("/")
+  tab.point_at(stage, 100.0, -100.0)
+  tab.pointer_down()
+  tab.point_at(stage, 128.2, -59.8)
+  expect settled_tilt(tab) == 20.0
+  tab.pointer_up()
+  tab.point_at(stage, 100.0, -100.0)
+  expect settled_tilt(tab) == 0.0
+}
+
+test "a touch that's interrupted lets go of the jar" {
+  tab = open_blank_tab()
+  tab.add_touch_screen()
+  tab.visit("/")
+  tab.finger_down(stage, -100.0, -100.0)
+  tab.finger_move(stage, -128.2, -59.8)
+  expect settled_tilt(tab) == -20.0
+  tab.cancel_touch()
+  expect settled_tilt(tab) == 0.0
+}
+
+test "the later of two held arrows wins, until it's let go" {
+  tab = open_tab("/")
+  tab.key_down("right")
+  expect settled_tilt(tab) == 35.0
+  tab.key_down("left")
+  expect settled_tilt(tab) == -35.0
+  tab.key_up("left")
+  expect settled_tilt(tab) == 35.0
+  tab.key_up("right")
+  expect settled_tilt(tab) == 0.0
+}
+
+test "leaving the page lets go of a held arrow" {
+  tab = open_tab("/")
+  tab.key_down("right")
+  expect settled_tilt(tab) == 35.0
+  tab.hide()
+  tab.show()
+  expect settled_tilt(tab) == 0.0
+}
+
+test "the slider props the jar where it's left, and its arrow keys move it by a degree" {
+  tab = open_tab("/")
+  tab.type("Tilt", "-12")
+  tab.press_in("Tilt", "left")
+  expect settled_tilt(tab) == -13.0
+  expect tab.attribute("Tilt", "aria-valuetext") == "13° toward the spout"
+}
+
+test "the jar rocks itself both ways, until it's stopped or someone takes it" {
+  tab = open_tab("/")
+  tab.click("Rock it for me")
+  expect settled_tilt(tab) == 32.0
+  wait(1500ms)
+  expect settled_tilt(tab) == -32.0
+  tab.click("Stop rocking")
+  expect settled_tilt(tab) == 0.0
+
+  tab.click("Rock it for me")
+  tab.press("left")
+  expect tab.is_visible("Rock it for me") and settled_tilt(tab) == 0.0
+}
