@@ -25,12 +25,13 @@ pub type Fill = Int where 0 <= it <= 1200
 
 pub data Design { fill: Fill, bore: Bore, cavity: Cavity }
 
-// `speed` is the stream's, in the tube. `outflow` is the air that left by the whistle in the last
-// tick, in microlitres a second.
+// `stream` is the water that ran toward the bird in the last tick, and `outflow` is the air that
+// left by the whistle. Both are in microlitres a second. `speed` is the stream's, in the tube.
 pub type Jar {
   pub readonly design: Design,
   pub readonly water: Water,
   pub readonly sway: Sway = Sway {},
+  pub readonly stream: Int = 0,
   pub readonly outflow: Int = 0,
   pub readonly gulper: Gulper = Gulper {},
   air: Int,
@@ -93,8 +94,10 @@ fn Jar.run_stream(edit self, ends: Ends) {
 
   // As much leaves the tube as enters it, so the stream is counted straight across.
   toward_bird = whole(ends.flow(@speed) * tick_seconds)
+  before = @water.bird
   @shift(:spout, :bird, toward_bird)
   @shift(:bird, :spout, -toward_bird)
+  @stream = (@water.bird - before) * ticks_per_second
   if @space() == 0 { @speed = min(@speed, 0.0) }
 }
 

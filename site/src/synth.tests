@@ -1,0 +1,94 @@
+import math { tau }
+import ./jar { Design }
+
+const sample_rate = 24_000
+const samples_per_tick = 100
+
+fn render(edit synth: Synth, ticks: Int) -> List<F64> {
+  var samples = List.filled(ticks * samples_per_tick, F32(0.0))
+  synth.fill(edit samples)
+  samples.map(sample => F64(sample))
+}
+
+// Plays one cue for half a second.
+fn play(edit synth: Synth, cue: Cue) -> List<F64> {
+  var samples = List<F64>()
+  for _ in 0..120 {
+    synth.add([cue])
+    samples.append(render(edit synth, 1))
+  }
+
+  samples
+}
+
+fn sound_of(cue: Cue) -> List<F64> {
+  var synth = Synth(F64(sample_rate))
+  play(edit synth, cue)
+}
+
+fn volume(samples: [F64]) -> F64 { (samples.sum(x => x * x) / F64(samples.size)).sqrt() }
+
+// The share of a sound's power that's in a steady tone at this pitch.
+fn purity(samples: [F64], pitch: F64) -> F64 {
+  var sines = 0.0, cosines = 0.0
+  for i, sample in samples {
+    angle = tau * pitch * F64(i) / F64(sample_rate)
+    sines += sample * angle.sin()
+    cosines += sample * angle.cos()
+  }
+
+  2.0 * (sines.hypot(cosines) / F64(samples.size) / volume(samples)).powi(2)
+}
+
+test "a still jar makes no sound at all" { expect volume(sound_of(Cue {})) == 0.0 }
+
+test "a whistle is heard as a tone at its pitch" {
+  pitch = each(600.0, 2500.0)
+  samples = sound_of(Cue { voice: :whistling(pitch, 1.0) })
+  expect volume(samples) > 0.1 and purity(samples, pitch) > 0.9
+}
+
+test "breaths and bubbles can be heard, but have no tone near the whistle's" {
+  voice = each(Voice.inhaling(0.8), Voice.hissing(0.4), Voice.bubbling(0.3))
+  samples = sound_of(Cue { voice, cavity: 4 })
+  expect 0.01 < volume(samples) < 0.1
+  for pitch in 950..1400 by 25 { expect purity(samples, F64(pitch)) < 0.03 }
+}
+
+test "water gurgles more loudly on its way back" {
+  back = volume(sound_of(Cue { stream: -80.0 }))
+  expect back > 0.015 and back > 3.0 * volume(sound_of(Cue { stream: 80.0 }))
+}
+
+test "a note is gone a thirtieth of a second after its air stops" {
+  var synth = Synth(F64(sample_rate))
+  _ = play(edit synth, Cue { voice: :whistling(900.0, 1.0) })
+  expect volume(play(edit synth, Cue {})[800..1000]) < 0.001
+}
+
+test "a note outlasts a late frame, but doesn't drone on if the frames stop" {
+  var synth = Synth(F64(sample_rate))
+  _ = play(edit synth, Cue { voice: :whistling(900.0, 1.0) })
+  expect volume(render(edit synth, 12)) > 0.1
+  _ = render(edit synth, 36)
+  expect volume(render(edit synth, 12)) < 0.0001
+}
+
+test "cues that pile up are skipped, so the sound doesn't fall behind the picture" {
+  var synth = Synth(F64(sample_rate))
+  synth.add(List.filled(1000, Cue { voice: :whistling(900.0, 1.0) }))
+  synth.add(List.filled(48, Cue {}))
+  expect volume(render(edit synth, 48)) == 0.0
+}
+
+test "a rocked jar is neither faint nor harsh" {
+  var jar = Jar(Design { fill: each(450, 1200), bore: 24, cavity: each(1, 14) })
+  var synth = Synth(F64(sample_rate)), peak = 0.0
+  for tick in 0..720 {
+    jar.tick(if tick < 360 { 35.0 } else { -35.0 })
+    synth.add([cue_for(jar)])
+    for sample in render(edit synth, 1) { peak = max(peak, sample.abs()) }
+  }
+
+  expect 0.15 < peak < 0.7
+}
