@@ -1,8 +1,19 @@
 // A museum exhibit of a whistling jar, which the visitor rocks, reshapes and listens to.
+import browser
 import ./exhibit
 import ./hand { Side }
 import ./rocker { Rocker }
+import ./speaker { Speaker, WebAudio }
 import ./stage { Stage }
+
+with Speaker = WebAudio {}
+
+task wake_speaker_at_gestures {
+  loop {
+    await Window.wait_for(["pointerdown", "pointerup", "click", "keydown"])
+    Speaker.wake()
+  }
+}
 
 view Page() {
   <main
@@ -24,13 +35,16 @@ view Page() {
   </main>
 }
 
-// An arrow that's held with another key is the browser's, as for Back.
+// A slider keeps its own arrows, and one that's held with another key is the browser's, as for
+// Back.
 fn press_key(event: KeyEvent) {
   side = side_of(event.key) else return
-  if event.alt or event.ctrl or event.meta { return }
+  if event.alt or event.ctrl or event.meta or is_on_slider() { return }
   event.prevent_default()
   if not event.repeat { exhibit.press(side) }
 }
+
+fn is_on_slider() -> Bool { document.active_element?.matches("[type=range]") else false }
 
 fn side_of(key: Str) -> Side? {
   match key {

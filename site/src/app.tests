@@ -1,7 +1,7 @@
 import test_tabs { css, open_tab, wait }
-import ./page { drawn_tilt, number_in }
+import ./page { QuietSpeaker, drawn_tilt, number_in }
 
-with test_tabs
+with test_tabs, Speaker = QuietSpeaker {}
 
 test "the jar opens level, with its water drawn equally deep in both chambers" {
   tab = open_tab("/")

@@ -3,12 +3,17 @@ import ./air { tick_seconds }
 import ./hand { Hand, Rock, Side }
 import ./jar { Design, Jar }
 import ./point { Point }
+import ./speaker { Speaker }
+import ./synth { Cue }
 
 // A hidden tab gets no frames, so a long gap counts as a short one.
 const longest_frame_seconds = 0.1
 
 pub var jar = Jar(Design { fill: 450, bore: 19, cavity: 3 })
 pub var hand = Hand.away
+pub var is_muted = false
+
+pub fn toggle_mute() { @is_muted = not @is_muted }
 
 pub fn grab(pointer: Int, at: Point) { @hand.grab(pointer, at, @jar.sway.tilt) }
 pub fn drag(pointer: Int, to: Point) { @hand.drag(pointer, to) }
@@ -35,14 +40,18 @@ task run {
     now = await Window.next_frame()
     seconds_owed += min((now - last_frame) / 1000.0, longest_frame_seconds)
     last_frame = now
+    var cues = List<Cue>()
     while seconds_owed >= tick_seconds {
       seconds_owed -= tick_seconds
-      tick()
+      cues.push(tick())
     }
+
+    Speaker.play(if @is_muted { [Cue {}] } else { cues })
   }
 }
 
-fn tick() {
+fn tick() -> Cue {
   @hand.tick(@jar.outflow)
   @jar.tick(@hand.aim())
+  synth.cue_for(@jar)
 }

@@ -1,5 +1,15 @@
 // Helpers for the tests that open the page.
 import test_tabs { BrowserTab, css }
+import ./speaker { Speaker }
+import ./synth { Cue }
+
+// This plays nothing, and a test reads back its calls.
+pub data QuietSpeaker {}
+
+pub QuietSpeaker is Speaker {
+  fn wake(self) {}
+  fn play(self, _cues: [Cue]) {}
+}
 
 pub fn number_in(tab: BrowserTab, selector: Str, attribute: Str) -> F64 {
   text = tab.attribute(css(selector), attribute) else panic("{selector} has no {attribute}")

@@ -2,6 +2,7 @@
 import icons { Icon }
 import ./exhibit
 import ./shape { greatest_tilt }
+import ./speaker
 
 pub view Rocker() {
   live is_rocking = exhibit.hand is :rocking(_)
@@ -14,7 +15,6 @@ pub view Rocker() {
     </button>
     <div class="tilt">
       <span aria-hidden="true">"Spout"</span>
-      // A slider keeps its own arrow keys.
       <input
         type="range"
         aria-label="Tilt"
@@ -23,11 +23,22 @@ pub view Rocker() {
         max={greatest_tilt}
         value={@aim}
         on.input={exhibit.prop_at(value)}
-        on.keydown={event.stop_propagation()}
       />
       <span aria-hidden="true">"Bird"</span>
     </div>
+    <SoundButton/>
   </div>
+}
+
+view SoundButton() {
+  if speaker.is_unavailable {
+    <p role="alert">"This browser can't play the jar's sound."</p>
+  } else {
+    <button on.click={exhibit.toggle_mute()}>
+      <Icon name={if exhibit.is_muted { icons.volume_x } else { icons.volume_2 }}/>
+      if exhibit.is_muted { "Unmute" } else { "Mute" }
+    </button>
+  }
 }
 
 fn describe_tilt(degrees: Int) -> Text {

@@ -1,7 +1,8 @@
 import test_tabs { BrowserTab, css, open_blank_tab, open_tab, wait }
-import ./page { drawn_tilt }
+import ./page { QuietSpeaker, drawn_tilt }
+import ./speaker { Speaker }
 
-with test_tabs
+with test_tabs, Speaker = QuietSpeaker {}
 
 // Its points are millimetres from the pivot. Each drag below goes from 45° to 65° off the vertical.
 const stage = css(".stage")

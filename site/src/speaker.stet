@@ -1,0 +1,61 @@
+// The way that sound leaves the page. It's a port so that a test can listen in.
+import browser
+import sound
+import ./synth { Cue, Synth }
+
+pub port Speaker {
+  // Called at every gesture. A browser may refuse sound at the start of a touch and allow it at the
+  // end, or suspend it again for a phone call.
+  wake()
+  play(cues: [Cue])
+}
+
+pub data WebAudio {}
+
+pub WebAudio is Speaker {
+  fn wake(self) { resume() }
+  fn play(self, cues: [Cue]) { send(cues) }
+}
+
+pub var is_unavailable = false
+
+// A browser allows sound only after a click or a key press, so there's no context until then.
+var audio: AudioContext? = none
+var is_ready = false
+var unsent: List<Cue> = []
+
+action resume() {
+  overlap if running
+
+  if not window.supports("AudioContext") {
+    @is_unavailable = true
+    return
+  }
+
+  if @audio is none { @audio = AudioContext() }
+  context = @audio else return
+  await context.resume() catch _ { @is_unavailable = true }
+}
+
+fn send(cues: [Cue]) {
+  if @is_ready { @unsent.extend(cues) }
+}
+
+task feed_synth {
+  run while @audio is not none
+
+  context = @audio else return
+  rate = F64(context.sample_rate)
+  var (node, synth) = await sound.keep(context, () => Synth(rate), Synth.fill) else {
+    @is_unavailable = true
+    return
+  }
+
+  node.connect(context.destination)
+  @is_ready = true
+  loop {
+    await until not @unsent.is_empty()
+    cues = replace(edit @unsent, [])
+    await synth.run((edit it) => it.add(cues))
+  }
+}

@@ -1,0 +1,48 @@
+import test_tabs { open_tab, wait }
+import ./page { QuietSpeaker }
+
+with test_tabs, Speaker = QuietSpeaker {}
+
+// What the page plays during a wait.
+fn cues_during(time: Duration) -> List<Cue> {
+  before = Speaker.play.calls.size
+  wait(time)
+  Speaker.play.calls[before..].flat_map(call => call.args.cues)
+}
+
+fn is_note(cue: Cue) -> Bool { cue.voice is :whistling(_, _) }
+
+test "the speaker is woken by a click or a key, and not before" {
+  tab = open_tab("/")
+  wait(100ms)
+  expect Speaker.wake.calls.is_empty()
+  if each(true, false) { tab.click("Rock it for me") } else { tab.press("right") }
+  expect not Speaker.wake.calls.is_empty()
+}
+
+test "the speaker gets 240 cues a second, at any frame rate" {
+  tab = open_tab("/")
+  tab.set_frame_rate(each(20, 120))
+  wait(200ms)
+  expect 228 <= cues_during(1s).size <= 252
+}
+
+test "tipping toward the bird plays notes, and tipping back plays a breath and a gurgle" {
+  tab = open_tab("/")
+  expect cues_during(500ms).all(cue => cue.voice is :silent)
+  tab.key_down("right")
+  expect cues_during(3s).any(is_note)
+  tab.key_down("left")
+  back = cues_during(2s)
+  expect not back.any(is_note) and back.any(cue => cue.voice is :inhaling(_))
+  expect back.any(cue => cue.stream < -50.0 and cue.starts_gulp)
+}
+
+test "a muted jar plays nothing, and is heard again once it's unmuted" {
+  tab = open_tab("/")
+  tab.click("Mute")
+  tab.click("Rock it for me")
+  expect cues_during(3s).all(cue => cue == Cue {})
+  tab.click("Unmute")
+  expect cues_during(5s).any(is_note)
+}
