@@ -6,6 +6,7 @@
   --font-heading: "Iowan Old Style", "Palatino Linotype", Palatino, Georgia, "Liberation Serif", serif;
 
   --night: #17110e;
+  --rule: #3a2d25;
   --stone: #4a3d36;
   --soot: #2a130b;
   --hollow: #331a10;
@@ -18,6 +19,14 @@
   --foam: #9be3de;
 }
 
-body { background: var(--night) }
+html, body { background: var(--night); color: var(--cream) }
 
-.case { max-width: 56rem; margin: auto }
+h2 {
+  margin: 0;
+  color: var(--gold);
+  font: 600 0.75rem / 1.4 var(--font-sans);
+  letter-spacing: 0.12em;
+  text-transform: uppercase;
+}
+
+input[type=range] { width: 100%; margin: 0 }

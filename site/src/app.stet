@@ -2,9 +2,11 @@
 import browser
 import ./exhibit
 import ./hand { Side }
+import ./ledger { Ledger }
 import ./rocker { Rocker }
 import ./speaker { Speaker, WebAudio }
 import ./stage { Stage }
+import ./workshop { Workshop }
 
 with Speaker = WebAudio {}
 
@@ -21,17 +23,25 @@ view Page() {
     on.keydown={press_key(event)}
     on.keyup={if side_of(event.key) is some(side) { exhibit.release(side) }}
   >
-    <section class="case">
-      <header>
-        <h1>"The Jar That Whistles"</h1>
-        <p>
-          "Drag the jar to rock it"
-          <span class="wide-only">", or hold " <kbd>"←"</kbd> " and " <kbd>"→"</kbd></span> "."
-        </p>
-      </header>
+    <header>
+      <h1>"The Jar That Whistles"</h1>
+      <p>
+        "Potters in the ancient Andes made joined vessels that sing as water moves inside them. "
+        "This one is invented, and cut open so that you can see how."
+      </p>
+    </header>
+    <div class="case">
       <Stage/>
-      <Rocker/>
-    </section>
+      <p class="hint">
+        "Drag the jar to rock it"
+        <span class="wide-only">", or hold " <kbd>"←"</kbd> " or " <kbd>"→"</kbd></span>
+      </p>
+    </div>
+    <div class="desk"><Rocker/></div>
+    <div class="panel">
+      <Workshop/>
+      <Ledger/>
+    </div>
   </main>
 }
 

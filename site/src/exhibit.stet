@@ -12,7 +12,10 @@ const longest_frame_seconds = 0.1
 pub var jar = Jar(Design { fill: 450, bore: 19, cavity: 3 })
 pub var hand = Hand.away
 pub var is_muted = false
+pub var is_returning_spill = false
 
+pub fn redesign(design: Design) { @jar.redesign(design) }
+pub fn return_spill() { @is_returning_spill = true }
 pub fn toggle_mute() { @is_muted = not @is_muted }
 
 pub fn grab(pointer: Int, at: Point) { @hand.grab(pointer, at, @jar.sway.tilt) }
@@ -51,6 +54,12 @@ task run {
 }
 
 fn tick() -> Cue {
+  @jar.adjust_fill()
+  if @is_returning_spill {
+    @jar.return_spill()
+    @is_returning_spill = @jar.water.spill > 0
+  }
+
   @hand.tick(@jar.outflow)
   @jar.tick(@hand.aim())
   synth.cue_for(@jar)

@@ -20,6 +20,9 @@ const dribble_ease = 2500.0
 // Water that's over the spout's brim, or out of place in the tube, evens out by this share a tick.
 const evening_out = 0.06
 
+// The jug stops this many microlitres short of the spout's brim, which leaves room for a slosh.
+const headroom = 15_000.0
+
 // The water that's poured in, in millilitres.
 pub type Fill = Int where 0 <= it <= 1200
 
@@ -71,6 +74,36 @@ pub fn Jar.tick(edit self, aim: F64) {
   @overflow(ends)
   @gulper.tick(ends, @speed)
   @breathe(ends.air_gap() + @gulper.ease(ends.bore))
+}
+
+// A new fill isn't reached at once. `adjust_fill` works toward it.
+pub fn Jar.redesign(edit self, design: Design) {
+  claim @design == design and @water == old @water
+
+  @design = design
+}
+
+// Pours in or takes back one millilitre, to bring the water toward the design's fill.
+pub fn Jar.adjust_fill(edit self) {
+  claim (@water.poured - @design.fill).abs() <= (old @water.poured - @design.fill).abs()
+  claim @water.spill <= old @water.spill
+
+  if @water.poured > @design.fill {
+    @water.take_back(1)
+  } else if @water.poured < @design.fill and @has_room() {
+    @water.pour(1)
+  }
+}
+
+// Pours a millilitre of the spill back in at the spout.
+pub fn Jar.return_spill(edit self) {
+  claim @water.poured == old @water.poured
+
+  if @has_room() { @shift(:spill, :spout, water.microlitres_per_ml) }
+}
+
+fn Jar.has_room(self) -> Bool {
+  F64(@water.spout) + headroom < shape.spout.brim(@sway.slant())
 }
 
 pub fn Jar.voice(self) -> Voice { whistle.voice_of(@design.cavity, @outflow, @is_flooded()) }

@@ -105,3 +105,22 @@ test "air gulps toward the spout as water goes to the bird, and the other way as
     expect directions == Set.of([is_toward_bird])
   }
 }
+
+test "the jug fills a jar with a narrow tube without spilling" {
+  var jar = Jar(Design { fill: 0, bore: 8, cavity: 6 })
+  jar.redesign(Design { ..jar.design, fill: 1200 })
+  for _ in 0..30 * ticks_per_second {
+    jar.adjust_fill()
+    jar.tick(0.0)
+  }
+
+  expect jar.water.poured == 1200 and jar.water.spill == 0
+}
+
+test "a tube that's narrowed gives up the water that no longer fits" {
+  var jar = Jar(Design { fill: 800, bore: 24, cavity: 6 })
+  expect jar.water.tally().tube == 32
+  jar.redesign(Design { ..jar.design, bore: 6 })
+  _ = hold(edit jar, 0.0, 1)
+  expect jar.water.tally().tube == 2
+}

@@ -1,0 +1,31 @@
+main {
+  display: grid;
+  grid-template:
+    "header panel" auto
+    "case panel" auto
+    "desk panel" 1fr
+    / minmax(0, 1fr) 23rem;
+  gap: 0.6rem 2.5rem;
+  max-width: 96rem;
+  margin: auto;
+  padding: 1.25rem 2rem;
+  background: none;
+  color: inherit;
+}
+
+header { grid-area: header }
+h1 { margin: 0; font-size: 2.1rem; font-weight: 500; letter-spacing: 0; line-height: 1.15 }
+header p { margin: 0.25rem 0 0; color: var(--faded); font-size: 0.92rem }
+
+/* The picture is as large as it can be while the controls under it stay on the screen. */
+.case { grid-area: case; justify-self: center; position: relative; width: min(100%, max(30rem, (100dvh - 19.5rem) * 1.49)) }
+.hint { margin: 0; color: var(--faded); font-size: 0.85rem; text-align: center }
+
+.desk { grid-area: desk; display: grid; align-content: start; gap: 0.7rem }
+.panel { grid-area: panel; display: grid; align-content: start; gap: 1.25rem; padding-top: 0.5rem }
+
+@media (max-width: 56rem) {
+  main { display: flex; flex-direction: column; gap: 0.8rem; padding: 1rem }
+  h1 { font-size: 1.7rem }
+  .case { align-self: center }
+}

@@ -1,0 +1,33 @@
+// Where every millilitre is.
+import ./exhibit
+
+pub view Ledger() {
+  live tally = exhibit.jar.water.tally()
+  live poured = exhibit.jar.water.poured
+
+  <section>
+    <header>
+      <h2>"Where the water is"</h2>
+      <button
+        class="small"
+        disabled={@tally.spill == 0 or exhibit.is_returning_spill}
+        on.click={exhibit.return_spill()}
+      >
+        "Pour the spill back"
+      </button>
+    </header>
+    <div class="bar" aria-hidden="true">
+      <div class="in-spout" style.flex-grow={@tally.spout}></div>
+      <div class="in-tube" style.flex-grow={@tally.tube}></div>
+      <div class="in-bird" style.flex-grow={@tally.bird}></div>
+      <div class="in-spill" style.flex-grow={@tally.spill}></div>
+    </div>
+    <dl class="sum">
+      <div class="in-spout"><dt>"Spout"</dt><dd>{@tally.spout}</dd></div>
+      <div class="in-tube"><dt>"Tube"</dt><dd>{@tally.tube}</dd></div>
+      <div class="in-bird"><dt>"Bird"</dt><dd>{@tally.bird}</dd></div>
+      <div class="in-spill"><dt>"Spilled"</dt><dd>{@tally.spill}</dd></div>
+      <div class="total"><dt>"Poured in"</dt><dd>"{@poured.with_commas()} ml"</dd></div>
+    </dl>
+  </section>
+}

@@ -1,0 +1,79 @@
+import test_tabs { BrowserTab, css, open_tab, wait }
+import ./page { QuietSpeaker, number_in }
+import ./speaker { Speaker }
+
+with test_tabs, Speaker = QuietSpeaker {}
+
+// The spout, the tube, the bird, the spill and the total, as they're shown.
+fn figures(tab: BrowserTab) -> List<Int> {
+  tab.texts(css(".sum dd")).map(text => {
+    text.replace(" ml", "").replace(",", "").to_int() else panic("{text} isn't a number")
+  })
+}
+
+fn adds_up(tab: BrowserTab) -> Bool {
+  shown = figures(tab)
+  shown[..4].sum() == shown[4]
+}
+
+fn spill_a_full_jar() -> BrowserTab {
+  tab = open_tab("/")
+  tab.set_frame_rate(12)
+  tab.type("Water", "1200")
+  wait(8s)
+  tab.type("Tilt", "-35")
+  wait(8s)
+  tab.type("Tilt", "0")
+  wait(4s)
+  tab
+}
+
+test "the figures start even, and follow the water into the lower chamber" {
+  tab = open_tab("/")
+  expect tab.texts(css(".sum dt")) == ["Spout", "Tube", "Bird", "Spilled", "Poured in"]
+  expect figures(tab) == [215, 20, 215, 0, 450]
+  expect tab.is_disabled("Pour the spill back")
+  tab.type("Tilt", "-35")
+  wait(6s)
+  shown = figures(tab)
+  expect shown[0] > 440 and shown[2] < 5
+}
+
+test "the figures add up in every frame, while the jar is filled, rocked, spilled and reshaped" {
+  tab = open_tab("/")
+  tab.set_frame_rate(12)
+  always(
+    () => adds_up(tab),
+    () => {
+      tab.click("Rock it for me")
+      tab.type("Water", "1200")
+      wait(14s)
+      expect figures(tab)[3] > 0
+      tab.click("Pour the spill back")
+      tab.type("Tube", "7")
+      tab.type("Water", "0")
+      wait(6s)
+    },
+  )
+
+  expect figures(tab) == [0, 0, 0, 0, 0]
+}
+
+test "a spill is drawn in the basin, and can be poured back" {
+  tab = spill_a_full_jar()
+  spilled = figures(tab)[3]
+  expect 100 < spilled < 200
+  expect number_in(tab, "#spill", "height").is_near(F64(spilled) / 70.0, 0.02)
+  tab.click("Pour the spill back")
+  wait(3s)
+  expect figures(tab)[3..] == [0, 1200] and number_in(tab, "#spill", "height") == 0.0
+  expect tab.is_disabled("Pour the spill back")
+}
+
+test "turning the water down takes the spill first" {
+  tab = spill_a_full_jar()
+  spilled = figures(tab)[3]
+  tab.type("Water", "1150")
+  wait(1s)
+  expect figures(tab)[3..] == [spilled - 50, 1150]
+}
