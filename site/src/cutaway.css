@@ -3,8 +3,7 @@
 .water { fill: var(--water) }
 .surface { fill: var(--foam) }
 
-.whistle { color: var(--hollow) }
-.whistle.flooded { color: var(--water) }
-.shell { fill: var(--slip) }
-.cavity { fill: currentColor }
+.whistles { color: var(--hollow) }
+.whistles.flooded { color: var(--water) }
+.cavity { fill: currentColor; stroke: var(--slip); stroke-width: 3; paint-order: stroke }
 .throat { fill: none; stroke: currentColor; stroke-width: 5; stroke-linecap: round }

@@ -13,7 +13,13 @@ const throat = "M {svg.pair(bird.neck_end())} Q 136 -130 154 -125"
 pub view Cutaway(jar: Jar) {
   live ends = jar.ends()
 
-  <Whistle cavity={jar.design.cavity} is_flooded={jar.is_flooded()}/>
+  <g class="whistles" class.flooded={jar.is_flooded()}>
+    <Whistle id="whistle" cavity={jar.design.cavity} angle={-38.0}/>
+    if jar.design.second_cavity is some(cavity) {
+      <Whistle id="second-whistle" cavity={cavity} angle={158.0}/>
+    }
+    <path class="throat" d={throat}/>
+  </g>
   <Tube ends={@ends}/>
   <clipPath id="spout-hollow"><Hollow chamber={spout}/></clipPath>
   <clipPath id="bird-hollow"><Hollow chamber={bird}/></clipPath>
@@ -81,14 +87,10 @@ view Tube(ends: Ends) {
   </g>
 }
 
-// The cavity is drawn to scale, with its opening beside the jet.
-view Whistle(cavity: Cavity, is_flooded: Bool) {
+// A cavity is drawn to scale. It lies at `angle` from the jet, which blows across its opening.
+view Whistle(id: Literal, cavity: Cavity, angle: F64) {
   live radius = (F64(cavity) * 1000.0 * 3.0 / (4.0 * pi)).cbrt()
-  live centre = bird.neck_end() + Point.toward(-38.0, @radius + 1.5)
+  live centre = bird.neck_end() + Point.toward(angle, @radius + 1.5)
 
-  <g class="whistle" class.flooded={is_flooded}>
-    <circle class="shell" cx={@centre.x} cy={@centre.y} r={svg.number(@radius + 2.0)}/>
-    <path class="throat" d={throat}/>
-    <circle class="cavity" cx={@centre.x} cy={@centre.y} r={svg.number(@radius)}/>
-  </g>
+  <circle id={id} class="cavity" cx={@centre.x} cy={@centre.y} r={svg.number(@radius)}/>
 }

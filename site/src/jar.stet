@@ -26,7 +26,11 @@ const headroom = 15_000.0
 // The water that's poured in, in millilitres.
 pub type Fill = Int where 0 <= it <= 1200
 
-pub data Design { fill: Fill, bore: Bore, cavity: Cavity }
+// The bird's head has room for a smaller whistle too. It stands in the same jet as the first, and
+// is plugged if it's none.
+pub type SecondCavity = Int where 1 <= it <= 6
+
+pub data Design { fill: Fill, bore: Bore, cavity: Cavity, second_cavity: SecondCavity? = none }
 
 // `stream` is the water that ran toward the bird in the last tick, and `outflow` is the air that
 // left by the whistle. Both are in microlitres a second. `speed` is the stream's, in the tube.
@@ -60,11 +64,9 @@ pub fn Jar.tick(edit self, aim: F64) {
   // Rocking never changes how much has been poured in, and spilled water doesn't climb back.
   claim @water.poured == old @water.poured and @water.spill >= old @water.spill
 
-  // The whistle sings only if it's clear, and squeezed air really left the bird fast enough.
-  claim if @voice() is :whistling(_, _) {
-    not @is_flooded()
-      and (old @air - @air) * ticks_per_second >= whistle.least_flow(@design.cavity)
-      and @air >= bird_capacity - @water.bird
+  // Air goes out by the whistles only if the bird's air was squeezed, and really lost that much.
+  claim if @outflow > 0 {
+    (old @air - @air) * ticks_per_second >= @outflow and @air >= bird_capacity - @water.bird
   }
 
   @sway.follow(aim)
@@ -106,7 +108,25 @@ fn Jar.has_room(self) -> Bool {
   F64(@water.spout) + headroom < shape.spout.brim(@sway.slant())
 }
 
-pub fn Jar.voice(self) -> Voice { whistle.voice_of(@design.cavity, @outflow, @is_flooded()) }
+// The voices aren't stored, so they can't lag behind the air or the water.
+pub fn Jar.voice(self) -> Voice {
+  claim (result is :whistling(_, _)) == @can_sound(@design.cavity)
+  claim if @is_flooded() { result is :bubbling(_) | :silent }
+
+  whistle.voice_of(@design.cavity, @outflow, @is_flooded())
+}
+
+pub fn Jar.second_voice(self) -> Voice {
+  claim (result is :whistling(_, _)) == (@design.second_cavity is some(small) and @can_sound(small))
+  claim if @is_flooded() { result is :bubbling(_) | :silent }
+
+  cavity = @design.second_cavity else return :silent
+  whistle.voice_of(cavity, @outflow, @is_flooded())
+}
+
+spec fn Jar.can_sound(self, cavity: Cavity) -> Bool {
+  @outflow >= whistle.least_flow(cavity) and not @is_flooded()
+}
 
 // Whether the water in the bird has reached the whistle.
 pub fn Jar.is_flooded(self) -> Bool { F64(@water.bird) >= shape.bird.brim(@sway.slant()) }

@@ -124,3 +124,25 @@ test "a tube that's narrowed gives up the water that no longer fits" {
   _ = hold(edit jar, 0.0, 1)
   expect jar.water.tally().tube == 2
 }
+
+test "a smaller second whistle joins in only while the air is fastest" {
+  var jar = Jar(Design { fill: 600, bore: 14, cavity: 12, second_cavity: 2 })
+  var alone = 0, together = 0
+  for _ in 0..6 * ticks_per_second {
+    jar.tick(30.0)
+    if is_note(jar.second_voice()) {
+      expect is_note(jar.voice())
+      together += 1
+    } else if is_note(jar.voice()) {
+      alone += 1
+    }
+  }
+
+  expect alone > 100 and together > 100
+}
+
+test "water doesn't pile up in the tube once the bird is full" {
+  var jar = Jar(Design { fill: 1132, bore: 20, cavity: 1 })
+  for aim in [18.0, 12.0, 30.0, 35.0] { _ = hold(edit jar, aim, 1) }
+  expect jar.water.tally().bird == 700 and jar.water.tally().tube == 22
+}

@@ -1,5 +1,5 @@
 // Helpers for the tests that open the page.
-import test_tabs { BrowserTab, css }
+import test_tabs { BrowserTab, css, wait }
 import ./speaker { Speaker }
 import ./synth { Cue }
 
@@ -9,6 +9,13 @@ pub data QuietSpeaker {}
 pub QuietSpeaker is Speaker {
   fn wake(self) {}
   fn play(self, _cues: [Cue]) {}
+}
+
+// What the page plays during a wait.
+pub fn cues_during(time: Duration) -> List<Cue> {
+  before = Speaker.play.calls.size
+  wait(time)
+  Speaker.play.calls[before..].flat_map(call => call.args.cues)
 }
 
 pub fn number_in(tab: BrowserTab, selector: Str, attribute: Str) -> F64 {

@@ -1,14 +1,7 @@
 import test_tabs { open_tab, wait }
-import ./page { QuietSpeaker }
+import ./page { QuietSpeaker, cues_during }
 
 with test_tabs, Speaker = QuietSpeaker {}
-
-// What the page plays during a wait.
-fn cues_during(time: Duration) -> List<Cue> {
-  before = Speaker.play.calls.size
-  wait(time)
-  Speaker.play.calls[before..].flat_map(call => call.args.cues)
-}
 
 fn is_note(cue: Cue) -> Bool { cue.voice is :whistling(_, _) }
 

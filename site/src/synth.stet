@@ -13,20 +13,25 @@ const longest_backlog = 48
 // it does in a hidden tab.
 const longest_hold = 24
 
+// No potter could make two whistles quite alike, so a matched pair beats.
+const second_sharpness = 1.007
+
 // What there is to hear during one tick. `stream` is the water's flow toward the bird, in
 // millilitres a second.
 pub data Cue {
   voice: Voice = :silent,
+  second_voice: Voice = :silent,
   cavity: Cavity = 1,
   stream: F64 = 0.0,
   starts_gulp: Bool = false,
 }
 
 pub fn cue_for(jar: Jar) -> Cue {
-  claim identical(result.voice, jar.voice())
+  claim identical(result.voice, jar.voice()) and identical(result.second_voice, jar.second_voice())
 
   Cue {
     voice: jar.voice(),
+    second_voice: jar.second_voice(),
     cavity: jar.design.cavity,
     stream: F64(jar.stream) / 1000.0,
     starts_gulp: jar.gulper.gulp?.age == 0,
@@ -40,6 +45,7 @@ pub type Synth {
   seconds_left: F64 = 0.0,
   ticks_held: Int = 0,
   note: Note = Note {},
+  second_note: Note = Note {},
   breath: Breath = Breath {},
   bubbles: List<Bubble> = [],
   seed: u32 = 1,
@@ -106,6 +112,7 @@ fn Synth.maybe_bubble(edit self, rate: F64, lowest: F64, level: F64) {
 fn Synth.next_sample(edit self) -> F64 {
   noise = 2.0 * @random() - 1.0
   var sum = 0.3 * play_note(edit @note, @cue.voice, @step)
+  sum += 0.2 * play_note(edit @second_note, @cue.second_voice, @step * second_sharpness)
   sum += @breath.blow(band_of(@cue), noise, @step)
   for edit bubble in @bubbles { sum += bubble.ring(@step) }
   sum

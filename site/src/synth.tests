@@ -92,3 +92,8 @@ test "a rocked jar is neither faint nor harsh" {
 
   expect 0.15 < peak < 0.7
 }
+
+test "two whistles are heard together, the second a shade sharp" {
+  samples = sound_of(Cue { voice: :whistling(700.0, 1.0), second_voice: :whistling(1000.0, 1.0) })
+  expect purity(samples, 700.0) > 0.5 and purity(samples, 1007.0) > 0.2
+}

@@ -1,11 +1,10 @@
 // The sliders that reshape the jar.
 import ./exhibit
-import ./jar { Design }
-import ./whistle
+import ./jar { Design, SecondCavity }
+import ./whistle { Cavity }
 
 pub view Workshop() {
   live design = exhibit.jar.design
-  live pitch = whistle.natural_pitch(@design.cavity).round().to_int_clamped()
 
   <section>
     <h2>"Shape the jar"</h2>
@@ -28,13 +27,28 @@ pub view Workshop() {
     />
     <Slider
       label="Whistle cavity"
-      reading="{@design.cavity} ml, near {@pitch.with_commas()} Hz"
+      reading={describe_cavity(@design.cavity)}
       amount={@design.cavity}
       min={1}
       max={14}
       on.input={exhibit.redesign(Design { ..@design, cavity: value })}
     />
+    <Slider
+      label="Second whistle"
+      reading={
+        if @design.second_cavity is some(cavity) { describe_cavity(cavity) } else { "plugged" }
+      }
+      amount={@design.second_cavity else 0}
+      min={0}
+      max={6}
+      on.input={exhibit.redesign(Design { ..@design, second_cavity: SecondCavity.of(value) })}
+    />
   </section>
+}
+
+fn describe_cavity(cavity: Cavity) -> Text {
+  pitch = whistle.natural_pitch(cavity).round().to_int_clamped()
+  "{cavity} ml, near {pitch.with_commas()} Hz"
 }
 
 view Slider(

@@ -1,20 +1,20 @@
 import test_tabs { css, open_tab, wait }
-import ./page { QuietSpeaker, number_in }
+import ./page { QuietSpeaker, cues_during, number_in }
 import ./speaker { Speaker }
 
 with test_tabs, Speaker = QuietSpeaker {}
 
 test "each slider changes its own reading and its own part of the drawing" {
   tab = open_tab("/")
-  expect tab.texts(css(".reading")) == ["450 ml", "19 mm wide", "3 ml, near 1,386 Hz"]
+  expect tab.texts(css(".reading")) == ["450 ml", "19 mm wide", "3 ml, near 1,386 Hz", "plugged"]
   tab.type("Water", "1000")
   tab.type("Tube", "12")
   tab.type("Whistle cavity", "9")
-  expect tab.texts(css(".reading")) == ["1,000 ml", "12 mm wide", "9 ml, near 800 Hz"]
+  expect tab.texts(css(".reading")) == ["1,000 ml", "12 mm wide", "9 ml, near 800 Hz", "plugged"]
   expect number_in(tab, "#tube-hollow rect", "height") == 12.0
 
   // A ball of 9 ml has a radius of 12.9 mm.
-  expect number_in(tab, ".cavity", "r") == 12.9
+  expect number_in(tab, "#whistle", "r") == 12.9
 }
 
 test "water is poured in a little at a time, and a change of mind turns it around" {
@@ -27,4 +27,16 @@ test "water is poured in a little at a time, and a change of mind turns it aroun
   tab.type("Water", "500")
   wait(1s)
   expect tab.texts(css(".total dd")) == ["500 ml"]
+}
+
+test "the second whistle is drawn and heard only while it's unplugged" {
+  tab = open_tab("/")
+  tab.type("Second whistle", "4")
+  expect tab.texts(css(".reading"))[3] == "4 ml, near 1,200 Hz"
+  expect number_in(tab, "#second-whistle", "r") == 9.85
+  tab.click("Rock it for me")
+  expect cues_during(1s).any(cue => cue.second_voice is :whistling(_, _))
+  tab.type("Second whistle", "0")
+  expect tab.count(css("#second-whistle")) == 0
+  expect cues_during(6s).all(cue => cue.second_voice is :silent)
 }
