@@ -9,6 +9,7 @@ main {
   max-width: 96rem;
   margin: auto;
   padding: 1.25rem 2rem;
+  overflow-x: clip;
   background: none;
   color: inherit;
 }

@@ -1,4 +1,4 @@
-import test_tabs { css, open_tab, wait }
+import test_tabs { becomes_true, css, open_tab, wait }
 import ./page { QuietSpeaker, drawn_tilt, number_in }
 
 with test_tabs, Speaker = QuietSpeaker {}
@@ -24,4 +24,29 @@ test "a tilted jar's water is drawn in the lower chamber, with a level surface" 
   // Nearly all 450 ml is in the bird, where it stands about 10 mm above the centre.
   expect number_in(tab, "#bird .water", "y").is_near(-10.3, 0.7)
   expect number_in(tab, "#tube .stream", "height") < 0.5
+}
+
+test "a singing whistle glows and sends out ripples, which are gone once it stops" {
+  tab = open_tab("/")
+  expect tab.count(css(".singing, .ripple, .gulp, .cascade")) == 0
+  tab.key_down("right")
+  expect becomes_true(1s, () => tab.count(css("#whistle.singing")) == 1)
+  expect becomes_true(1s, () => tab.count(css(".gulp")) > 0 and tab.count(css(".ripple")) > 0)
+  expect tab.count(css("#bird .cascade")) == 1 and tab.count(css("#spout .cascade")) == 0
+  wait(6s)
+  expect tab.count(css(".singing, .ripple, .gulp")) == 0
+}
+
+test "a flooded whistle is drawn full of water, and blows foam but no ripples" {
+  tab = open_tab("/")
+  tab.set_frame_rate(20)
+  tab.type("Water", "1100")
+  wait(1s)
+  expect tab.count(css(".pour")) == 1
+  wait(6s)
+  expect tab.count(css(".pour, .flooded, .foam, .drop")) == 0
+  tab.type("Tilt", "35")
+  wait(2500ms)
+  expect tab.count(css(".whistles.flooded")) == 1 and tab.count(css(".singing, .ripple")) == 0
+  expect tab.count(css(".foam")) > 0 and tab.count(css(".drop")) > 0
 }

@@ -7,3 +7,4 @@
 .whistles.flooded { color: var(--water) }
 .cavity { fill: currentColor; stroke: var(--slip); stroke-width: 3; paint-order: stroke }
 .throat { fill: none; stroke: currentColor; stroke-width: 5; stroke-linecap: round }
+.cavity.singing { fill: #fff1c2 }

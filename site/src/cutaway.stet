@@ -1,30 +1,43 @@
 // The hollows that the cutaway shows, and the water in them. All of it turns with the jar.
 import math { pi }
+import ./currents { Cascade, Currents, Squeeze, Trickle }
 import ./jar { Jar }
 import ./point { Point }
 import ./shape { Bore, Chamber, Pool, ball_radius, bird, spout, tube_y }
+import ./specks { Specks }
 import ./svg
 import ./tube { Ends }
-import ./whistle { Cavity }
+import ./whistle { Cavity, Voice }
 
 // The air's way from the whistle to the open beak.
 const throat = "M {svg.pair(bird.neck_end())} Q 136 -130 154 -125"
 
-pub view Cutaway(jar: Jar) {
+pub view Cutaway(jar: Jar, specks: Specks) {
   live ends = jar.ends()
 
   <g class="whistles" class.flooded={jar.is_flooded()}>
-    <Whistle id="whistle" cavity={jar.design.cavity} angle={-38.0}/>
+    <Whistle id="whistle" cavity={jar.design.cavity} voice={jar.voice()} angle={-38.0}/>
     if jar.design.second_cavity is some(cavity) {
-      <Whistle id="second-whistle" cavity={cavity} angle={158.0}/>
+      <Whistle id="second-whistle" cavity={cavity} voice={jar.second_voice()} angle={158.0}/>
     }
     <path class="throat" d={throat}/>
   </g>
   <Tube ends={@ends}/>
   <clipPath id="spout-hollow"><Hollow chamber={spout}/></clipPath>
   <clipPath id="bird-hollow"><Hollow chamber={bird}/></clipPath>
-  <g id="spout" clip-path="url(#spout-hollow)"><Inside pool={@ends.spout}/></g>
-  <g id="bird" clip-path="url(#bird-hollow)"><Inside pool={@ends.bird}/></g>
+  <g id="spout" clip-path="url(#spout-hollow)">
+    <Inside pool={@ends.spout}>
+      <Cascade jar={jar} chamber={spout}/>
+      <Trickle pouring={specks.pouring} tilt={jar.sway.tilt}/>
+    </Inside>
+  </g>
+  <g id="bird" clip-path="url(#bird-hollow)">
+    <Inside pool={@ends.bird}>
+      <Squeeze outflow={jar.outflow}/>
+      <Cascade jar={jar} chamber={bird}/>
+    </Inside>
+  </g>
+  <Currents jar={jar} specks={specks}/>
 }
 
 view Hollow(chamber: Chamber) {
@@ -40,13 +53,15 @@ view Hollow(chamber: Chamber) {
   />
 }
 
-view Inside(pool: Pool) {
+// The children are drawn in the chamber's air, behind its water.
+view Inside(pool: Pool, children: view()) {
   live centre = pool.chamber.centre
 
   <circle cx={@centre.x} cy={@centre.y} r="130" fill="url(#hollow)"/>
   for i, drop in [-38.0, -20.0, 0.0, 20.0, 38.0] key i {
     <path class="coil" d="M {@centre.x - 60.0} {@centre.y + drop} q 60 -12 120 0"/>
   }
+  children()
   if pool.level > -ball_radius { <Water pool={pool}/> }
   <circle cx={@centre.x} cy={@centre.y} r={ball_radius} fill="url(#roundness)"/>
 }
@@ -88,9 +103,16 @@ view Tube(ends: Ends) {
 }
 
 // A cavity is drawn to scale. It lies at `angle` from the jet, which blows across its opening.
-view Whistle(id: Literal, cavity: Cavity, angle: F64) {
+view Whistle(id: Literal, cavity: Cavity, voice: Voice, angle: F64) {
   live radius = (F64(cavity) * 1000.0 * 3.0 / (4.0 * pi)).cbrt()
   live centre = bird.neck_end() + Point.toward(angle, @radius + 1.5)
 
-  <circle id={id} class="cavity" cx={@centre.x} cy={@centre.y} r={svg.number(@radius)}/>
+  <circle
+    id={id}
+    class="cavity"
+    class.singing={voice is :whistling(_, _)}
+    cx={@centre.x}
+    cy={@centre.y}
+    r={svg.number(@radius)}
+  />
 }

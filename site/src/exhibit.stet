@@ -4,6 +4,7 @@ import ./hand { Hand, Rock, Side }
 import ./jar { Design, Jar }
 import ./point { Point }
 import ./speaker { Speaker }
+import ./specks { Specks }
 import ./synth { Cue }
 
 // A hidden tab gets no frames, so a long gap counts as a short one.
@@ -11,6 +12,7 @@ const longest_frame_seconds = 0.1
 
 pub var jar = Jar(Design { fill: 450, bore: 19, cavity: 3 })
 pub var hand = Hand.away
+pub var specks = Specks {}
 pub var is_muted = false
 pub var is_returning_spill = false
 
@@ -54,6 +56,7 @@ task run {
 }
 
 fn tick() -> Cue {
+  before = @jar.water
   @jar.adjust_fill()
   if @is_returning_spill {
     @jar.return_spill()
@@ -62,5 +65,6 @@ fn tick() -> Cue {
 
   @hand.tick(@jar.outflow)
   @jar.tick(@hand.aim())
+  @specks.tick(@jar, before)
   synth.cue_for(@jar)
 }

@@ -1,7 +1,6 @@
-.stage { display: block; width: 100%; cursor: grab; touch-action: none; user-select: none; outline: none }
+.stage { display: block; width: 100%; overflow: visible; cursor: grab; touch-action: none; user-select: none; outline: none }
 .stage.held { cursor: grabbing }
 
-.niche { fill: #ffd9a0; fill-opacity: 0.045 }
 .stand { fill: var(--stone) }
 .inlay { fill: none; stroke: var(--gold); stroke-opacity: 0.55; stroke-width: 1 }
 .pin { fill: var(--gold); stroke: var(--soot); stroke-width: 1.5 }

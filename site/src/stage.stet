@@ -3,6 +3,8 @@ import ./clay
 import ./cutaway { Cutaway }
 import ./exhibit
 import ./point { Point }
+import ./specks { basin_floor }
+import ./spray { Pour, Spray }
 import ./svg
 
 const width = 500.0
@@ -11,10 +13,8 @@ const height = 335.0
 // The pivot is the picture's origin, and is this far from its top.
 const pivot_drop = 222.0
 
-const basin_floor = 98.0
-
 // The basin's water rises a millimetre for each of these.
-const microlitres_per_mm = 70_000.0
+const microlitres_per_mm = 35_000.0
 
 pub view Stage() {
   live jar = exhibit.jar
@@ -33,9 +33,11 @@ pub view Stage() {
   >
     <Paints/>
     <Stand/>
+    <Spray loose={exhibit.specks.loose}/>
+    <Pour pouring={exhibit.specks.pouring} tilt={@jar.sway.tilt}/>
     <g id="jar" transform="rotate({svg.number(@jar.sway.tilt)})">
       <clay.Body bore={@jar.design.bore}/>
-      <Cutaway jar={@jar}/>
+      <Cutaway jar={@jar} specks={exhibit.specks}/>
     </g>
     <circle class="pin" r="4.5"/>
     <Basin spill={@jar.water.spill}/>
@@ -49,6 +51,14 @@ fn place_of(event: PointerEvent) -> Point {
 
 view Paints() {
   <defs>
+    <radialGradient id="lamplight" cy="0.42" r="0.62">
+      <stop offset="0" stop-color="#ffb866" stop-opacity="0.26"/>
+      <stop offset="1" stop-color="#ffb866" stop-opacity="0.035"/>
+    </radialGradient>
+    <linearGradient id="pour" x2="0" y2="1">
+      <stop offset="0" stop-color="#2fa5ad" stop-opacity="0"/>
+      <stop offset="0.6" stop-color="#2fa5ad"/>
+    </linearGradient>
     <radialGradient id="hollow" fx="0.56" fy="0.55">
       <stop offset="0" stop-color="#6b3820"/>
       <stop offset="0.42" stop-color="#331a10"/>
@@ -76,7 +86,7 @@ view Paints() {
 }
 
 view Stand() {
-  <path class="niche" d="M -150 -214 H 150 L 196 104 H -196 Z"/>
+  <path fill="url(#lamplight)" d="M -186 -218 H 186 L 232 104 H -232 Z"/>
   <path
     class="stand"
     d="M -11 -4 A 11 11 0 0 1 11 -4 V 30 H 20 V 52 H 31 V 74 H 44 V 100 H -44 V 74 H -31 V 52 H -20 V 30 H -11 Z"
