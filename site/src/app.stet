@@ -1,6 +1,7 @@
 // A museum exhibit of a whistling jar, which the visitor rocks, reshapes and listens to.
 import browser
 import ./exhibit
+import ./gauge { Gauge }
 import ./hand { Side }
 import ./ledger { Ledger }
 import ./rocker { Rocker }
@@ -37,7 +38,10 @@ view Page() {
         <span class="wide-only">", or hold " <kbd>"←"</kbd> " or " <kbd>"→"</kbd></span>
       </p>
     </div>
-    <div class="desk"><Rocker/></div>
+    <div class="desk">
+      <Rocker/>
+      <div class="instruments"><Gauge/></div>
+    </div>
     <div class="panel">
       <Workshop/>
       <Ledger/>

@@ -110,7 +110,7 @@ view Whistle(id: Literal, cavity: Cavity, voice: Voice, angle: F64) {
   <circle
     id={id}
     class="cavity"
-    class.singing={voice is :whistling(_, _)}
+    class.singing={voice.is_note()}
     cx={@centre.x}
     cy={@centre.y}
     r={svg.number(@radius)}

@@ -32,6 +32,8 @@ pub type SecondCavity = Int where 1 <= it <= 6
 
 pub data Design { fill: Fill, bore: Bore, cavity: Cavity, second_cavity: SecondCavity? = none }
 
+pub fn Design.largest_cavity(self) -> Cavity { max(@cavity, @second_cavity else @cavity) }
+
 // `stream` is the water that ran toward the bird in the last tick, and `outflow` is the air that
 // left by the whistle. Both are in microlitres a second. `speed` is the stream's, in the tube.
 pub type Jar {

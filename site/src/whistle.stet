@@ -15,6 +15,8 @@ pub type Voice =
   | whistling(pitch: F64, loudness: F64)
   | bubbling(strength: F64)
 
+pub fn Voice.is_note(self) -> Bool { self is :whistling(_, _) }
+
 pub fn voice_of(cavity: Cavity, outflow: Int, is_flooded: Bool) -> Voice {
   claim (result is :whistling(_, _)) == (not is_flooded and outflow >= least_flow(cavity))
   claim if is_flooded { result is :bubbling(_) | :silent }

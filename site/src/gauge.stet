@@ -1,0 +1,42 @@
+// A gauge of the air that's passing the whistles, with a mark where each begins to sing.
+import ./exhibit
+import ./whistle { Cavity }
+
+// The gauge runs this many microlitres a second to each side of its middle.
+const full_scale = 130_000.0
+
+pub view Gauge() {
+  live jar = exhibit.jar
+  live needle = percent_along(@jar.outflow)
+
+  <section>
+    <h2>"Air at the whistle"</h2>
+    <div class="track" aria-hidden="true">
+      <div
+        class="flow-bar"
+        class.singing={@jar.voice().is_note() or @jar.second_voice().is_note()}
+        class.flooded={@jar.is_flooded()}
+        style.left="{min(@needle, 50.0)}%"
+        style.width="{(@needle - 50.0).abs()}%"
+      ></div>
+      <Threshold cavity={@jar.design.cavity}/>
+      if @jar.design.second_cavity is some(cavity) { <Threshold cavity={cavity}/> }
+    </div>
+    <div class="ends" aria-hidden="true"><span>"drawn in"</span><span>"driven out"</span></div>
+    <p class="condition">
+      if @jar.is_flooded() {
+        "Flooded, so it can only bubble."
+      } else {
+        "It sings at {whistle.least_flow(@jar.design.largest_cavity()) / 1000} ml a second or more."
+      }
+    </p>
+  </section>
+}
+
+view Threshold(cavity: Cavity) {
+  <div class="threshold" style.left="{percent_along(whistle.least_flow(cavity))}%"></div>
+}
+
+fn percent_along(outflow: Int) -> F64 {
+  (50.0 + 50.0 * F64(outflow) / full_scale).clamp(0.0, 100.0).round_to(1)
+}

@@ -1,0 +1,48 @@
+import test_tabs { BrowserTab, becomes_true, css, open_tab, wait }
+import ./page { QuietSpeaker }
+import ./speaker { Speaker }
+
+with test_tabs, Speaker = QuietSpeaker {}
+
+fn percent(tab: BrowserTab, selector: Str, property: Str) -> F64 {
+  style = tab.attribute(css(selector), "style") else panic("{selector} has no style")
+  (_, some(rest)) = style.cut_text("{property}:") else panic("{style} has no {property}")
+  rest.cut('%').0.trim().to_float() else panic("{rest} isn't a percentage")
+}
+
+test "the gauge says how fast the air must be for the easier whistle" {
+  tab = open_tab("/")
+  expect tab.texts(css(".condition")) == ["It sings at 50 ml a second or more."]
+
+  // That's 50 of the 130 that fill the right half.
+  expect percent(tab, ".threshold", "left") == 69.2
+  tab.type("Second whistle", "6")
+  expect tab.texts(css(".condition")) == ["It sings at 35 ml a second or more."]
+  expect tab.count(css(".threshold")) == 2
+}
+
+test "in every frame, the bar is lit just when it has passed the mark" {
+  tab = open_tab("/")
+  tab.click("Rock it for me")
+  var lit = 0, inward = 0
+  for _ in 0..100 {
+    wait(40ms)
+    left = percent(tab, ".flow-bar", "left")
+    is_lit = tab.count(css(".flow-bar.singing")) == 1
+    expect is_lit == (left + percent(tab, ".flow-bar", "width") > 69.2)
+    if is_lit { lit += 1 }
+    if left < 40.0 { inward += 1 }
+  }
+
+  expect lit > 10 and inward > 10
+}
+
+test "the gauge says when the whistle is flooded, and when it has drained" {
+  tab = open_tab("/")
+  tab.set_frame_rate(12)
+  tab.type("Water", "900")
+  tab.type("Tilt", "35")
+  expect becomes_true(10s, () => tab.is_visible("Flooded, so it can only bubble."))
+  tab.type("Tilt", "0")
+  expect becomes_true(2s, () => tab.is_visible("It sings at 50 ml a second or more."))
+}
