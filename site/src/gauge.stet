@@ -11,17 +11,21 @@ pub view Gauge() {
 
   <section>
     <h2>"Air at the whistle"</h2>
-    <div class="track" aria-hidden="true">
-      <div
+    <svg viewBox="0 0 100 10" preserveAspectRatio="none" aria-hidden="true">
+      <rect class="track" y="2" width="100" height="6"/>
+      <rect
         class="flow-bar"
         class.singing={@jar.voice().is_note() or @jar.second_voice().is_note()}
         class.flooded={@jar.is_flooded()}
-        style.left="{min(@needle, 50.0)}%"
-        style.width="{(@needle - 50.0).abs()}%"
-      ></div>
+        x={min(@needle, 50.0)}
+        y="2"
+        width={(@needle - 50.0).abs().round_to(1)}
+        height="6"
+      />
+      <rect class="zero" x="49.8" y="2" width="0.4" height="6"/>
       <Threshold cavity={@jar.design.cavity}/>
       if @jar.design.second_cavity is some(cavity) { <Threshold cavity={cavity}/> }
-    </div>
+    </svg>
     <div class="ends" aria-hidden="true"><span>"drawn in"</span><span>"driven out"</span></div>
     <p class="condition">
       if @jar.is_flooded() {
@@ -34,7 +38,7 @@ pub view Gauge() {
 }
 
 view Threshold(cavity: Cavity) {
-  <div class="threshold" style.left="{percent_along(whistle.least_flow(cavity))}%"></div>
+  <rect class="threshold" x={percent_along(whistle.least_flow(cavity))} width="0.8" height="10"/>
 }
 
 fn percent_along(outflow: Int) -> F64 {

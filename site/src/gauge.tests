@@ -1,21 +1,15 @@
-import test_tabs { BrowserTab, becomes_true, css, open_tab, wait }
-import ./page { QuietSpeaker }
+import test_tabs { becomes_true, css, open_tab, wait }
+import ./page { QuietSpeaker, number_in }
 import ./speaker { Speaker }
 
 with test_tabs, Speaker = QuietSpeaker {}
-
-fn percent(tab: BrowserTab, selector: Str, property: Str) -> F64 {
-  style = tab.attribute(css(selector), "style") else panic("{selector} has no style")
-  (_, some(rest)) = style.cut_text("{property}:") else panic("{style} has no {property}")
-  rest.cut('%').0.trim().to_float() else panic("{rest} isn't a percentage")
-}
 
 test "the gauge says how fast the air must be for the easier whistle" {
   tab = open_tab("/")
   expect tab.texts(css(".condition")) == ["It sings at 50 ml a second or more."]
 
   // That's 50 of the 130 that fill the right half.
-  expect percent(tab, ".threshold", "left") == 69.2
+  expect number_in(tab, ".threshold", "x") == 69.2
   tab.type("Second whistle", "6")
   expect tab.texts(css(".condition")) == ["It sings at 35 ml a second or more."]
   expect tab.count(css(".threshold")) == 2
@@ -27,9 +21,9 @@ test "in every frame, the bar is lit just when it has passed the mark" {
   var lit = 0, inward = 0
   for _ in 0..100 {
     wait(40ms)
-    left = percent(tab, ".flow-bar", "left")
+    left = number_in(tab, ".flow-bar", "x")
     is_lit = tab.count(css(".flow-bar.singing")) == 1
-    expect is_lit == (left + percent(tab, ".flow-bar", "width") > 69.2)
+    expect is_lit == (left + number_in(tab, ".flow-bar", "width") > 69.2)
     if is_lit { lit += 1 }
     if left < 40.0 { inward += 1 }
   }
