@@ -1,0 +1,81 @@
+// Listens to the jar a tick at a time, and names its calls as a birdwatcher would.
+import ./air { ticks_per_second }
+import ./synth { Cue }
+
+pub type Call = sigh | warble | chirps | duet | breath | bubbles
+
+// What it takes to count as each call.
+const sigh_ticks = 3 * ticks_per_second
+const warble_dips = 5
+const chirp_notes = 4
+const duet_ticks = ticks_per_second
+const breath_ticks = 3 * ticks_per_second / 2
+const bubble_ticks = ticks_per_second / 2
+
+// A phrase is over after this long without a note or a bubble.
+const pause_ticks = ticks_per_second / 2
+
+// A pitch has turned once it has moved back by this ratio, which is a quarter of a semitone.
+const audible_change = 1.015
+
+// One unbroken note. `extreme` is its highest pitch while it's rising, and its lowest otherwise.
+data Note { extreme: F64, is_rising: Bool = true, dips: Int = 0, steady_ticks: Int = 0 }
+
+data Phrase { notes: Int = 0, duet_ticks: Int = 0, bubble_ticks: Int = 0, quiet_ticks: Int = 0 }
+
+pub type Listener { note: Note? = none, phrase: Phrase = Phrase {}, breath_ticks: Int = 0 }
+
+pub fn Listener.new() -> Listener { Listener {} }
+
+// Returns the calls that have just been recognized, which they are while they're still sounding.
+pub fn Listener.hear(edit self, cue: Cue) -> List<Call> {
+  before = self
+  @follow_note(cue)
+  @follow_phrase(cue)
+  @breath_ticks = if cue.voice is :inhaling(_) { @breath_ticks + 1 } else { 0 }
+  Call.all.filter(call => @is_hearing(call) and not before.is_hearing(call))
+}
+
+fn Listener.is_hearing(self, call: Call) -> Bool {
+  match call {
+    :sigh => @note is some(note) and note.steady_ticks >= sigh_ticks
+    :warble => @note is some(note) and note.dips >= warble_dips
+    :chirps => @phrase.notes >= chirp_notes
+    :duet => @phrase.duet_ticks >= duet_ticks
+    :breath => @breath_ticks >= breath_ticks
+    :bubbles => @phrase.bubble_ticks >= bubble_ticks
+  }
+}
+
+// The ear follows the first whistle, or the second if that's singing alone.
+fn Listener.follow_note(edit self, cue: Cue) {
+  :whistling(pitch, _) = (if cue.voice.is_note() { cue.voice } else { cue.second_voice }) else {
+    @note = none
+    return
+  }
+
+  if edit @note is some(note) {
+    note.follow(pitch)
+  } else {
+    @note = Note { extreme: pitch }
+    @phrase.notes += 1
+  }
+}
+
+fn Note.follow(edit self, pitch: F64) {
+  @steady_ticks += 1
+  @extreme = if @is_rising { max(@extreme, pitch) } else { min(@extreme, pitch) }
+  if @is_rising and pitch * audible_change < @extreme {
+    self = Note { ..self, extreme: pitch, is_rising: false }
+  } else if not @is_rising and pitch > @extreme * audible_change {
+    self = Note { extreme: pitch, dips: @dips + 1 }
+  }
+}
+
+fn Listener.follow_phrase(edit self, cue: Cue) {
+  is_bubbling = cue.voice is :bubbling(_)
+  if cue.voice.is_note() and cue.second_voice.is_note() { @phrase.duet_ticks += 1 }
+  if is_bubbling { @phrase.bubble_ticks += 1 }
+  @phrase.quiet_ticks = if @note is none and not is_bubbling { @phrase.quiet_ticks + 1 } else { 0 }
+  if @phrase.quiet_ticks > pause_ticks { @phrase = Phrase {} }
+}
