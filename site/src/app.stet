@@ -2,6 +2,7 @@
 import browser
 import ./exhibit
 import ./gauge { Gauge }
+import ./guide { Guide }
 import ./hand { Side }
 import ./ledger { Ledger }
 import ./rocker { Rocker }
@@ -43,6 +44,7 @@ view Page() {
       <div class="instruments"><Gauge/></div>
     </div>
     <div class="panel">
+      <Guide/>
       <Workshop/>
       <Ledger/>
     </div>

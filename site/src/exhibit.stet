@@ -2,7 +2,9 @@
 import ./air { tick_seconds }
 import ./hand { Hand, Rock, Side }
 import ./jar { Design, Jar }
+import ./listener { Call, Listener }
 import ./point { Point }
+import ./recipes
 import ./speaker { Speaker }
 import ./specks { Specks }
 import ./synth { Cue }
@@ -15,6 +17,10 @@ pub var hand = Hand.away
 pub var specks = Specks {}
 pub var is_muted = false
 pub var is_returning_spill = false
+
+// Each call that has been heard, with the latest at the end.
+pub var heard: List<Call> = []
+var listener = Listener()
 
 pub fn redesign(design: Design) { @jar.redesign(design) }
 pub fn return_spill() { @is_returning_spill = true }
@@ -29,6 +35,21 @@ pub fn prop_at(degrees: Int) { @hand = :propping(F64(degrees)) }
 
 pub fn toggle_rocking() {
   @hand = if @hand is :rocking(_) { :away } else { :rocking(Rock { toward: :bird }) }
+}
+
+pub fn is_playing(call: Call) -> Bool {
+  @hand is :rocking(_) and @jar.design == recipes.design_for(call)
+}
+
+pub fn toggle_recipe(call: Call) {
+  if is_playing(call) {
+    @hand = :away
+    return
+  }
+
+  @jar.start_over(recipes.design_for(call))
+  @hand = :rocking(recipes.first_rock(call))
+  @listener = Listener()
 }
 
 // A key that's let go in another window is never reported.
@@ -66,5 +87,8 @@ fn tick() -> Cue {
   @hand.tick(@jar.outflow)
   @jar.tick(@hand.aim())
   @specks.tick(@jar, before)
-  synth.cue_for(@jar)
+  cue = synth.cue_for(@jar)
+  for call in @listener.hear(cue) { @heard = @heard.filter(other => other != call) + [call] }
+
+  cue
 }

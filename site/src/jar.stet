@@ -61,6 +61,13 @@ pub fn Jar.new(design: Design) -> Jar {
   Jar { design, water, air: bird_capacity - water.bird }
 }
 
+// Empties the jar and its basin, and fills it afresh without setting it down.
+pub fn Jar.start_over(edit self, design: Design) {
+  claim @design == design and @water.poured == design.fill and @water.spill == 0
+
+  self = Jar { ..Jar(design), sway: @sway }
+}
+
 // Moves on by one tick, while a hand turns the jar toward the angle `aim`.
 pub fn Jar.tick(edit self, aim: F64) {
   // Rocking never changes how much has been poured in, and spilled water doesn't climb back.

@@ -1,0 +1,58 @@
+import test_tabs { BrowserTab, becomes_true, css, open_tab, role, wait }
+import ./page { QuietSpeaker, drawn_tilt }
+import ./speaker { Speaker }
+
+with test_tabs, Speaker = QuietSpeaker {}
+
+fn choose(tab: BrowserTab, title: Str) { tab.click(css("li strong", text: title)) }
+fn playing(tab: BrowserTab) -> List<Text> { tab.texts(css("[aria-pressed=true] strong")) }
+fn heard(tab: BrowserTab) -> List<Text> { tab.texts(css(".heard strong")) }
+
+test "choosing a call reshapes the jar and rocks it, and it's ticked off once it's heard" {
+  tab = open_tab("/")
+  tab.set_frame_rate(12)
+  expect tab.texts(css(".score")) == ["0 of 6 heard"]
+  choose(tab, "Long sigh")
+  expect tab.texts(css(".reading")) == ["560 ml", "9 mm wide", "12 ml, near 693 Hz", "plugged"]
+  expect playing(tab) == ["Long sigh"] and tab.is_visible("Stop rocking")
+  wait(2s)
+  expect heard(tab) == []
+  wait(2s)
+  expect heard(tab) == ["Long sigh"] and tab.texts(css(".score")) == ["1 of 6 heard"]
+  expect tab.texts(role(:status)) == ["Heard: Long sigh"]
+}
+
+test "a call that's made by hand counts too, and counts once" {
+  tab = open_tab("/")
+  tab.set_frame_rate(12)
+  for side in ["right", "left", "right"] {
+    tab.key_down(side)
+    wait(3s)
+    tab.key_up(side)
+  }
+
+  expect heard(tab) == ["Run of chirps", "Drawn breath"]
+  expect tab.texts(css(".score")) == ["2 of 6 heard"]
+  expect tab.texts(role(:status)) == ["Heard: Run of chirps"]
+}
+
+test "choosing a call again stops it, and reshaping the jar makes it the visitor's own" {
+  tab = open_tab("/")
+  choose(tab, "Warble")
+  wait(500ms)
+  choose(tab, "Warble")
+  wait(1500ms)
+  expect playing(tab) == [] and drawn_tilt(tab).abs() < 0.1
+  choose(tab, "Warble")
+  tab.type("Tube", "20")
+  expect playing(tab) == [] and tab.is_visible("Stop rocking")
+}
+
+test "another call starts with fresh water and an empty basin" {
+  tab = open_tab("/")
+  tab.set_frame_rate(12)
+  choose(tab, "Bubbles")
+  expect becomes_true(8s, () => tab.is_enabled("Pour the spill back"))
+  choose(tab, "Duet")
+  expect tab.texts(css(".sum dd")) == ["267", "5", "268", "0", "540 ml"]
+}
