@@ -6,6 +6,7 @@ import ./guide { Guide }
 import ./hand { Side }
 import ./ledger { Ledger }
 import ./rocker { Rocker }
+import ./sonogram { Sonogram }
 import ./speaker { Speaker, WebAudio }
 import ./stage { Stage }
 import ./workshop { Workshop }
@@ -41,7 +42,7 @@ view Page() {
     </div>
     <div class="desk">
       <Rocker/>
-      <div class="instruments"><Gauge/></div>
+      <div class="instruments"><Gauge/><Sonogram/></div>
     </div>
     <div class="panel">
       <Guide/>

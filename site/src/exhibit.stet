@@ -3,6 +3,7 @@ import ./air { tick_seconds }
 import ./hand { Hand, Rock, Side }
 import ./jar { Design, Jar }
 import ./listener { Call, Listener }
+import ./paper { Paper }
 import ./point { Point }
 import ./recipes
 import ./speaker { Speaker }
@@ -20,6 +21,7 @@ pub var is_returning_spill = false
 
 // Each call that has been heard, with the latest at the end.
 pub var heard: List<Call> = []
+pub var paper = Paper()
 var listener = Listener()
 
 pub fn redesign(design: Design) { @jar.redesign(design) }
@@ -88,7 +90,14 @@ fn tick() -> Cue {
   @jar.tick(@hand.aim())
   @specks.tick(@jar, before)
   cue = synth.cue_for(@jar)
-  for call in @listener.hear(cue) { @heard = @heard.filter(other => other != call) + [call] }
-
+  listen_to(cue)
   cue
+}
+
+fn listen_to(cue: Cue) {
+  @paper.trace(cue)
+  for call in @listener.hear(cue) {
+    @paper.name(call)
+    @heard = @heard.filter(other => other != call) + [call]
+  }
 }

@@ -1,0 +1,46 @@
+import test_tabs { BrowserTab, css, open_tab, wait }
+import ./page { QuietSpeaker }
+import ./speaker { Speaker }
+
+with test_tabs, Speaker = QuietSpeaker {}
+
+// The top and the bottom of each bar of one ink, on the second sheet.
+fn bars(tab: BrowserTab, ink: Str) -> List<(F64, F64)> {
+  path = tab.attribute(css("#roll > g:nth-of-type(2) .{ink}"), "d") else panic("there's no trace")
+  path.split('M').list()[1..].map(text => {
+    numbers = text.replace("V", " ").words().list().filter_map(word => word.to_float())
+    (numbers[1], numbers[2])
+  })
+}
+
+fn play(title: Str) -> BrowserTab {
+  tab = open_tab("/")
+  tab.set_frame_rate(12)
+  expect tab.is_visible("Rock the jar, and its song is traced here.")
+  tab.click(css("li strong", text: title))
+  wait(3600ms)
+  expect not tab.is_visible("Rock the jar, and its song is traced here.")
+  tab
+}
+
+test "a sigh is one unbroken line, just above the rule for 600 Hz, and is named" {
+  tab = play("Long sigh")
+
+  // The rule is at 72, and the cavity's own 693 Hz would be at 67.
+  line = bars(tab, "first")
+  expect line.size == 80 and line.all(((top, bottom)) => 67.0 < (top + bottom) / 2.0 < 72.0)
+  expect bars(tab, "air").is_empty() and bars(tab, "second").is_empty()
+  expect tab.texts(css(".name")) == ["Long sigh"]
+}
+
+test "a duet's smaller whistle is drawn above the first" {
+  tab = play("Duet")
+  expect bars(tab, "second")[40].1 < bars(tab, "first")[40].0
+}
+
+test "a drawn breath hangs below the line for air, with no note above it" {
+  tab = play("Drawn breath")
+  breath = bars(tab, "air")
+  expect breath.size == 80 and breath.all(((top, bottom)) => top == 91.0 and bottom > 95.0)
+  expect bars(tab, "first").is_empty()
+}
