@@ -19,8 +19,9 @@ h1 { margin: 0; font-size: 2.1rem; font-weight: 500; letter-spacing: 0; line-hei
 header p { margin: 0.25rem 0 0; color: var(--faded); font-size: 0.92rem }
 
 /* The picture is as large as it can be while the controls under it stay on the screen. */
-.case { grid-area: case; justify-self: center; position: relative; width: min(100%, max(30rem, (100dvh - 19.5rem) * 1.49)) }
-.hint { margin: 0; color: var(--faded); font-size: 0.85rem; text-align: center }
+.case { grid-area: case; justify-self: center; width: min(100%, max(30rem, (100dvh - 19.5rem) * 1.49)) }
+.caption { display: flex; align-items: center; justify-content: space-between; padding-inline: 2% }
+.caption > * { margin: 0; color: var(--faded); font-size: 0.85rem; font-weight: 400 }
 
 .desk { grid-area: desk; display: grid; align-content: start; gap: 0.7rem }
 .instruments { display: grid; grid-template-columns: 14rem minmax(0, 1fr); gap: 0.8rem 1.5rem }
@@ -31,4 +32,11 @@ header p { margin: 0.25rem 0 0; color: var(--faded); font-size: 0.92rem }
   h1 { font-size: 1.7rem }
   .case { align-self: center }
   .instruments { grid-template-columns: minmax(0, 1fr) }
+}
+
+/* On a phone, the jar stays in view while the controls scroll under it. */
+@media (max-width: 36rem) and (min-height: 40rem) {
+  :global(html) { scroll-padding-top: calc(67vw + 2.5rem) }
+  .case { position: sticky; top: 0; z-index: 1; width: calc(100% + 2rem); padding-bottom: 0.4rem; background: var(--night) }
+  .caption { padding-inline: 1rem }
 }

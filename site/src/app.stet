@@ -33,13 +33,7 @@ view Page() {
         "This one is invented, and cut open so that you can see how."
       </p>
     </header>
-    <div class="case">
-      <Stage/>
-      <p class="hint">
-        "Drag the jar to rock it"
-        <span class="wide-only">", or hold " <kbd>"←"</kbd> " or " <kbd>"→"</kbd></span>
-      </p>
-    </div>
+    <Case/>
     <div class="desk">
       <Rocker/>
       <div class="instruments"><Gauge/><Sonogram/></div>
@@ -50,6 +44,21 @@ view Page() {
       <Ledger/>
     </div>
   </main>
+}
+
+view Case() {
+  var is_cut_open = true
+
+  <div class="case">
+    <Stage is_cut_open={@is_cut_open}/>
+    <div class="caption">
+      <p>
+        "Drag the jar to rock it"
+        <span class="wide-only">", or hold " <kbd>"←"</kbd> " or " <kbd>"→"</kbd></span>
+      </p>
+      <label><input type="checkbox" role="switch" checked={edit @is_cut_open}/>"Cutaway"</label>
+    </div>
+  </div>
 }
 
 // A slider keeps its own arrows, and one that's held with another key is the browser's, as for

@@ -50,3 +50,28 @@ test "a flooded whistle is drawn full of water, and blows foam but no ripples" {
   expect tab.count(css(".whistles.flooded")) == 1 and tab.count(css(".singing, .ripple")) == 0
   expect tab.count(css(".foam")) > 0 and tab.count(css(".drop")) > 0
 }
+
+test "the parts are named while the jar is level and cut open" {
+  tab = open_tab("/")
+  expect tab.texts(css(".labels.shown text")) == ["Open spout", "Tube", "Whistle", "Trapped air"]
+  tab.type("Tilt", "10")
+  wait(500ms)
+  expect tab.count(css(".labels.shown")) == 0
+}
+
+test "the jar can be closed up, and still sings" {
+  tab = open_tab("/")
+  expect tab.count(css(".paintwork.shown")) == 0
+  tab.click("Cutaway")
+  expect tab.count(css(".paintwork.shown")) == 1 and tab.count(css(".labels.shown")) == 0
+  tab.key_down("right")
+  expect becomes_true(1s, () => tab.count(css(".ripple")) > 0)
+}
+
+test "the page fits a small phone, and a laptop shows all of it at once" {
+  tab = open_tab("/")
+  tab.resize(340, 700)
+  expect not tab.overflows_horizontally(css("html"))
+  tab.resize(1280, 800)
+  expect tab.bounding_box(css("main")).height <= 800.0
+}

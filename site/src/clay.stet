@@ -3,6 +3,7 @@ import ./shape { Bore, ball_radius, bird, spout, tube_y }
 import ./svg
 
 const wall = 7.0
+pub const outer_radius = ball_radius + wall
 
 const handle = "M 50 -104 C 26 -152 -38 -160 -86 -140"
 
@@ -16,9 +17,9 @@ pub view Body(bore: Bore) {
   <Face/>
 }
 
-view Silhouette(bore: Bore) {
+pub view Silhouette(bore: Bore) {
   for side, chamber in [spout, bird] key side {
-    <circle cx={chamber.centre.x} cy={chamber.centre.y} r={ball_radius + wall}/>
+    <circle cx={chamber.centre.x} cy={chamber.centre.y} r={outer_radius}/>
   }
   <rect x="-50" y={tube_y - F64(bore) / 2.0 - wall} width="100" height={F64(bore) + 2.0 * wall}/>
   <path d="M -22 -22 C -12 -12 -10 -6 -9 0 A 9 9 0 0 0 9 0 C 10 -6 12 -12 22 -22 Z"/>
@@ -47,7 +48,7 @@ view Plumage() {
   <path class="beak" d="M 146 -123 Q 162 -123 175 -118 Q 162 -109 143 -112 Z"/>
 }
 
-view Face() {
+pub view Face() {
   <circle class="eye" cx="138" cy="-143" r="6.5"/>
   <circle class="pupil" cx="139" cy="-143" r="3.2"/>
 }

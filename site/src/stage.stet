@@ -2,6 +2,8 @@
 import ./clay
 import ./cutaway { Cutaway }
 import ./exhibit
+import ./labels { Labels }
+import ./paintwork { Paintwork }
 import ./point { Point }
 import ./specks { basin_floor }
 import ./spray { Pour, Spray }
@@ -16,7 +18,7 @@ const pivot_drop = 222.0
 // The basin's water rises a millimetre for each of these.
 const microlitres_per_mm = 35_000.0
 
-pub view Stage() {
+pub view Stage(is_cut_open: Bool) {
   live jar = exhibit.jar
 
   <svg
@@ -38,7 +40,9 @@ pub view Stage() {
     <g id="jar" transform="rotate({svg.number(@jar.sway.tilt)})">
       <clay.Body bore={@jar.design.bore}/>
       <Cutaway jar={@jar} specks={exhibit.specks}/>
+      <Paintwork bore={@jar.design.bore} is_shown={not is_cut_open}/>
     </g>
+    <Labels is_shown={is_cut_open and @jar.sway.tilt.abs() < 1.0}/>
     <circle class="pin" r="4.5"/>
     <Basin spill={@jar.water.spill}/>
   </svg>
@@ -55,6 +59,13 @@ view Paints() {
       <stop offset="0" stop-color="#ffb866" stop-opacity="0.26"/>
       <stop offset="1" stop-color="#ffb866" stop-opacity="0.035"/>
     </radialGradient>
+    <radialGradient id="burnish" fx="0.36" fy="0.28">
+      <stop offset="0" stop-color="#fff3dc" stop-opacity="0.34"/>
+      <stop offset="0.45" stop-color="#7a2c10" stop-opacity="0.04"/>
+      <stop offset="0.9" stop-color="#2a0d03" stop-opacity="0.3"/>
+      <stop offset="1" stop-color="#2a0d03" stop-opacity="0.2"/>
+    </radialGradient>
+    <clipPath id="ball"><circle r={clay.outer_radius + 2.5}/></clipPath>
     <linearGradient id="pour" x2="0" y2="1">
       <stop offset="0" stop-color="#2fa5ad" stop-opacity="0"/>
       <stop offset="0.6" stop-color="#2fa5ad"/>
