@@ -23,6 +23,7 @@ task wake_speaker_at_gestures {
 view Page() {
   <main
     class="dark"
+    on.pointerup={leave_slider()}
     on.keydown={press_key(event)}
     on.keyup={if side_of(event.key) is some(side) { exhibit.release(side) }}
   >
@@ -65,12 +66,20 @@ view Case() {
 // Back.
 fn press_key(event: KeyEvent) {
   side = side_of(event.key) else return
-  if event.alt or event.ctrl or event.meta or is_on_slider() { return }
+  if event.alt or event.ctrl or event.meta or focused_slider() is not none { return }
   event.prevent_default()
   if not event.repeat { exhibit.press(side) }
 }
 
-fn is_on_slider() -> Bool { document.active_element?.matches("[type=range]") else false }
+// Someone who has just set a slider with the mouse expects the arrows to rock the jar again.
+fn leave_slider() {
+  if focused_slider() is some(slider) { slider.blur() }
+}
+
+fn focused_slider() -> HTMLElement? {
+  element = try document.active_element
+  if element.matches("[type=range]") { element.as<HTMLElement>() } else { none }
+}
 
 fn side_of(key: Str) -> Side? {
   match key {

@@ -75,3 +75,11 @@ test "the page fits a small phone, and a laptop shows all of it at once" {
   tab.resize(1280, 800)
   expect tab.bounding_box(css("main")).height <= 800.0
 }
+
+test "nothing that a visitor does at random breaks the page" {
+  set_time_limit(120s)
+  tab = open_tab("/")
+  tab.set_frame_rate(4)
+  tab.run_random_steps(60)
+  expect tab.is_visible("The Jar That Whistles")
+}

@@ -77,3 +77,25 @@ test "the jar rocks itself both ways, until it's stopped or someone takes it" {
   tab.press("left")
   expect tab.is_visible("Rock it for me") and settled_tilt(tab) == 0.0
 }
+
+test "the arrows rock the jar after a slider has been set with the mouse" {
+  tab = open_tab("/")
+  tab.point_at("Tube", 20.0, 8.0)
+  tab.pointer_down()
+  tab.pointer_up()
+  bore = tab.value("Tube")
+  tab.key_down("right")
+  expect settled_tilt(tab) == 35.0 and tab.value("Tube") == bore and bore != "19"
+}
+
+test "a drag takes the jar from the slider, and leaves it level" {
+  tab = open_tab("/")
+  tab.type("Tilt", "-10")
+  expect settled_tilt(tab) == -10.0
+  tab.point_at(stage, 100.0, -100.0)
+  tab.pointer_down()
+  tab.point_at(stage, 128.2, -59.8)
+  expect settled_tilt(tab) == 10.0
+  tab.pointer_up()
+  expect settled_tilt(tab) == 0.0 and tab.value("Tilt") == "0"
+}
