@@ -89,7 +89,7 @@ fn tick() -> Cue {
   @hand.tick(@jar.outflow)
   @jar.tick(@hand.aim())
   @specks.tick(@jar, before)
-  cue = synth.cue_for(@jar)
+  cue = synth.cue_for(@jar, before)
   listen_to(cue)
   cue
 }

@@ -14,7 +14,7 @@ fn calls_from(call: Call, tilt: F64) -> List<Call> {
   for _ in 0..10 * ticks_per_second {
     hand.tick(jar.outflow)
     jar.tick(hand.aim())
-    calls.append(listener.hear(synth.cue_for(jar)))
+    calls.append(listener.hear(synth.cue_for(jar, jar.water)))
   }
 
   calls

@@ -39,3 +39,11 @@ test "a muted jar plays nothing, and is heard again once it's unmuted" {
   tab.click("Unmute")
   expect cues_during(5s).any(is_note)
 }
+
+test "pouring water in splashes, and taking it out doesn't" {
+  tab = open_tab("/")
+  tab.type("Water", "350")
+  expect not cues_during(1s).any(cue => cue.is_splashing)
+  tab.type("Water", "450")
+  expect cues_during(1s).count(cue => cue.is_splashing) == 100
+}

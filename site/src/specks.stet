@@ -39,8 +39,7 @@ pub fn Specks.tick(edit self, jar: Jar, before: Water) {
   @ticks += 1
   @air_travel += F64(jar.outflow) / 700.0 * tick_seconds
   @stream_travel += F64(jar.stream) / shape.tube_area(jar.design.bore) / 3.0 * tick_seconds
-  is_pouring = jar.water.poured > before.poured
-    or jar.water.poured == before.poured and jar.water.spill < before.spill
+  is_pouring = jar.water.has_gained_on(before)
   @pouring = (@pouring + (if is_pouring { 0.2 } else { -0.025 })).clamp(0.0, 1.0)
 
   @move_loose()

@@ -2,6 +2,7 @@
 import ./air { tick_seconds }
 import ./jar { Jar }
 import ./noises { Band, Breath, Bubble, Note }
+import ./water { Water }
 import ./whistle { Cavity, Voice }
 
 // Cues arrive a frame's worth at a time. The synth hurries when it's more than `easy_backlog` cues
@@ -24,9 +25,11 @@ pub data Cue {
   cavity: Cavity = 1,
   stream: F64 = 0.0,
   starts_gulp: Bool = false,
+  is_splashing: Bool = false,
 }
 
-pub fn cue_for(jar: Jar) -> Cue {
+// `before` is the jar's water as it was a tick ago.
+pub fn cue_for(jar: Jar, before: Water) -> Cue {
   claim identical(result.voice, jar.voice()) and identical(result.second_voice, jar.second_voice())
 
   Cue {
@@ -35,6 +38,7 @@ pub fn cue_for(jar: Jar) -> Cue {
     cavity: jar.design.cavity,
     stream: F64(jar.stream) / 1000.0,
     starts_gulp: jar.gulper.gulp?.age == 0,
+    is_splashing: jar.water.has_gained_on(before) or jar.water.spill > before.spill,
   }
 }
 
@@ -86,6 +90,8 @@ fn Synth.start_bubbles(edit self) {
   if @cue.voice is :bubbling(strength) {
     @maybe_bubble(14.0 + 70.0 * strength, lowest: 550.0, level: 0.16 + 0.2 * strength)
   }
+
+  if @cue.is_splashing { @maybe_bubble(45.0, lowest: 1300.0, level: 0.07) }
 
   // Water that runs back gurgles in the open chamber. On its way to the bird, it's muffled.
   rush = (@cue.stream.abs() / 90.0).tanh()

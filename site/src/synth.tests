@@ -86,7 +86,7 @@ test "a rocked jar is neither faint nor harsh" {
   var synth = Synth(F64(sample_rate)), peak = 0.0
   for tick in 0..720 {
     jar.tick(if tick < 360 { 35.0 } else { -35.0 })
-    synth.add([cue_for(jar)])
+    synth.add([cue_for(jar, jar.water)])
     for sample in render(edit synth, 1) { peak = max(peak, sample.abs()) }
   }
 
@@ -96,4 +96,8 @@ test "a rocked jar is neither faint nor harsh" {
 test "two whistles are heard together, the second a shade sharp" {
   samples = sound_of(Cue { voice: :whistling(700.0, 1.0), second_voice: :whistling(1000.0, 1.0) })
   expect purity(samples, 700.0) > 0.5 and purity(samples, 1007.0) > 0.2
+}
+
+test "a splash is a quiet sound" {
+  expect 0.003 < volume(sound_of(Cue { is_splashing: true })) < 0.03
 }

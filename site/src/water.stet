@@ -78,6 +78,11 @@ fn gain(place: Place, from: Place, to: Place, amount: Int) -> Int {
   if place == to { amount } else if place == from { -amount } else { 0 }
 }
 
+// Whether water has come in at the spout since `before`, from the jug or back from the spill.
+pub fn Water.has_gained_on(self, before: Water) -> Bool {
+  @poured > before.poured or (@poured == before.poured and @spill < before.spill)
+}
+
 // The four places in whole millilitres, for a person to read.
 pub data Tally { spout: Int, tube: Int, bird: Int, spill: Int }
 
