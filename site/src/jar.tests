@@ -146,3 +146,10 @@ test "water doesn't pile up in the tube once the bird is full" {
   for aim in [18.0, 12.0, 30.0, 35.0] { _ = hold(edit jar, aim, 1) }
   expect jar.water.tally().bird == 700 and jar.water.tally().tube == 22
 }
+
+test "no jar goes on sounding once it has been held still for long enough" {
+  var jar = Jar(Design { fill: each(30, 260, 640, 1200), bore: each(12, 24), cavity: 14 })
+  aim = each(-35.0, 4.0, 35.0)
+  _ = hold(edit jar, aim, 80)
+  expect hold(edit jar, aim, 2).all(voice => voice is :silent)
+}
