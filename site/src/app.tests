@@ -23,7 +23,10 @@ test "a tilted jar's water is drawn in the lower chamber, with a level surface" 
 
   // Nearly all 450 ml is in the bird, where it stands about 10 mm above the centre.
   expect number_in(tab, "#bird .water", "y").is_near(-10.3, 0.7)
+
+  // No stream is left in the tube, but the bird's pool backs up into it.
   expect number_in(tab, "#tube .stream", "height") < 0.5
+  expect number_in(tab, "#tube g .water", "y") == number_in(tab, "#bird .water", "y")
 }
 
 test "a singing whistle glows and sends out ripples, which are gone once it stops" {

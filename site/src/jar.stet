@@ -26,7 +26,7 @@ const headroom = 15_000.0
 // The water that's poured in, in millilitres.
 pub type Fill = Int where 0 <= it <= 1200
 
-// The bird's head has room for a smaller whistle too. It stands in the same jet as the first, and
+// The bird's head has room for a small second whistle. It stands in the same jet as the first, and
 // is plugged if it's none.
 pub type SecondCavity = Int where 1 <= it <= 6
 
@@ -96,7 +96,9 @@ pub fn Jar.redesign(edit self, design: Design) {
 
 // Pours in or takes back one millilitre, to bring the water toward the design's fill.
 pub fn Jar.adjust_fill(edit self) {
-  claim (@water.poured - @design.fill).abs() <= (old @water.poured - @design.fill).abs()
+  spec lack = old @design.fill - old @water.poured
+  spec change = if lack < 0 { -1 } else if lack > 0 and (old self).has_room() { 1 } else { 0 }
+  claim @water.poured == old @water.poured + change
   claim @water.spill <= old @water.spill
 
   if @water.poured > @design.fill {

@@ -9,7 +9,7 @@ fn hold(edit jar: Jar, aim: F64, seconds: Int) -> List<Voice> {
   })
 }
 
-fn is_note(voice: Voice) -> Bool { voice is :whistling(_, _) }
+fn is_note(voice: Voice) -> Bool { voice.is_note() }
 
 test "a jar that's left alone stays silent" {
   var jar = Jar(Design { fill: each(0, 50, 300, 1200), bore: each(6, 24), cavity: 14 })

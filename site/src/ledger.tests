@@ -77,3 +77,29 @@ test "turning the water down takes the spill first" {
   wait(1s)
   expect figures(tab)[3..] == [spilled - 50, 1150]
 }
+
+test "pouring back stops when the basin is empty, so a second spill stays there" {
+  tab = spill_a_full_jar()
+  tab.click("Pour the spill back")
+  wait(3s)
+  tab.type("Tilt", "-35")
+  wait(8s)
+  tab.type("Tilt", "0")
+  wait(4s)
+  expect figures(tab)[3] > 100 and tab.is_enabled("Pour the spill back")
+}
+
+test "the bar is shared out as the figures are" {
+  set_time_limit(120s)
+  tab = open_tab("/")
+  tab.set_frame_rate(12)
+  tab.type("Tilt", "20")
+  wait(1s)
+  whole = tab.bounding_box(css(".bar")).width
+  for i, place in ["spout", "tube", "bird"] {
+    width = tab.bounding_box(css(".bar .in-{place}")).width
+    expect (450.0 * width / whole).is_near(F64(figures(tab)[i]), 1.0)
+  }
+
+  expect figures(tab)[2] > figures(tab)[0] + 50
+}

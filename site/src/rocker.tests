@@ -99,3 +99,10 @@ test "a drag takes the jar from the slider, and leaves it level" {
   tab.pointer_up()
   expect settled_tilt(tab) == 0.0 and tab.value("Tilt") == "0"
 }
+
+test "an arrow with Alt is left to the browser" {
+  tab = open_tab("/")
+  tab.key_down("alt")
+  tab.key_down("right")
+  expect settled_tilt(tab) == 0.0
+}

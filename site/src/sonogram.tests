@@ -4,9 +4,10 @@ import ./speaker { Speaker }
 
 with test_tabs, Speaker = QuietSpeaker {}
 
-// The top and the bottom of each bar of one ink, on the second sheet.
-fn bars(tab: BrowserTab, ink: Str) -> List<(F64, F64)> {
-  path = tab.attribute(css("#roll > g:nth-of-type(2) .{ink}"), "d") else panic("there's no trace")
+// The top and the bottom of each bar of one ink, on one sheet.
+fn bars(tab: BrowserTab, ink: Str, sheet: Int = 2) -> List<(F64, F64)> {
+  path =
+    tab.attribute(css("#roll > g:nth-of-type({sheet}) .{ink}"), "d") else panic("there's no trace")
   path.split('M').list()[1..].map(text => {
     numbers = text.replace("V", " ").words().list().filter_map(word => word.to_float())
     (numbers[1], numbers[2])
@@ -43,4 +44,23 @@ test "a drawn breath hangs below the line for air, with no note above it" {
   breath = bars(tab, "air")
   expect breath.size == 80 and breath.all(((top, bottom)) => top == 91.0 and bottom > 95.0)
   expect bars(tab, "first").is_empty()
+}
+
+test "a flooded whistle is traced as dots, with no note" {
+  tab = play("Bubbles")
+  dots = bars(tab, "bubbles", sheet: 3)
+  expect dots.size == 20 and dots.all(((top, bottom)) => top == bottom)
+  expect bars(tab, "first", sheet: 3).is_empty()
+}
+
+test "the paper rolls to the left at 80 units a second" {
+  tab = play("Long sigh")
+  start = rolled(tab)
+  wait(1s)
+  expect start < 0 and rolled(tab) == start - 80
+}
+
+fn rolled(tab: BrowserTab) -> Int {
+  transform = tab.attribute(css("#roll"), "transform") else panic("the roll has no transform")
+  transform.replace("translate(", "").replace(")", "").to_int() else panic("it isn't a translation")
 }

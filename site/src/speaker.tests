@@ -47,3 +47,13 @@ test "pouring water in splashes, and taking it out doesn't" {
   tab.type("Water", "450")
   expect cues_during(1s).count(cue => cue.is_splashing) == 100
 }
+
+test "a hidden tab picks up where it left off, and doesn't race to catch up" {
+  tab = open_tab("/")
+  tab.click("Rock it for me")
+  wait(500ms)
+  tab.hide()
+  expect cues_during(30s).is_empty()
+  tab.show()
+  expect 24 <= cues_during(100ms).size <= 48
+}

@@ -40,3 +40,11 @@ test "the second whistle is drawn and heard only while it's unplugged" {
   expect tab.count(css("#second-whistle")) == 0
   expect cues_during(6s).all(cue => cue.second_voice is :silent)
 }
+
+test "only the whistle that's singing glows" {
+  tab = open_tab("/")
+  tab.click(css("li strong", text: "Long sigh"))
+  tab.type("Second whistle", "1")
+  wait(1s)
+  expect tab.count(css("#whistle.singing")) == 1 and tab.count(css("#second-whistle.singing")) == 0
+}
