@@ -54,6 +54,10 @@ test "a hidden tab picks up where it left off, and doesn't race to catch up" {
   wait(500ms)
   tab.hide()
   expect cues_during(30s).is_empty()
+  before = Speaker.play.calls.size
   tab.show()
-  expect 24 <= cues_during(100ms).size <= 48
+  wait(100ms)
+
+  // The gap counts as a tenth of a second, and then another tenth has passed.
+  expect 40 <= Speaker.play.calls[before..].sum(call => call.args.cues.size) <= 52
 }
