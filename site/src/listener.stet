@@ -75,7 +75,12 @@ fn Note.follow(edit self, pitch: F64) {
 fn Listener.follow_phrase(edit self, cue: Cue) {
   is_bubbling = cue.voice is :bubbling(_)
   if cue.voice.is_note() and cue.second_voice.is_note() { @phrase.duet_ticks += 1 }
-  if is_bubbling { @phrase.bubble_ticks += 1 }
+
+  // A whistle that splutters as it floods isn't chirping, so its notes don't add up.
+  if is_bubbling {
+    @phrase = Phrase { ..@phrase, notes: 0, bubble_ticks: @phrase.bubble_ticks + 1 }
+  }
+
   @phrase.quiet_ticks = if @note is none and not is_bubbling { @phrase.quiet_ticks + 1 } else { 0 }
   if @phrase.quiet_ticks > pause_ticks { @phrase = Phrase {} }
 }

@@ -46,3 +46,7 @@ test "a splutter isn't yet bubbles" {
   expect calls_in(held(:bubbling(0.5), 60)) == []
   expect calls_in(held(:bubbling(0.5), 200)) == [:bubbles]
 }
+
+test "notes that are broken up by a flood aren't chirps" {
+  expect calls_in(repeated(note(900.0, 20) + held(:bubbling(0.5), 20), 8)) == [:bubbles]
+}
