@@ -27,11 +27,15 @@ header p { margin: 0.25rem 0 0; color: var(--faded); font-size: 0.92rem }
 .instruments { display: grid; grid-template-columns: 14rem minmax(0, 1fr); gap: 0.8rem 1.5rem }
 .panel { grid-area: panel; display: grid; align-content: start; gap: 1.25rem; padding-top: 0.5rem }
 
+@media (max-width: 68rem) {
+  main { grid-template-columns: minmax(0, 1fr) 20.5rem; column-gap: 1.5rem; padding-inline: 1.25rem }
+  .instruments { grid-template-columns: minmax(0, 1fr) }
+}
+
 @media (max-width: 56rem) {
   main { display: flex; flex-direction: column; gap: 0.8rem; padding: 1rem }
   h1 { font-size: 1.7rem }
   .case { align-self: center }
-  .instruments { grid-template-columns: minmax(0, 1fr) }
 }
 
 /* On a phone, the jar stays in view while the controls scroll under it. */

@@ -30,6 +30,8 @@ pub view Gauge() {
     <p class="condition">
       if @jar.is_flooded() {
         "Flooded, so it can only bubble."
+      } else if @jar.water.poured == 0 {
+        "The jar is dry, so add some water."
       } else {
         "It sings at {whistle.least_flow(@jar.design.largest_cavity()) / 1000} ml a second or more."
       }

@@ -40,3 +40,10 @@ test "the gauge says when the whistle is flooded, and when it has drained" {
   tab.type("Tilt", "0")
   expect becomes_true(2s, () => tab.is_visible("It sings at 50 ml a second or more."))
 }
+
+test "the gauge says why an empty jar won't sing" {
+  tab = open_tab("/")
+  tab.type("Water", "0")
+  wait(2s)
+  expect tab.texts(css(".condition")) == ["The jar is dry, so add some water."]
+}
