@@ -24,6 +24,8 @@ needs https or localhost.
 
 - The two chambers, the tube and the spill add up to exactly what has been poured in, and none of
   them is ever negative.
+- Neither chamber holds more than fits, even while it spills. That's 716.702 ml for the spout's, and
+  699.737 ml for the bird's.
 - Rocking never changes what has been poured in, and never moves spilled water back into the jar.
 - The four rounded figures add up to that total too, and each is within a millilitre of the truth.
 

@@ -10,6 +10,9 @@ import ./whistle { Cavity, Voice }
 
 const bird_capacity = shape.bird.capacity().to_int_clamped(0)
 
+// The spout's lip is above the rest of its chamber at any tilt, so it spills only when it's full.
+const spout_capacity = shape.spout.capacity().to_int_clamped(0)
+
 // How easily air passes the whistle when it's clear, and when it's under water.
 const clear_ease = 13_000.0
 const flooded_ease = 4500.0
@@ -17,11 +20,11 @@ const flooded_ease = 4500.0
 // Microlitres a second that dribble from the beak, when the whistle is a millimetre under water.
 const dribble_ease = 2500.0
 
-// Water that's over the spout's brim, or out of place in the tube, evens out by this share a tick.
+// Water that's out of place in the tube evens out by this share a tick.
 const evening_out = 0.06
 
 // The jug stops this many microlitres short of the spout's brim, which leaves room for a slosh.
-const headroom = 15_000.0
+const headroom = 15_000
 
 // The water that's poured in, in millilitres.
 pub type Fill = Int where 0 <= it <= 1200
@@ -46,8 +49,13 @@ pub type Jar {
   air: Int,
   speed: F64 = 0.0,
 }
-  // The bird never holds more water than fits, and never breathes out air that it doesn't have.
-  claim @water.bird <= bird_capacity and @air >= 0
+  // Neither chamber ever holds more water than fits.
+  claim @water.spout <= spout_capacity and @water.bird <= bird_capacity
+  // The bird never breathes out air that it doesn't have.
+  claim @air >= 0
+
+// A ball holds 696,910 microlitres. The spout's neck adds 19,792, and the bird's adds 2,827.
+claim spout_capacity == 716_702 and bird_capacity == 699_737
 
 // A level jar, whose water has settled.
 pub fn Jar.new(design: Design) -> Jar {
@@ -82,7 +90,7 @@ pub fn Jar.tick(edit self, aim: F64) {
   ends = @ends()
   @run_stream(ends)
   @even_out_tube(ends)
-  @overflow(ends)
+  @dribble(ends)
   @gulper.tick(ends, @speed)
   @breathe(ends.air_gap() + @gulper.ease(ends.bore))
 }
@@ -115,9 +123,7 @@ pub fn Jar.return_spill(edit self) {
   if @has_room() { @shift(:spill, :spout, water.microlitres_per_ml) }
 }
 
-fn Jar.has_room(self) -> Bool {
-  F64(@water.spout) + headroom < shape.spout.brim(@sway.slant())
-}
+fn Jar.has_room(self) -> Bool { @water.spout + headroom <= spout_capacity }
 
 // The voices aren't stored, so they can't lag behind the air or the water.
 pub fn Jar.voice(self) -> Voice {
@@ -173,18 +179,19 @@ fn Jar.even_out_tube(edit self, ends: Ends) {
   @shift(:tube, if ends.tilt > 0.0 { :bird } else { :spout }, -lack)
 }
 
-fn Jar.overflow(edit self, ends: Ends) {
-  over_brim = F64(@water.spout) - shape.spout.brim(@sway.slant())
-  @shift(:spout, :spill, whole(over_brim * evening_out))
+fn Jar.dribble(edit self, ends: Ends) {
   over_whistle = max(ends.bird.depth_at(shape.bird.neck_end()), 0.0)
   @shift(:bird, :spill, whole(dribble_ease * over_whistle.sqrt() * tick_seconds))
 }
 
-// Moves as much of `wanted` as there is, and as there's room for. A negative amount moves nothing.
+// Moves as much of `wanted` as there is. A full bird takes no more, and a full spout runs over. A
+// negative amount moves nothing.
 fn Jar.shift(edit self, from: Place, to: Place, wanted: Int) {
   require from != to
+  claim if to != :spill and @water.spill > old @water.spill { @water.spout == spout_capacity }
 
   _ = @water.move(from, to, if to == :bird { min(wanted, @space()) } else { wanted })
+  _ = @water.move(:spout, :spill, @water.spout - spout_capacity)
 }
 
 fn Jar.breathe(edit self, tube_ease: F64) {

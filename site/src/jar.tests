@@ -153,3 +153,17 @@ test "no jar goes on sounding once it has been held still for long enough" {
   _ = hold(edit jar, aim, 80)
   expect hold(edit jar, aim, 2).all(voice => voice is :silent)
 }
+
+test "the spout spills only once it's full, and never holds more than fits" {
+  var jar = Jar(Design { ..brimming, bore: each(12, 24) })
+  for _ in 0..4 * ticks_per_second {
+    spilled = jar.water.spill
+    jar.tick(-35.0)
+
+    // The ball holds 696,910 microlitres, and its neck holds 19,792.
+    expect jar.water.spout <= 716_702
+    if jar.water.spill > spilled { expect jar.water.spout == 716_702 }
+  }
+
+  expect jar.water.spill > 50_000
+}

@@ -31,3 +31,8 @@ test "tilting lifts the lower chamber's mouth out of its water" {
   expect bird.pool(250_000, 0.0).cover(20) == 1.0
   expect bird.pool(250_000, 35.0).cover(20) < 0.5
 }
+
+test "no tilt or slosh dips the spout's lip below the rest of its chamber" {
+  slant = each(-1.0, 0.0, 1.0) * (greatest_tilt + 10.0)
+  expect spout.brim(slant).is_near(spout.capacity(), 0.001)
+}
