@@ -171,12 +171,15 @@ fn Jar.run_stream(edit self, ends: Ends) {
   if @space() == 0 { @speed = min(@speed, 0.0) }
 }
 
-// The tube fills from the end that's better covered, and drains to the end that's lower.
+// The tube fills from the end that's better covered, and drains to the end that's lower. What a
+// full bird has no room for backs up into the spout.
 fn Jar.even_out_tube(edit self, ends: Ends) {
   lack = whole((ends.holding() - F64(@water.tube)) * evening_out)
   is_fed_by_bird = ends.bird.cover(ends.bore) > ends.spout.cover(ends.bore)
   @shift(if is_fed_by_bird { :bird } else { :spout }, :tube, lack)
-  @shift(:tube, if ends.tilt > 0.0 { :bird } else { :spout }, -lack)
+  to_bird = if ends.tilt > 0.0 { min(-lack, @space()) } else { 0 }
+  @shift(:tube, :bird, to_bird)
+  @shift(:tube, :spout, -lack - to_bird)
 }
 
 fn Jar.dribble(edit self, ends: Ends) {

@@ -67,7 +67,7 @@ test "no shaking makes the model fly apart" (design: Design, aims: [i8; 3]) {
     _ = hold(edit jar, F64(aim), 1)
     expect jar.sway.tilt.abs() <= 35.01 and jar.speed.abs() < 3000.0
     expect jar.outflow.abs() < 400_000
-    expect F64(jar.water.tube) < shape.tube_capacity(design.bore) + 3000.0
+    expect F64(jar.water.tube) < shape.tube_capacity(design.bore) + 1.0
   }
 }
 
@@ -123,6 +123,17 @@ test "a tube that's narrowed gives up the water that no longer fits" {
   jar.redesign(Design { ..jar.design, bore: 6 })
   _ = hold(edit jar, 0.0, 1)
   expect jar.water.tally().tube == 2
+}
+
+test "a narrowed tube drains even if the bird is too full to take its water" {
+  var jar = Jar(Design { ..brimming, bore: 24 })
+  _ = hold(edit jar, 20.0, 2)
+  expect jar.water.tally().bird == 700 and jar.water.tube > 31_000
+  jar.redesign(Design { ..jar.design, bore: 6 })
+  _ = hold(edit jar, 20.0, 1)
+
+  // It has room for 1,979 microlitres.
+  expect jar.water.tube < 2000
 }
 
 test "a smaller second whistle joins in only while the air is fastest" {
