@@ -39,10 +39,12 @@ bubbles.** These are proved, for both whistles:
   or faster. That threshold is between 20 and 80 ml a second for every cavity.
 - Air counts as leaving only if the bird's air was squeezed, and lost at least that much in that step.
 - A flooded whistle's voice is bubbling, or else silence.
+- It's flooded exactly when the bird's water fills the room below it, to the microlitre, allowing for
+  the tilt and the slosh. A full bird's whistle is always flooded.
 - The cue that's made for the synthesizer carries those same voices.
 
-**The rest is only tested.** That includes how fast the water runs, when it spills, and whether it
-has reached the whistle, which is what "flooded" means. It also includes turning a voice into
+**The rest is only tested.** That includes how fast the water runs, when it spills, and how much
+room there is below the whistle, which is compared with a separate formula. It also includes turning a voice into
 samples, where a note fades within a thirtieth of a second of its end. If the page stalls, the last
 sound is held for a tenth of a second. The naming of calls, the controls and what the page draws are
 tested too, and test/listen.py checks that a note reaches a real browser's audio output. The sound

@@ -146,7 +146,16 @@ spec fn Jar.can_sound(self, cavity: Cavity) -> Bool {
 }
 
 // Whether the water in the bird has reached the whistle.
-pub fn Jar.is_flooded(self) -> Bool { F64(@water.bird) >= shape.bird.brim(@sway.slant()) }
+pub fn Jar.is_flooded(self) -> Bool {
+  // That's when there's no whole microlitre of room left below it, under the sloshing surface.
+  spec room_below = shape.bird.brim(@sway.tilt - @sway.slosh).to_int_clamped(0, bird_capacity)
+  claim result == (@water.bird >= room_below)
+
+  // However the jar leans, a bird that's full of water can't have a clear whistle.
+  claim if @water.bird == bird_capacity { result }
+
+  @water.bird >= shape.bird.brim(@sway.slant()).to_int_clamped(0, bird_capacity)
+}
 
 pub fn Jar.ends(self) -> Ends {
   Ends {

@@ -1,3 +1,5 @@
+import math { pi }
+
 const narrow = Design { fill: 600, bore: 10, cavity: 12 }
 const brimming = Design { fill: 1200, bore: 16, cavity: 6 }
 
@@ -177,4 +179,64 @@ test "the spout spills only once it's full, and never holds more than fits" {
   }
 
   expect jar.water.spill > 50_000
+}
+
+// The water that it takes to reach the whistle, worked out without the help of shape.stet. The
+// whistle is 80 mm from the ball's centre and 32° from its top, so the water has to fill the neck,
+// and all of the ball but the cap that's higher than that.
+fn water_to_reach_whistle(sway: Sway) -> F64 {
+  whistle_height = 80.0 * (32.0 + sway.tilt - sway.slosh).to_radians().cos()
+  cap_height = max(55.0 - whistle_height, 0.0)
+  699_737.4 - pi * cap_height.powi(2) * (3.0 * 55.0 - cap_height) / 3.0
+}
+
+test "the whistle floods within 2 microlitres of where the water reaches it" {
+  sway = Sway { tilt: each(-35.0, 0.0, 14.0, 20.0, 35.0), slosh: each(-10.0, 0.0, 3.0, 10.0) }
+  needed = water_to_reach_whistle(sway).to_int_clamped()
+  for (in_bird, is_under) in [(0, false), (needed - 2, false), (min(needed + 2, 699_737), true)] {
+    var water = Water()
+    water.pour(700)
+    _ = water.move(:spout, :bird, in_bird)
+    jar = Jar {
+      design: Design { ..narrow, second_cavity: 4 },
+      water,
+      sway,
+      outflow: 90_000,
+      air: 0,
+    }
+
+    expect jar.is_flooded() == is_under
+    for voice in [jar.voice(), jar.second_voice()] {
+      expect if is_under { voice is :bubbling(_) } else { voice is :whistling(_, _) }
+    }
+  }
+}
+
+// Rounding once left a full bird a fraction of a microlitre short of flooding, until it leaned far
+// enough to dip the whistle below the top of its ball, at 14.6°.
+test "a bird that's full to the top doesn't sing when its water sloshes upright" {
+  var jar = Jar(Design { fill: 1200, bore: 18, cavity: 14 }), times_blown = 0
+  for tick in 0..3 * ticks_per_second {
+    jar.tick(if tick / 120 % 2 == 0 { 20.0 } else { 12.0 })
+    if jar.space() == 0 and jar.sway.slant() < 14.6 and jar.outflow >= 3000 {
+      expect jar.voice() is :bubbling(_)
+      times_blown += 1
+    }
+  }
+
+  expect times_blown > 0
+}
+
+test "as a jar sloshes in and out of flood, its whistle follows the water's surface" {
+  var jar = Jar(Design { fill: each(900, 1200), bore: 20, cavity: 14 })
+  var floodings = 0
+  for tick in 0..10 * ticks_per_second {
+    was_flooded = jar.is_flooded()
+    jar.tick(if tick / 54 % 2 == 0 { 35.0 } else { 15.0 })
+    if jar.is_flooded() and not was_flooded { floodings += 1 }
+    depth = jar.ends().bird.depth_at(shape.bird.neck_end())
+    expect if jar.is_flooded() { depth > -0.02 } else { depth < 0.0 }
+  }
+
+  expect floodings >= 4
 }
