@@ -41,7 +41,8 @@ bubbles.** These are proved, for both whistles:
 - A flooded whistle's voice is bubbling, or else silence.
 - It's flooded exactly when the bird's water fills the room below it, to the microlitre, allowing for
   the tilt and the slosh. A full bird's whistle is always flooded.
-- The cue that's made for the synthesizer carries those same voices.
+- Each frame hands the speaker those same voices, one cue for each step of the jar and in order, or
+  else silence. No other handler or task can hand it anything.
 
 **The rest is only tested.** That includes how fast the water runs, when it spills, and how much
 room there is below the whistle, which is compared with a separate formula. It also includes turning a voice into

@@ -13,6 +13,9 @@ import ./workshop { Workshop }
 
 with Speaker = WebAudio {}
 
+// No handler or task can play anything but the jar's own frames.
+claim never uses Speaker.play except [exhibit.play_frame]
+
 task wake_speaker_at_gestures {
   loop {
     await Window.wait_for(["pointerdown", "pointerup", "click", "keydown"])

@@ -68,28 +68,56 @@ task run {
     now = await Window.next_frame()
     seconds_owed += min((now - last_frame) / 1000.0, longest_frame_seconds)
     last_frame = now
-    var cues = List<Cue>()
-    while seconds_owed >= tick_seconds {
-      seconds_owed -= tick_seconds
-      cues.push(tick())
-    }
-
-    Speaker.play(if @is_muted { [Cue {}] } else { cues })
+    ticks = (seconds_owed / tick_seconds).to_int_clamped(0)
+    seconds_owed -= F64(ticks) * tick_seconds
+    play_frame(ticks, @is_muted)
   }
 }
 
-fn tick() -> Cue {
-  before = @jar.water
-  @jar.adjust_fill()
-  if @is_returning_spill {
-    @jar.return_spill()
-    @is_returning_spill = @jar.water.spill > 0
+fn play_frame(ticks: Size, is_silent: Bool) {
+  // The speaker gets the cues of this frame's ticks, all of them and in order, or else silence.
+  claim Speaker.play.calls.size == 1 and tick.calls.size == ticks
+  claim before Speaker.play(played) {
+    if is_silent {
+      identical(played, [Cue {}])
+    } else {
+      played.size == tick.calls.size
+        and every i, call in tick.calls { identical(call.result, some(played[i])) }
+    }
   }
 
-  @hand.tick(@jar.outflow)
-  @jar.tick(@hand.aim())
-  @specks.tick(@jar, before)
-  cue = synth.cue_for(@jar, before)
+  var cues = List<Cue>()
+  for _ in 0..ticks {
+    invariant cues.size == tick.calls.size
+    invariant every i, call in tick.calls { identical(call.result, some(cues[i])) }
+
+    cues.push(tick())
+  }
+
+  Speaker.play(if is_silent { [Cue {}] } else { cues })
+}
+
+fn tick() -> Cue {
+  // The cue has the voices of the jar as this tick leaves it.
+  claim Jar.tick.calls.size == 1
+  claim every Jar.tick(moved, _) returned _ {
+    identical(result.voice, moved.voice()) and identical(result.second_voice, moved.second_voice())
+  }
+
+  // A proof can't follow a var from one line to the next, so this works on a copy.
+  var next = @jar
+  before = next.water
+  next.adjust_fill()
+  if @is_returning_spill {
+    next.return_spill()
+    @is_returning_spill = next.water.spill > 0
+  }
+
+  @hand.tick(next.outflow)
+  next.tick(@hand.aim())
+  @jar = next
+  @specks.tick(next, before)
+  cue = synth.cue_for(next, before)
   listen_to(cue)
   cue
 }

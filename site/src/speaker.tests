@@ -1,4 +1,4 @@
-import test_tabs { open_tab, wait }
+import test_tabs { becomes_true, css, open_tab, wait }
 import ./page { QuietSpeaker, cues_during }
 
 with test_tabs, Speaker = QuietSpeaker {}
@@ -29,6 +29,20 @@ test "tipping toward the bird plays notes, and tipping back plays a breath and a
   back = cues_during(2s)
   expect not back.any(is_note) and back.any(cue => cue.voice is :inhaling(_))
   expect back.any(cue => cue.stream < -50.0 and cue.starts_gulp)
+}
+
+test "both whistles play notes until they're shown flooded, and then only bubbles" {
+  tab = open_tab("/")
+  tab.click(css("li strong", text: "Bubbles"))
+  tab.type("Second whistle", "6")
+  expect cues_during(500ms).any(cue => is_note(cue) and cue.second_voice is :whistling(_, _))
+  expect becomes_true(3s, () => tab.count(css(".whistles.flooded")) == 1)
+
+  // The water may slosh clear again at first.
+  wait(500ms)
+  flooded = cues_during(1s)
+  expect tab.count(css(".whistles.flooded")) == 1 and flooded.size > 200
+  expect flooded.all(cue => cue.voice is :bubbling(_) and cue.second_voice is :bubbling(_))
 }
 
 test "a muted jar plays nothing, and is heard again once it's unmuted" {

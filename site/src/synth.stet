@@ -32,6 +32,11 @@ pub data Cue {
 pub fn cue_for(jar: Jar, before: Water) -> Cue {
   claim identical(result.voice, jar.voice()) and identical(result.second_voice, jar.second_voice())
 
+  // Nobody hears a note from under water, or from air that's still, drawn in or only a trickle.
+  claim if jar.is_flooded() or jar.outflow < 20_000 {
+    result.voice is not :whistling(_, _) and result.second_voice is not :whistling(_, _)
+  }
+
   Cue {
     voice: jar.voice(),
     second_voice: jar.second_voice(),
