@@ -14,24 +14,39 @@ import tempfile
 import threading
 import time
 
-# Puts an analyser beside whatever the page connects to its loudspeaker.
+# Puts two analysers beside whatever the page connects to its loudspeaker. The slow one takes in a
+# third of a second at once, so a held note stands out in it, and a bubble doesn't.
 EAVESDROP = """
 const connect = AudioNode.prototype.connect
 AudioNode.prototype.connect = function (target) {
   if (target instanceof AudioDestinationNode) {
     window.ear = new AnalyserNode(this.context, { smoothingTimeConstant: 0 })
+    window.slowEar = new AnalyserNode(this.context, { smoothingTimeConstant: 0, fftSize: 16384 })
     connect.call(this, window.ear)
+    connect.call(this, window.slowEar)
   }
   return connect.call(this, target)
 }
-window.loudest = () => {
-  if (!window.ear) return null
+window.loudest = (ear = window.ear) => {
+  if (!ear) return null
   const levels = new Float32Array(ear.frequencyBinCount)
   ear.getFloatFrequencyData(levels)
   const peak = Math.max(...levels)
   const hertz = levels.indexOf(peak) * ear.context.sampleRate / ear.fftSize
   return { hertz, decibels: Math.max(peak, -200) }
 }
+"""
+
+# Notes what's heard once the whistle has been shown flooded for long enough that its last note has
+# left the slow analyser. It goes by the audio's own clock, in case the machine is busy.
+WATCH_FLOOD = """
+window.underWater = []
+let lastClear = ear.context.currentTime
+setInterval(() => {
+  const now = ear.context.currentTime
+  if (!document.querySelector('.whistles.flooded')) lastClear = now
+  if (now - lastClear > 0.9) underWater.push(loudest(slowEar).decibels)
+}, 50)
 """
 
 
@@ -81,7 +96,8 @@ class Tab:
         print(f"ok: {what}")
 
     def click(self, label):
-        button = f"[...document.querySelectorAll('button')].find(b => b.innerText == '{label}')"
+        buttons = "[...document.querySelectorAll('button')]"
+        button = f"{buttons}.find(b => b.innerText.startsWith('{label}'))"
         self.wait_for(f"the button {label}", f"!!{button}")
         self.evaluate(f"{button}.click()")
 
@@ -110,8 +126,21 @@ def listen(tab):
 
     # The opening jar has a 3 ml cavity, which sings between 1,100 and 1,610 Hz.
     tab.wait_for("a note", "(s => s?.decibels > -35 && s.hertz > 1100 && s.hertz < 1610)(loudest())")
+    listen_to_flood(tab)
     tab.click("Mute")
     tab.wait_for("silence", "loudest().decibels < -120")
+
+
+def listen_to_flood(tab):
+    tab.evaluate(WATCH_FLOOD)
+    tab.click("Bubbles")
+    tab.wait_for("bubbles", "underWater.filter(decibels => decibels > -70).length >= 20")
+    loudest = tab.evaluate("Math.max(...underWater)")
+
+    # Bubbles reach about -46 dB, and a note at half its loudness reaches -32.
+    if loudest > -39:
+        sys.exit(f"a flooded whistle held a note, at {loudest:.0f} dB")
+    print(f"ok: no note under water, where the loudest pitch was at {loudest:.0f} dB")
 
 
 def main():
