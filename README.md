@@ -43,6 +43,8 @@ bubbles.** These are proved, for both whistles:
   the tilt and the slosh. A full bird's whistle is always flooded.
 - Each frame hands the speaker those same voices, one cue for each step of the jar and in order, or
   else silence. No other handler or task can hand it anything.
+- The synthesizer takes its cues in order, and sings one note for each voice that's whistling and
+  none for any other. A note that isn't sung only fades.
 
 **The rest is only tested.** That includes how fast the water runs, when it spills, and how much
 room there is below the whistle, which is compared with a separate formula. It also includes turning a voice into

@@ -15,7 +15,13 @@ pub fn Note.sing(edit self, pitch: F64, level: F64, step: F64) -> F64 {
   @fade_to(level, step)
 }
 
-pub fn Note.rest(edit self, step: F64) -> F64 { @fade_to(0.0, step) }
+pub fn Note.rest(edit self, step: F64) -> F64 {
+  // A note that isn't sung only fades, and once it has faded it adds nothing at all.
+  claim if 0.0 <= old @level <= 1.0 and 0.0 <= step <= 0.001 { @level <= old @level }
+  claim if @level < 0.00001 { result == 0.0 }
+
+  @fade_to(0.0, step)
+}
 
 fn Note.fade_to(edit self, level: F64, step: F64) -> F64 {
   @level += (level - @level) * step / note_lag

@@ -63,11 +63,27 @@ pub type Synth {
 pub fn Synth.new(sample_rate: F64) -> Synth { Synth { step: 1.0 / sample_rate } }
 
 pub fn Synth.add(edit self, cues: [Cue]) {
-  for cue in cues { @waiting.push_back(cue) }
-  while @waiting.size > longest_backlog { @waiting.pop_front() }
+  // Cues wait in order and unchanged. Only the latest 48 are kept, which is a fifth of a second.
+  spec all = old @waiting.items() + cues
+  claim identical(@waiting.items(), all[max(all.size - 48, 0)..])
+
+  for done, cue in cues {
+    invariant identical(@waiting.items(), old @waiting.items() + cues[..done])
+
+    @waiting.push_back(cue)
+  }
+
+  while @waiting.size > longest_backlog {
+    invariant min(all.size, 48) <= @waiting.size <= all.size
+    invariant identical(@waiting.items(), all[all.size - @waiting.size..])
+
+    @waiting.pop_front()
+  }
 }
 
 pub fn Synth.fill(edit self, edit samples: [F32]) {
+  claim never uses Note.sing except [Synth.next_sample]
+
   for edit sample in samples {
     if @seconds_left <= 0.0 { @begin_tick() }
     @seconds_left -= @step
@@ -78,6 +94,19 @@ pub fn Synth.fill(edit self, edit samples: [F32]) {
 }
 
 fn Synth.begin_tick(edit self) {
+  // The oldest cue plays next. If there's none, the last one's voices go on for a tenth of a
+  // second.
+  spec waited = old @waiting.items()
+  claim if not waited.is_empty() {
+    identical(@cue, waited[0]) and identical(@waiting.items(), waited[1..]) and @ticks_held == 0
+  } else {
+    @ticks_held == old @ticks_held + 1
+      and identical(
+        @cue,
+        if @ticks_held > 24 { Cue {} } else { Cue { ..old @cue, starts_gulp: false } },
+      )
+  }
+
   @seconds_left += if @waiting.size > easy_backlog { 0.85 * tick_seconds } else { tick_seconds }
   if @waiting.pop_front() is some(cue) {
     @cue = cue
@@ -121,6 +150,15 @@ fn Synth.maybe_bubble(edit self, rate: F64, lowest: F64, level: F64) {
 }
 
 fn Synth.next_sample(edit self) -> F64 {
+  // One note is sung for each voice that's whistling, at its pitch, and none for any other voice.
+  spec voices = [old @cue.voice, old @cue.second_voice]
+  claim Note.sing.calls.size == voices.count(voice => voice is :whistling(_, _))
+  claim before Note.sing(_, sung, _, _) {
+    any voice in voices { voice is :whistling(pitch, _) and identical(pitch, sung) }
+  }
+
+  claim identical(@cue, old @cue)
+
   noise = 2.0 * @random() - 1.0
   var sum = 0.3 * play_note(edit @note, @cue.voice, @step)
   sum += 0.2 * play_note(edit @second_note, @cue.second_voice, @step * second_sharpness)

@@ -40,6 +40,29 @@ fn purity(samples: [F64], pitch: F64) -> F64 {
   2.0 * (sines.hypot(cosines) / F64(samples.size) / volume(samples)).powi(2)
 }
 
+// The volume of whatever tone is held all through a sound, at any pitch from 200 Hz up. A tone
+// matches itself a quarter of a second later, give or take a cycle. Breaths and bubbles don't.
+fn held_tone(samples: [F64]) -> F64 {
+  var best = 0.0
+  for lag in sample_rate / 4..sample_rate / 4 + sample_rate / 200 {
+    var sum = 0.0
+    for i in lag..samples.size { sum += samples[i] * samples[i - lag] }
+    best = max(best, sum / F64(samples.size - lag))
+  }
+
+  best.sqrt()
+}
+
+fn long_sound_of(cue: Cue) -> List<F64> {
+  var synth = Synth(F64(sample_rate)), samples = List<F64>()
+  for _ in 0..4 { samples.append(play(edit synth, cue)) }
+  samples
+}
+
+fn voices_without_a_note(strength: F64) -> List<Voice> {
+  [:silent, :inhaling(strength), :hissing(strength), :bubbling(strength)]
+}
+
 test "a still jar makes no sound at all" { expect volume(sound_of(Cue {})) == 0.0 }
 
 test "a whistle is heard as a tone at its pitch" {
@@ -53,6 +76,39 @@ test "breaths and bubbles can be heard, but have no tone near the whistle's" {
   samples = sound_of(Cue { voice, cavity: 4 })
   expect 0.01 < volume(samples) < 0.1
   for pitch in 950..1400 by 25 { expect purity(samples, F64(pitch)) < 0.03 }
+}
+
+test "even the faintest note is a held tone, from either whistle" {
+  note = Voice.whistling(each(500.0, 1234.5, 2800.0), 0.15)
+  expect held_tone(long_sound_of(each(Cue { voice: note }, Cue { second_voice: note }))) > 0.01
+}
+
+test "no breath or bubbling holds a tone, at any pitch" {
+  // Loud bubbles match each other a little by chance.
+  (strength, limit) = each((0.05, 0.007), (1.0, 0.03))
+  voice = each(voices_without_a_note(strength))
+  expect held_tone(long_sound_of(Cue { voice, second_voice: voice, cavity: each(1, 14) })) < limit
+}
+
+test "no gurgle or splash holds a tone" {
+  expect held_tone(long_sound_of(Cue { stream: each(-80.0, 80.0), is_splashing: true })) < 0.01
+}
+
+test "the second whistle adds nothing to the samples unless it has a note" {
+  cue = Cue { voice: each(voices_without_a_note(0.5) + [:whistling(700.0, 1.0)]), stream: 40.0 }
+  second_voice = each(voices_without_a_note(each(0.05, 1.0)))
+  expect sound_of(Cue { ..cue, second_voice }) == sound_of(cue)
+}
+
+test "neither whistle's note is left a thirtieth of a second into whatever follows it" {
+  note = Voice.whistling(each(500.0, 2800.0), 1.0)
+  voice = each(voices_without_a_note(0.5))
+  var sang = Synth(F64(sample_rate)), never_sang = Synth(F64(sample_rate))
+  _ = play(edit sang, Cue { voice: note, second_voice: note })
+  _ = play(edit never_sang, Cue {})
+  heard = play(edit sang, Cue { voice, second_voice: voice })
+  expected = play(edit never_sang, Cue { voice, second_voice: voice })
+  for i in sample_rate / 30..heard.size { expect heard[i].is_near(expected[i], 0.001) }
 }
 
 test "water gurgles more loudly on its way back" {
