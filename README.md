@@ -38,6 +38,8 @@ bubbles.** These are proved, for both whistles:
 - An unplugged whistle has a note exactly when it isn't flooded and air is leaving at its threshold
   or faster. That threshold is between 20 and 80 ml a second for every cavity.
 - Air counts as leaving only if the bird's air was squeezed, and lost at least that much in that step.
+  What escapes along the tube doesn't count. Pouring and reshaping add no air, and fresh water starts
+  with none squeezed.
 - A flooded whistle's voice is bubbling, or else silence.
 - It's flooded exactly when the bird's water fills the room below it, to the microlitre, allowing for
   the tilt and the slosh. A full bird's whistle is always flooded.

@@ -60,6 +60,7 @@ claim spout_capacity == 716_702 and bird_capacity == 699_737
 // A level jar, whose water has settled.
 pub fn Jar.new(design: Design) -> Jar {
   claim result.design == design and result.water.poured == design.fill and result.water.spill == 0
+  claim result.has_still_air()
 
   var water = Water()
   water.pour(design.fill)
@@ -72,9 +73,12 @@ pub fn Jar.new(design: Design) -> Jar {
 // Empties the jar and its basin, and fills it afresh without setting it down.
 pub fn Jar.start_over(edit self, design: Design) {
   claim @design == design and @water.poured == design.fill and @water.spill == 0
+  claim @has_still_air()
 
   self = Jar { ..Jar(design), sway: @sway }
 }
+
+spec fn Jar.has_still_air(self) -> Bool { @outflow == 0 and @air == bird_capacity - @water.bird }
 
 // Moves on by one tick, while a hand turns the jar toward the angle `aim`.
 pub fn Jar.tick(edit self, aim: F64) {
@@ -86,6 +90,9 @@ pub fn Jar.tick(edit self, aim: F64) {
     (old @air - @air) * ticks_per_second >= @outflow and @air >= bird_capacity - @water.bird
   }
 
+  // Only what that pressure drives past the whistles counts, and not what escapes along the tube.
+  claim @outflow == air.escaping(old @air, @space(), @whistle_ease()) * ticks_per_second
+
   @sway.follow(aim)
   ends = @ends()
   @run_stream(ends)
@@ -95,9 +102,13 @@ pub fn Jar.tick(edit self, aim: F64) {
   @breathe(ends.air_gap() + @gulper.ease(ends.bore))
 }
 
+spec fn Jar.whistle_ease(self) -> F64 {
+  if @is_flooded() { flooded_ease } else { clear_ease }
+}
+
 // A new fill isn't reached at once. `adjust_fill` works toward it.
 pub fn Jar.redesign(edit self, design: Design) {
-  claim @design == design and @water == old @water
+  claim identical(self, Jar { ..old self, design })
 
   @design = design
 }
@@ -108,6 +119,7 @@ pub fn Jar.adjust_fill(edit self) {
   spec change = if lack < 0 { -1 } else if lack > 0 and (old self).has_room() { 1 } else { 0 }
   claim @water.poured == old @water.poured + change
   claim @water.spill <= old @water.spill
+  claim identical(self, Jar { ..old self, water: @water })
 
   if @water.poured > @design.fill {
     @water.take_back(1)
@@ -118,7 +130,10 @@ pub fn Jar.adjust_fill(edit self) {
 
 // Pours a millilitre of the spill back in at the spout.
 pub fn Jar.return_spill(edit self) {
+  spec amount = if (old self).has_room() { min(old @water.spill, 1000) } else { 0 }
   claim @water.poured == old @water.poured
+  claim @water.spill == old @water.spill - amount and @water.spout == old @water.spout + amount
+  claim identical(self, Jar { ..old self, water: @water })
 
   if @has_room() { @shift(:spill, :spout, water.microlitres_per_ml) }
 }
