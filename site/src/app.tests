@@ -1,4 +1,4 @@
-import test_tabs { becomes_true, css, open_tab, wait }
+import test_tabs { BrowserTab, becomes_true, css, open_tab, wait }
 import ./page { QuietSpeaker, drawn_tilt, number_in }
 
 with test_tabs, Speaker = QuietSpeaker {}
@@ -52,6 +52,39 @@ test "a flooded whistle is drawn full of water, and blows foam but no ripples" {
   wait(2500ms)
   expect tab.count(css(".whistles.flooded")) == 1 and tab.count(css(".singing, .ripple")) == 0
   expect tab.count(css(".foam")) > 0 and tab.count(css(".drop")) > 0
+}
+
+// How far the whistle is drawn below the bird's water. It's 80 mm from the ball's centre, at 32°.
+fn drawn_whistle_depth(tab: BrowserTab) -> F64 {
+  transform = tab.attribute(css("#bird > g"), "transform") else panic("the bird has no water")
+  turn = transform.replace("translate(80 -56) rotate(", "").replace(")", "")
+  surface_angle = turn.to_float() else panic("it isn't a rotation")
+  whistle_height = 80.0 * (32.0 - surface_angle).to_radians().cos()
+  water_height = -number_in(tab, "#bird .water", "y")
+  water_height - whistle_height
+}
+
+test "in every frame, the whistle is flooded just when the sloshing water is drawn over it" {
+  tab = open_tab("/")
+  tab.set_frame_rate(25)
+  tab.click(css("li strong", text: "Bubbles"))
+  var under = 0, singing = 0
+  for frame in 0..100 {
+    if frame % 6 == 0 {
+      tab.type("Tilt", if frame % 12 == 0 { "35" } else { "20" })
+    }
+
+    wait(40ms)
+    if tab.count(css(".whistles.flooded")) == 1 {
+      expect drawn_whistle_depth(tab) > -0.05 and tab.count(css(".singing")) == 0
+      under += 1
+    } else {
+      expect drawn_whistle_depth(tab) < 0.05
+      singing += tab.count(css("#whistle.singing"))
+    }
+  }
+
+  expect under > 10 and singing > 10
 }
 
 test "the parts are named while the jar is level and cut open" {

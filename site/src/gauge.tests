@@ -31,6 +31,16 @@ test "in every frame, the bar is lit just when it has passed the mark" {
   expect lit > 10 and inward > 10
 }
 
+test "the bar is lit when the second whistle sings alone" {
+  tab = open_tab("/")
+  tab.type("Tube", "11")
+  tab.type("Whistle cavity", "1")
+  tab.type("Second whistle", "6")
+  tab.type("Tilt", "35")
+  expect becomes_true(1s, () => tab.count(css("#second-whistle.singing")) == 1)
+  expect tab.count(css("#whistle.singing")) == 0 and tab.count(css(".flow-bar.singing")) == 1
+}
+
 test "the gauge says when the whistle is flooded, and when it has drained" {
   tab = open_tab("/")
   tab.set_frame_rate(12)

@@ -154,6 +154,14 @@ test "a smaller second whistle joins in only while the air is fastest" {
   expect alone > 100 and together > 100
 }
 
+test "each whistle sings at the pitch of its own cavity" {
+  jar = Jar(Design { ..narrow, cavity: 9, second_cavity: 4 })
+
+  // These cavities ring at 800 and 1,200 Hz, and a note starts at four fifths of that.
+  expect Jar { ..jar, outflow: 29_000 }.voice() == :whistling(640.0, 0.15)
+  expect Jar { ..jar, outflow: 43_000 }.second_voice() == :whistling(960.0, 0.15)
+}
+
 test "water doesn't pile up in the tube once the bird is full" {
   var jar = Jar(Design { fill: 1132, bore: 20, cavity: 1 })
   for aim in [18.0, 12.0, 30.0, 35.0] { _ = hold(edit jar, aim, 1) }

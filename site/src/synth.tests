@@ -157,3 +157,8 @@ test "two whistles are heard together, the second a shade sharp" {
 test "a splash is a quiet sound" {
   expect 0.003 < volume(sound_of(Cue { is_splashing: true })) < 0.03
 }
+
+test "a cue has the jar's own cavity, which colors its breath" {
+  jar = Jar(Design { fill: 450, bore: 19, cavity: 9, second_cavity: 4 })
+  expect cue_for(jar, jar.water) == Cue { cavity: 9 }
+}
