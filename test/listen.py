@@ -27,26 +27,30 @@ AudioNode.prototype.connect = function (target) {
   }
   return connect.call(this, target)
 }
-window.loudest = (ear = window.ear) => {
+window.loudest = (ear = window.ear, lowestHertz = 0) => {
   if (!ear) return null
   const levels = new Float32Array(ear.frequencyBinCount)
   ear.getFloatFrequencyData(levels)
+  levels.fill(-Infinity, 0, lowestHertz * ear.fftSize / ear.context.sampleRate)
   const peak = Math.max(...levels)
   const hertz = levels.indexOf(peak) * ear.context.sampleRate / ear.fftSize
   return { hertz, decibels: Math.max(peak, -200) }
 }
 """
 
-# Notes what's heard once the whistle has been shown flooded for long enough that its last note has
-# left the slow analyser. It goes by the audio's own clock, in case the machine is busy.
-WATCH_FLOOD = """
-window.underWater = []
-let lastClear = ear.context.currentTime
-setInterval(() => {
-  const now = ear.context.currentTime
-  if (!document.querySelector('.whistles.flooded')) lastClear = now
-  if (now - lastClear > 0.9) underWater.push(loudest(slowEar).decibels)
-}, 50)
+# Notes what's heard once a state has been shown for long enough that any note before it has left
+# the slow analyser. It goes by the audio's own clock, in case the machine is busy. No whistle sings
+# below 500 Hz, which is where the water gulps.
+WATCH = """
+window.watch = selector => {
+  const heard = window.heard = []
+  let lastUnseen = ear.context.currentTime
+  setInterval(() => {
+    const now = ear.context.currentTime
+    if (!document.querySelector(selector)) lastUnseen = now
+    if (now - lastUnseen > 0.9) heard.push(loudest(slowEar, 500).decibels)
+  }, 50)
+}
 """
 
 
@@ -120,27 +124,28 @@ def serve_site():
 
 def listen(tab):
     tab.call("Page.enable")
-    tab.call("Page.addScriptToEvaluateOnNewDocument", source=EAVESDROP)
+    tab.call("Page.addScriptToEvaluateOnNewDocument", source=EAVESDROP + WATCH)
     tab.call("Page.navigate", url=serve_site())
     tab.click("Rock it for me")
 
     # The opening jar has a 3 ml cavity, which sings between 1,100 and 1,610 Hz.
     tab.wait_for("a note", "(s => s?.decibels > -35 && s.hertz > 1100 && s.hertz < 1610)(loudest())")
-    listen_to_flood(tab)
+    expect_no_note(tab, "Bubbles", shown_as=".whistles.flooded")
+    expect_no_note(tab, "Drawn breath", shown_as=".airways.inward")
     tab.click("Mute")
     tab.wait_for("silence", "loudest().decibels < -120")
 
 
-def listen_to_flood(tab):
-    tab.evaluate(WATCH_FLOOD)
-    tab.click("Bubbles")
-    tab.wait_for("bubbles", "underWater.filter(decibels => decibels > -70).length >= 20")
-    loudest = tab.evaluate("Math.max(...underWater)")
+def expect_no_note(tab, call, shown_as):
+    tab.click(call)
+    tab.evaluate(f"watch('{shown_as}')")
+    tab.wait_for(f"the sound of {call}", "heard.filter(decibels => decibels > -70).length >= 20")
+    loudest = tab.evaluate("Math.max(...heard)")
 
-    # Bubbles reach about -46 dB, and a note at half its loudness reaches -32.
+    # Bubbles reach about -45 dB, and a note at half its loudness reaches -32.
     if loudest > -39:
-        sys.exit(f"a flooded whistle held a note, at {loudest:.0f} dB")
-    print(f"ok: no note under water, where the loudest pitch was at {loudest:.0f} dB")
+        sys.exit(f"{call} held a note, at {loudest:.0f} dB")
+    print(f"ok: no note in {call}, whose loudest pitch was at {loudest:.0f} dB")
 
 
 def main():
