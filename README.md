@@ -37,23 +37,40 @@ bubbles.** These are proved, for both whistles:
 
 - An unplugged whistle has a note exactly when it isn't flooded and air is leaving at its threshold
   or faster. That threshold is between 20 and 80 ml a second for every cavity.
-- Air counts as leaving only if the bird's air was squeezed, and lost at least that much in that step.
-  What escapes along the tube doesn't count. Pouring and reshaping add no air, and fresh water starts
-  with none squeezed.
+- Air counts as leaving only if the bird's air was squeezed, and lost at least that much in that
+  step. What escapes along the tube doesn't count. Pouring and reshaping add no air, and a freshly
+  filled jar has none squeezed.
 - A flooded whistle's voice is bubbling, or else silence.
-- It's flooded exactly when the bird's water fills the room below it, to the microlitre, allowing for
-  the tilt and the slosh. A full bird's whistle is always flooded.
-- Each frame hands the speaker those same voices, one cue for each step of the jar and in order, or
-  else silence. No other handler or task can hand it anything.
-- The synthesizer takes its cues in order, and sings one note for each voice that's whistling and
-  none for any other. A note that isn't sung only fades.
+- It's flooded exactly when the bird's water fills the room below it, to the microlitre, allowing
+  for the tilt and the slosh. A full bird's whistle is always flooded.
+- Each frame hands the speaker those same voices, in a cue for each step of the jar and in order, or
+  else silence. No other handler or task hands it anything.
+- The synthesizer's queue keeps the latest 48 cues, unchanged and in order, which is a fifth of a
+  second's worth. If it runs out, the last cue's voices are held for 24 steps, or a tenth of a
+  second, and then stop.
+- Each sample sings one note for each whistling voice in its cue, and none for any other voice.
 
-**The rest is only tested.** That includes how fast the water runs, when it spills, and how much
-room there is below the whistle, which is compared with a separate formula. It also includes turning a voice into
-samples, where a note fades within a thirtieth of a second of its end. If the page stalls, the last
-sound is held for a tenth of a second. The naming of calls, the controls and what the page draws are
-tested too, and test/listen.py checks that a note reaches a real browser's audio output. The sound
-has been measured, but nobody has yet judged it by ear.
+## Where the proofs stop
+
+These are only tested:
+
+- **The room below the whistle** takes trigonometry. It's within 2 microlitres of a separate formula
+  at 20 mixes of tilt and slosh, and flooding is compared with the drawn water frame by frame.
+- **How fast the water runs, and when it spills.** The spout runs over only once it's full, and the
+  beak dribbles when the whistle is under water.
+- **The tube holds no more than fits,** except that it takes up to a second to drain after it's
+  narrowed.
+- **The way from the speaker to the audio thread.** test/listen.py listens to a real browser's
+  output. It hears a note, then no held note from a flooded whistle or an indrawn breath, and then
+  silence when it's muted.
+- **What the samples sound like, and when.** A note has its pitch, and fades within a thirtieth of a
+  second of its end, even into a flood. No breath, bubble or splash holds a tone, and the second
+  whistle adds nothing unless it has a note.
+- **The controls, muting, the naming of calls and what the page draws.**
+
+The claims about the page's loop assume that its vars behave as Stet's experimental model says. The
+proofs are about calls that return: arithmetic, indexes and the sliders' ranges are checked at run
+time wherever they aren't proved. The sound has been measured, but nobody has yet judged it by ear.
 
 The physics is a sketch. It has gravity, inertia, springy air and a Helmholtz resonator, but the
 gulps and the thresholds are tuned by hand, and aren't measured from a real jar.
