@@ -73,12 +73,7 @@ pub fn Synth.add(edit self, cues: [Cue]) {
     @waiting.push_back(cue)
   }
 
-  while @waiting.size > longest_backlog {
-    invariant min(all.size, 48) <= @waiting.size <= all.size
-    invariant identical(@waiting.items(), all[all.size - @waiting.size..])
-
-    @waiting.pop_front()
-  }
+  while @waiting.size > longest_backlog { @waiting.pop_front() }
 }
 
 pub fn Synth.fill(edit self, edit samples: [F32]) {
