@@ -248,3 +248,13 @@ test "as a jar sloshes in and out of flood, its whistle follows the water's surf
 
   expect floodings >= 4
 }
+
+test "a jar that has been put down doesn't gulp once its water has stopped" {
+  var jar = Jar(Design { fill: 300, bore: 24, cavity: 3 })
+  _ = hold(edit jar, -35.0, 2)
+  _ = hold(edit jar, 0.0, 10)
+  settled = jar
+  _ = hold(edit jar, 0.0, 90)
+  expect jar.water == settled.water and settled.gulper.count > 0
+  expect jar.gulper.count == settled.gulper.count
+}
