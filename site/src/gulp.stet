@@ -13,7 +13,7 @@ const widest_smooth_bore = 10
 const unevenness = [0.0, -0.3, 0.35, -0.15, -0.35, 0.6, 0.1]
 
 // A gulp that's under way. `age` counts its ticks.
-pub data Gulp { is_toward_bird: Bool, age: Int = 0 }
+pub data Gulp { is_toward_bird: Bool, age: Size = 0 }
 
 // `poured` is the water, in microlitres, that has left the tube since the last gulp.
 pub data Gulper { gulp: Gulp? = none, poured: F64 = 0.0, count: Size = 0 }

@@ -93,6 +93,11 @@ pub fn Jar.tick(edit self, aim: F64) {
   // Only what that pressure drives past the whistles counts, and not what escapes along the tube.
   claim @outflow == air.escaping(old @air, @space(), @whistle_ease()) * ticks_per_second
 
+  // Air starts a gulp only while water is running through the tube, and goes the other way.
+  claim if @gulper.gulp is some(gulp) and gulp.age == 0 {
+    if gulp.is_toward_bird { @stream < 0 } else { @stream > 0 }
+  }
+
   @sway.follow(aim)
   ends = @ends()
   @run_stream(ends)
@@ -184,6 +189,9 @@ pub fn Jar.ends(self) -> Ends {
 fn Jar.space(self) -> Int { bird_capacity - @water.bird }
 
 fn Jar.run_stream(edit self, ends: Ends) {
+  // The stream is the water that really crossed, and not what the tube could have carried.
+  claim @stream == (@water.bird - old @water.bird) * ticks_per_second
+
   @speed = ends.next_speed(@speed, air.pressure(@air, @space()))
 
   // As much leaves the tube as enters it, so the stream is counted straight across.
