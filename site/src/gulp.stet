@@ -18,18 +18,20 @@ pub data Gulp { is_toward_bird: Bool, age: Size = 0 }
 // `poured` is the water, in microlitres, that has left the tube since the last gulp.
 pub data Gulper { gulp: Gulp? = none, poured: F64 = 0.0, count: Size = 0 }
 
-pub fn Gulper.tick(edit self, ends: Ends, speed: F64) {
+// `stream` is the water that ran toward the bird in this tick, in microlitres a second.
+pub fn Gulper.tick(edit self, ends: Ends, stream: Int) {
   if edit @gulp is some(gulp) {
     gulp.age += 1
     if gulp.age >= gulp_ticks(ends.bore) { @gulp = none }
     return
   }
 
-  outlet = if speed > 0.0 { ends.bird } else { ends.spout }
+  if stream == 0 { return }
+  outlet = if stream > 0 { ends.bird } else { ends.spout }
   if ends.bore <= widest_smooth_bore or outlet.cover(ends.bore) >= 1.0 { return }
-  @poured += ends.flow(speed).abs() * tick_seconds
+  @poured += F64(stream).abs() * tick_seconds
   if @poured >= @water_before_gulp(ends.bore) {
-    self = Gulper { gulp: Gulp { is_toward_bird: speed < 0.0 }, count: @count + 1 }
+    self = Gulper { gulp: Gulp { is_toward_bird: stream < 0 }, count: @count + 1 }
   }
 }
 

@@ -103,7 +103,7 @@ pub fn Jar.tick(edit self, aim: F64) {
   @run_stream(ends)
   @even_out_tube(ends)
   @dribble(ends)
-  @gulper.tick(ends, @speed)
+  @gulper.tick(ends, @stream)
   @breathe(ends.air_gap() + @gulper.ease(ends.bore))
 }
 
