@@ -1,0 +1,43 @@
+#!/usr/bin/env python3
+"""Opens the built site in Chromium, and has the browser let it down in ways that a page test can't."""
+import chromium
+
+NOTICE = "document.querySelector('.rocker').innerText.includes(\"can't play\")"
+SOUND = "loudest()?.decibels > -50"
+
+# A browser may refuse to start its sound again during a phone call, or with no loudspeaker.
+REFUSABLE = """
+const resume = AudioContext.prototype.resume
+AudioContext.prototype.resume = function () {
+  const refusal = new DOMException('refused', 'InvalidStateError')
+  return window.isRefusing ? Promise.reject(refusal) : resume.call(this)
+}
+"""
+
+
+def interrupt_sound(tab):
+    tab.open_site(REFUSABLE)
+    tab.click("Long sigh")
+    tab.wait_for("a sound", SOUND)
+    tab.evaluate("isRefusing = true; ear.context.suspend()")
+    tab.wait_for("the sound to be suspended", "ear.context.state == 'suspended'")
+    tab.click("Duet")
+    tab.wait_for("the notice that there's no sound", NOTICE)
+    tab.evaluate("isRefusing = false")
+
+
+def expect_sound_that_can_be_muted(tab):
+    tab.wait_for("the sound to come back", f"ear.context.state == 'running' && {SOUND}")
+    tab.wait_for("the notice to go", f"!{NOTICE}")
+    tab.click("Mute")
+    tab.wait_for("silence", "loudest().decibels < -120")
+
+
+def sound_returns_at_a_click(tab):
+    interrupt_sound(tab)
+    tab.click("Warble")
+    expect_sound_that_can_be_muted(tab)
+
+
+if __name__ == "__main__":
+    chromium.run(sound_returns_at_a_click)
