@@ -1,5 +1,7 @@
 #!/usr/bin/env python3
 """Opens the built site in Chromium, and has the browser let it down in ways that a page test can't."""
+from functools import partial
+
 import chromium
 
 NOTICE = "document.querySelector('.rocker').innerText.includes(\"can't play\")"
@@ -13,6 +15,14 @@ AudioContext.prototype.resume = function () {
   return window.isRefusing ? Promise.reject(refusal) : resume.call(this)
 }
 """
+
+# Each of these takes away one step on the way to the loudspeaker.
+BREAKAGES = [
+    "delete window.AudioContext",
+    "AudioContext = function () { throw new DOMException('none', 'NotSupportedError') }",
+    "delete BaseAudioContext.prototype.audioWorklet; delete window.AudioWorkletNode",
+    "AudioWorklet.prototype.addModule = () => Promise.reject(new DOMException('', 'AbortError'))",
+]
 
 
 def interrupt_sound(tab):
@@ -39,5 +49,25 @@ def sound_returns_at_a_click(tab):
     expect_sound_that_can_be_muted(tab)
 
 
+def sound_returns_by_itself(tab):
+    interrupt_sound(tab)
+    tab.evaluate("ear.context.resume()")
+    expect_sound_that_can_be_muted(tab)
+
+
+def jar_works_without_sound(tab, breakage):
+    tab.open_site(breakage)
+    tab.click("Long sigh")
+    tab.wait_for(f"the notice, after {breakage}", NOTICE)
+    tab.click("Warble")
+    tab.wait_for("a call", "document.body.textContent.includes('Heard: Warble')")
+    tab.wait_for("the notice to have stayed", NOTICE)
+    tab.wait_for("no other complaint", "!document.body.innerText.includes('went wrong')")
+
+
 if __name__ == "__main__":
-    chromium.run(sound_returns_at_a_click)
+    chromium.run(
+        sound_returns_at_a_click,
+        sound_returns_by_itself,
+        *(partial(jar_works_without_sound, breakage=breakage) for breakage in BREAKAGES),
+    )
