@@ -17,7 +17,10 @@ pub WebAudio is Speaker {
   fn play(self, cues: [Cue]) { send(cues) }
 }
 
-pub var is_unavailable = false
+// A refusal lasts only until the sound runs again, but a synthesizer that didn't load never plays.
+var is_refused = false
+var has_no_synth = false
+pub live is_unavailable = @is_refused or @has_no_synth
 
 // A browser allows sound only after a click or a key press, so there's no context until then.
 var audio: AudioContext? = none
@@ -28,13 +31,24 @@ action resume() {
   overlap if running
 
   if not window.supports("AudioContext") {
-    @is_unavailable = true
+    @is_refused = true
     return
   }
 
-  if @audio is none { @audio = AudioContext() }
+  if @audio is none {
+    @audio = AudioContext() catch _ {
+      @is_refused = true
+      return
+    }
+  }
+
   context = @audio else return
-  await context.resume() catch _ { @is_unavailable = true }
+  await context.resume() catch _ {
+    @is_refused = true
+    return
+  }
+
+  @is_refused = false
 }
 
 fn send(cues: [Cue]) {
@@ -45,9 +59,10 @@ task feed_synth {
   run while @audio is not none
 
   context = @audio else return
+  context.on_statechange(_ => if context.state == :running { @is_refused = false })
   rate = F64(context.sample_rate)
   var (node, synth) = await sound.keep(context, () => Synth(rate), Synth.fill) else {
-    @is_unavailable = true
+    @has_no_synth = true
     return
   }
 
