@@ -106,3 +106,15 @@ test "an arrow with Alt is left to the browser" {
   tab.key_down("right")
   expect settled_tilt(tab) == 0.0
 }
+
+test "an arrow that's rocking the jar doesn't run away with a slider that the mouse takes" {
+  tab = open_tab("/")
+  tab.key_down("right")
+  tab.point_at("Tube", 20.0, 8.0)
+  tab.pointer_down()
+  bore = tab.value("Tube")
+  for _ in 0..5 { tab.key_repeat("right") }
+  tab.pointer_up()
+  expect tab.value("Tube") == bore and bore != "19"
+  expect settled_tilt(tab) == 35.0
+}
