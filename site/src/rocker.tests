@@ -118,3 +118,21 @@ test "an arrow that's rocking the jar doesn't run away with a slider that the mo
   expect tab.value("Tube") == bore and bore != "19"
   expect settled_tilt(tab) == 35.0
 }
+
+const sliders = ["Tilt", "Water", "Tube", "Whistle cavity", "Second whistle"]
+
+test "a held arrow stays with whichever had it first, the jar or a slider" {
+  tab = open_tab("/")
+  tab.click(css("li strong", text: "Duet"))
+  (slider, arrow, is_on_slider) = (each(sliders), each("left", "right"), each(true, false))
+  if is_on_slider { tab.focus(slider) }
+  tab.key_down(arrow)
+
+  // Even if another hand takes the jar meanwhile, the key doesn't change sides.
+  if each(true, false) { tab.type("Tilt", "10") }
+  tab.type(slider, if slider == "Water" { "300" } else if slider == "Tube" { "12" } else { "3" })
+  tab.focus(slider)
+  before = tab.value(slider)
+  tab.key_repeat(arrow)
+  expect (tab.value(slider) != before) == is_on_slider
+}
