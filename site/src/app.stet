@@ -65,13 +65,19 @@ view Case() {
   </div>
 }
 
+// Whether the arrow that was pressed last, and so is the one that repeats, went to the jar.
+var is_arrow_for_jar = false
+
 // A slider keeps its own arrows, and one that's held with another key is the browser's, as for
-// Back.
+// Back. That's settled as the key goes down, since the focus may move while it's held.
 fn press_key(event: KeyEvent) {
   side = side_of(event.key) else return
-  if event.alt or event.ctrl or event.meta or focused_slider() is not none { return }
-  event.prevent_default()
-  if not event.repeat { exhibit.press(side) }
+  if not event.repeat {
+    @is_arrow_for_jar = not (event.alt or event.ctrl or event.meta) and focused_slider() is none
+    if @is_arrow_for_jar { exhibit.press(side) }
+  }
+
+  if @is_arrow_for_jar { event.prevent_default() }
 }
 
 // Someone who has just set a slider with the mouse expects the arrows to rock the jar again.
