@@ -32,6 +32,7 @@ pub view Stage(is_cut_open: Bool) {
     on.pointermove={exhibit.drag(event.id, place_of(event))}
     on.pointerup={exhibit.drop(event.id)}
     on.pointercancel={exhibit.drop(event.id)}
+    on.lostpointercapture={if event.target_is_self { exhibit.drop(event.id) }}
   >
     <Paints/>
     <Stand/>
