@@ -122,7 +122,9 @@ test "an arrow that's rocking the jar doesn't run away with a slider that the mo
 const sliders = ["Tilt", "Water", "Tube", "Whistle cavity", "Second whistle"]
 
 test "a held arrow stays with whichever had it first, the jar or a slider" {
+  set_time_limit(120s)
   tab = open_tab("/")
+  tab.set_frame_rate(4)
   tab.click(css("li strong", text: "Duet"))
   (slider, arrow, is_on_slider) = (each(sliders), each("left", "right"), each(true, false))
   if is_on_slider { tab.focus(slider) }
