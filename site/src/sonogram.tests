@@ -64,3 +64,11 @@ fn rolled(tab: BrowserTab) -> Int {
   transform = tab.attribute(css("#roll"), "transform") else panic("the roll has no transform")
   transform.replace("translate(", "").replace(")", "").to_int() else panic("it isn't a translation")
 }
+
+// Chromium can't place anything beyond 2^25 units, which the paper passes in five days of song.
+test "the roll is never moved by more than the paper that's kept" {
+  tab = play("Long sigh")
+  tab.set_frame_rate(10)
+  wait(15s)
+  expect tab.count(css("#roll > g")) == 11 and -880 <= rolled(tab) <= -800
+}
