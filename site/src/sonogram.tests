@@ -1,5 +1,5 @@
 import test_tabs { BrowserTab, css, open_tab, wait }
-import ./page { QuietSpeaker }
+import ./page { QuietSpeaker, number_in }
 import ./speaker { Speaker }
 
 with test_tabs, Speaker = QuietSpeaker {}
@@ -60,8 +60,10 @@ test "the paper rolls to the left at 80 units a second" {
   expect start < 0 and rolled(tab) == start - 80
 }
 
-fn rolled(tab: BrowserTab) -> Int {
-  transform = tab.attribute(css("#roll"), "transform") else panic("the roll has no transform")
+fn rolled(tab: BrowserTab) -> Int { shift_of(tab, "#roll") }
+
+fn shift_of(tab: BrowserTab, selector: Str) -> Int {
+  transform = tab.attribute(css(selector), "transform") else panic("{selector} has no transform")
   transform.replace("translate(", "").replace(")", "").to_int() else panic("it isn't a translation")
 }
 
@@ -71,4 +73,28 @@ test "the roll is never moved by more than the paper that's kept" {
   tab.set_frame_rate(10)
   wait(15s)
   expect tab.count(css("#roll > g")) == 11 and -880 <= rolled(tab) <= -800
+}
+
+test "however long the song, all that scrolls is in its place, by numbers that stay small" {
+  set_time_limit(120s)
+  tab = play(each("Long sigh", "Run of chirps"))
+  tab.set_frame_rate(10)
+  for _ in 0..10 {
+    wait(2300ms)
+
+    // The sheets lie end to end, and the newest is under the pen.
+    sheets = tab.count(css("#roll > g"))
+    for sheet in 1..=sheets {
+      expect shift_of(tab, "#roll > g:nth-of-type({sheet})") == 80 * (sheet - 1)
+    }
+
+    expect 80 * (sheets - 1) < -rolled(tab) <= 80 * sheets
+    for name in 1..=tab.count(css(".name")) {
+      expect 0.0 <= number_in(tab, ".name:nth-of-type({name})", "x") <= F64(-rolled(tab))
+    }
+
+    for streak in [".airways > :first-child", ".streaks > :first-child"] {
+      expect number_in(tab, streak, "stroke-dashoffset").abs() < 500.0
+    }
+  }
 }
