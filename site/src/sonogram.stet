@@ -16,6 +16,10 @@ const breath_y = 91.0
 pub view Sonogram() {
   live paper = exhibit.paper
 
+  // A browser can't place things far from the origin, so the roll is measured from its oldest
+  // sheet.
+  live origin = @paper.sheets.first()?.start else 0
+
   <svg
     viewBox="{-visible_columns} 0 {visible_columns + margin} {height}"
     preserveAspectRatio="xMaxYMid slice"
@@ -27,10 +31,12 @@ pub view Sonogram() {
     if @paper.length == 0 {
       <text class="blank" x="-20" y="38">"Rock the jar, and its song is traced here."</text>
     }
-    <g id="roll" transform="translate({-@paper.length})">
-      for sheet in @paper.sheets { <Traces sheet={sheet}/> }
+    <g id="roll" transform="translate({@origin - @paper.length})">
+      for sheet in @paper.sheets {
+        <g transform="translate({sheet.start - @origin})"><Traces sheet={sheet}/></g>
+      }
       for name in @paper.names {
-        <text class="name" x={name.column} y="13">{recipes.title(name.call)}</text>
+        <text class="name" x={name.column - @origin} y="13">{recipes.title(name.call)}</text>
       }
     </g>
   </svg>
@@ -44,12 +50,10 @@ view Rule(y: F64, label: Str) {
 view Traces(sheet: Sheet) {
   live voices = sheet.columns.map(column => column.voice)
 
-  <g transform="translate({sheet.start})">
-    <path class="air" d={path_of(@voices, air_bar)}/>
-    <path class="bubbles" d={path_of(@voices, bubble_bar)}/>
-    <path class="second" d={note_path(sheet.columns.map(column => column.second_voice))}/>
-    <path class="first" d={note_path(@voices)}/>
-  </g>
+  <path class="air" d={path_of(@voices, air_bar)}/>
+  <path class="bubbles" d={path_of(@voices, bubble_bar)}/>
+  <path class="second" d={note_path(sheet.columns.map(column => column.second_voice))}/>
+  <path class="first" d={note_path(@voices)}/>
 }
 
 // An octave is 24 units high.

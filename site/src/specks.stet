@@ -14,6 +14,9 @@ const drop_gravity = 1500.0
 const gulp_speed = 300.0
 const rising_speed = 130.0
 
+// The streaks' dashes in currents.css repeat every 21 and 23 mm, so both look the same after this.
+const streak_cycle = 21.0 * 23.0
+
 // A ripple is a ring of sound, and foam is a bubble that a flooded whistle blows.
 pub type Kind = ripple | foam | drop
 
@@ -37,8 +40,8 @@ pub data Specks {
 // `before` is the jar's water as it was a tick ago.
 pub fn Specks.tick(edit self, jar: Jar, before: Water) {
   @ticks += 1
-  @air_travel += F64(jar.outflow) / 700.0 * tick_seconds
-  @stream_travel += F64(jar.stream) / shape.tube_area(jar.design.bore) / 3.0 * tick_seconds
+  @air_travel = travel(@air_travel, F64(jar.outflow) / 700.0)
+  @stream_travel = travel(@stream_travel, F64(jar.stream) / shape.tube_area(jar.design.bore) / 3.0)
   is_pouring = jar.water.has_gained_on(before)
   @pouring = (@pouring + (if is_pouring { 0.2 } else { -0.025 })).clamp(0.0, 1.0)
 
@@ -48,6 +51,8 @@ pub fn Specks.tick(edit self, jar: Jar, before: Water) {
   if jar.water.spill > before.spill { @drip(jar, jar.water.spill - before.spill) }
   if jar.gulper.gulp is some(gulp) and gulp.age == 0 { @swallow(jar, gulp.is_toward_bird) }
 }
+
+fn travel(from: F64, speed: F64) -> F64 { (from + speed * tick_seconds).floor_mod(streak_cycle) }
 
 fn Specks.move_loose(edit self) {
   for edit speck in @loose {
