@@ -35,3 +35,17 @@ test "the beak's last drip, as the whistle clears, doesn't fall from the spout" 
   expect found.any(((jar, _)) => not jar.is_flooded())
   expect found.count(((_, drop)) => drop.at.x < 0.0) == 0
 }
+
+test "a drop only falls from an opening that the water has reached" {
+  design = Design { fill: each(1000, 1100, 1200), bore: each(8, 18, 24), cavity: 3 }
+  for (jar, drop) in drips(design, each(-35.0, 20.0, 35.0), each(-35.0, 0.0, 35.0)) {
+    (chamber, held) = if drop.at.x < 0.0 {
+      (shape.spout, jar.water.spout)
+    } else {
+      (shape.bird, jar.water.bird)
+    }
+
+    // The tube may have drawn a millilitre or two away since it ran over.
+    expect F64(held) > chamber.brim(jar.sway.slant()) - 2000.0
+  }
+}
