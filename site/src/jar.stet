@@ -143,7 +143,8 @@ pub fn Jar.return_spill(edit self) {
   if @has_room() { @shift(:spill, :spout, water.microlitres_per_ml) }
 }
 
-fn Jar.has_room(self) -> Bool { @water.spout + headroom <= spout_capacity }
+// Whether the spout is far enough from its brim to take more.
+pub fn Jar.has_room(self) -> Bool { @water.spout + headroom <= spout_capacity }
 
 // The voices aren't stored, so they can't lag behind the air or the water.
 pub fn Jar.voice(self) -> Voice {

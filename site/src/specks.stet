@@ -118,7 +118,9 @@ fn Specks.drip(edit self, jar: Jar, microlitres: Int) {
   ml_per_second = F64(microlitres * ticks_per_second) / 1000.0
   if @ticks % (if ml_per_second > 15.0 { 3 } else { 17 }) != 0 { return }
   lip = shape.spout.neck_end() + Point { x: -20.0, y: 2.0 }
-  is_from_beak = jar.is_flooded() and jar.sway.tilt > 0.0
+
+  // The spout runs over only when it's full, and then too little is left to reach the whistle.
+  is_from_beak = jar.has_room()
   @loose.push(Speck {
     kind: :drop,
     at: (if is_from_beak { beak_tip } else { lip }).turned(jar.sway.tilt),
