@@ -93,6 +93,9 @@ pub fn Jar.tick(edit self, aim: F64) {
   // Only what that pressure drives past the whistles counts, and not what escapes along the tube.
   claim @outflow == air.escaping(old @air, @space(), @whistle_ease()) * ticks_per_second
 
+  // Only water squeezes the air, since the bird never draws in more than it has room for.
+  claim @air <= max(old @air, @space())
+
   // Air starts a gulp only while water is running through the tube, and goes the other way.
   claim if @gulper.gulp is some(gulp) and gulp.age == 0 {
     if gulp.is_toward_bird { @stream < 0 } else { @stream > 0 }
@@ -124,6 +127,10 @@ pub fn Jar.adjust_fill(edit self) {
   spec change = if lack < 0 { -1 } else if lack > 0 and (old self).has_room() { 1 } else { 0 }
   claim @water.poured == old @water.poured + change
   claim @water.spill <= old @water.spill
+
+  // The jug reaches only the spout, so it can't push water at the whistle or overfill the tube.
+  claim @water.tube <= old @water.tube and @water.bird <= old @water.bird
+  claim if change >= 0 { @water.spout == old @water.spout + change * 1000 }
   claim identical(self, Jar { ..old self, water: @water })
 
   if @water.poured > @design.fill {

@@ -52,6 +52,8 @@ action resume() {
 }
 
 fn send(cues: [Cue]) {
+  claim if old @is_ready { identical(@unsent, old @unsent + cues) }
+
   if @is_ready { @unsent.extend(cues) }
 }
 
