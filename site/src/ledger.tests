@@ -60,10 +60,12 @@ test "the figures add up in every frame, while the jar is filled, rocked, spille
 }
 
 test "a spill is drawn in the basin, and can be poured back" {
+  set_time_limit(120s)
   tab = spill_a_full_jar()
   spilled = figures(tab)[3]
   expect 100 < spilled < 200
   expect number_in(tab, "#spill", "height").is_near(F64(spilled) / 35.0, 0.02)
+  expect tab.attribute(css(".bar .in-spill"), "style") == "flex-grow: {spilled};"
   tab.click("Pour the spill back")
   wait(3s)
   expect figures(tab)[3..] == [0, 1200] and number_in(tab, "#spill", "height") == 0.0

@@ -137,6 +137,17 @@ test "cues that pile up are skipped, so the sound doesn't fall behind the pictur
   expect volume(render(edit synth, 48)) == 0.0
 }
 
+test "a second after a stall, a flood ends the note within a tenth of a second" {
+  note = Cue { voice: :whistling(900.0, 1.0) }
+  var synth = Synth(F64(sample_rate))
+  synth.add(List.filled(48, note))
+  _ = play(edit synth, note)
+  expect volume(play(edit synth, note)) > 0.1
+
+  // A flooded whistle with no air to blow is silent.
+  expect volume(play(edit synth, Cue {})[sample_rate / 10..]) < 0.001
+}
+
 test "a rocked jar is neither faint nor harsh" {
   var jar = Jar(Design { fill: each(450, 1200), bore: 24, cavity: each(1, 14) })
   var synth = Synth(F64(sample_rate)), peak = 0.0
