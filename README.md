@@ -18,6 +18,23 @@ needs https or localhost.
     stet test --scripts     # runs the tests, some of them in Chromium
     stet release            # writes the site to site/dist
 
+## Questions for the owner
+
+The spec doesn't settle these. Each says what the page does today, and then the alternative.
+
+- **May the sound trail the picture?** A note is heard for about 35 ms after the picture shows a
+  flood, 90 ms on a slow machine, and a fifth of a second just after a stall. A shorter queue would
+  cut that, but would skip more of the song when frames are late.
+- **May a narrowed tube be overfull for a moment?** It can hold 32 ml where 2 fit, and drains in
+  half a second. Draining it at once would make the water jump.
+- **Should the page ask for a tap before it starts?** The first drag on a touch screen is silent,
+  because the browser allows sound only once a finger has lifted.
+- **Should "Bubbles" refill itself?** Left playing, it dribbles a third of its water away, and after
+  six minutes it no longer makes that call. The spill could be poured back between rocks.
+- **Should pouring say why it waits?** While the spout is brimming, the Water slider and "Pour the
+  spill back" do nothing until there's room, with no message.
+- **Does a call count while the page is muted?** It's ticked off as heard. It could wait for sound.
+
 ## The rules that it keeps
 
 **The water always totals the whole millilitres poured in.** These are proved:
@@ -40,11 +57,14 @@ bubbles.** These are proved, for both whistles:
 - Air counts as leaving only if the bird's air was squeezed, and lost at least that much in that
   step. What escapes along the tube doesn't count. Pouring and reshaping add no air, and a freshly
   filled jar has none squeezed.
+- Only water squeezes that air, since the bird never draws in more than it has room for. Air starts
+  a gulp along the tube only while water is running the other way.
 - A flooded whistle's voice is bubbling, or else silence.
 - It's flooded exactly when the bird's water fills the room below it, to the microlitre, allowing
   for the tilt and the slosh. A full bird's whistle is always flooded.
 - Each frame hands the speaker those same voices, in a cue for each step of the jar and in order, or
-  else silence. No other handler or task hands it anything.
+  else silence. No other handler or task hands it anything. Once its synthesizer has loaded, the
+  speaker lines them up for it, unchanged and in order.
 - The synthesizer's queue keeps the latest 48 cues, unchanged and in order, which is a fifth of a
   second's worth. If it runs out, the last cue's voices are held for 24 steps, or a tenth of a
   second, and then stop.
@@ -58,14 +78,16 @@ These are only tested:
   at 20 mixes of tilt and slosh, and flooding is compared with the drawn water frame by frame.
 - **How fast the water runs, and when it spills.** The spout runs over only once it's full, and the
   beak dribbles when the whistle is under water.
-- **The tube holds no more than fits,** except that it takes up to a second to drain after it's
-  narrowed.
-- **The way from the speaker to the audio thread.** test/listen.py listens to a real browser's
-  output. It hears a note, then no held note from a flooded whistle or an indrawn breath, and then
-  silence when it's muted.
+- **The tube holds no more than fits,** to within 0.01 ml, except that it takes up to a second to
+  drain after it's narrowed.
+- **The way from the speaker's line to the audio thread.** test/listen.py listens to a real
+  browser's output. It hears a note, then no held note from a flooded whistle or an indrawn breath,
+  and then silence when it's muted. It would miss a note that's faint or very short.
+- **A browser that refuses sound.** A notice takes the place of Mute, until the sound comes back.
+  test/mishaps.py tries that, and a drag whose release never arrives.
 - **What the samples sound like, and when.** A note has its pitch, and fades within a thirtieth of a
   second of its end, even into a flood. No breath, bubble or splash holds a tone, and the second
-  whistle adds nothing unless it has a note.
+  whistle adds nothing unless it has a note. The sound catches up within a second of a stall.
 - **The controls, muting, the naming of calls and what the page draws.**
 
 The claims about the page's loop assume that its vars behave as Stet's experimental model says. The
