@@ -18,23 +18,6 @@ needs https or localhost.
     stet test --scripts     # runs the tests, some of them in Chromium
     stet release            # writes the site to site/dist
 
-## Questions for the owner
-
-The spec doesn't settle these. Each says what the page does today, and then the alternative.
-
-- **May the sound trail the picture?** A note is heard for about 35 ms after the picture shows a
-  flood, 90 ms on a slow machine, and a fifth of a second just after a stall. A shorter queue would
-  cut that, but would skip more of the song when frames are late.
-- **May a narrowed tube be overfull for a moment?** It can hold 32 ml where 2 fit, and drains in
-  half a second. Draining it at once would make the water jump.
-- **Should the page ask for a tap before it starts?** The first drag on a touch screen is silent,
-  because the browser allows sound only once a finger has lifted.
-- **Should "Bubbles" refill itself?** Left playing, it dribbles a third of its water away, and after
-  six minutes it no longer makes that call. The spill could be poured back between rocks.
-- **Should pouring say why it waits?** While the spout is brimming, the Water slider and "Pour the
-  spill back" do nothing until there's room, with no message.
-- **Does a call count while the page is muted?** It's ticked off as heard. It could wait for sound.
-
 ## The rules that it keeps
 
 **The water always totals the whole millilitres poured in.** These are proved:
@@ -45,9 +28,6 @@ The spec doesn't settle these. Each says what the page does today, and then the 
   699.737 ml for the bird's.
 - Rocking never changes what has been poured in, and never moves spilled water back into the jar.
 - The four rounded figures add up to that total too, and each is within a millilitre of the truth.
-
-Turning the Water slider down takes whole millilitres back out, from the spill first, so "poured in"
-is a net figure. Playing one of the six calls starts again with fresh water and an empty basin.
 
 **A whistle sounds only while air is driven out through it fast enough, and a flooded whistle only
 bubbles.** These are proved, for both whistles:
@@ -69,6 +49,14 @@ bubbles.** These are proved, for both whistles:
   second's worth. If it runs out, the last cue's voices are held for 24 steps, or a tenth of a
   second, and then stop.
 - Each sample sings one note for each whistling voice in its cue, and none for any other voice.
+
+## Its other rules
+
+- **"Poured in" is a net figure.** Turning the Water slider down takes whole millilitres back out,
+  from the spill first. Playing one of the six calls starts with fresh water and an empty basin.
+- **A narrowed tube** may take a second to drain, and may keep 0.01 ml too much.
+- **The sound may trail the picture,** by a fifth of a second at most after a stall.
+- **A call counts while the page is muted,** since a visitor who can't hear can still see it.
 
 ## Where the proofs stop
 

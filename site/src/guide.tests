@@ -36,6 +36,15 @@ test "a call that's made by hand counts too, and counts once" {
   expect tab.texts(role(:status)) == ["Heard: Run of chirps"]
 }
 
+test "a call counts while the page is muted" {
+  tab = open_tab("/")
+  tab.set_frame_rate(12)
+  tab.click("Mute")
+  choose(tab, "Long sigh")
+  wait(4s)
+  expect heard(tab) == ["Long sigh"] and tab.is_visible("Unmute")
+}
+
 test "choosing a call again stops it, and reshaping the jar makes it the visitor's own" {
   tab = open_tab("/")
   choose(tab, "Warble")
