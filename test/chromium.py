@@ -34,6 +34,10 @@ window.loudest = (ear = window.ear, lowestHertz = 0) => {
 }
 """
 
+NOTICE = "document.querySelector('.rocker').innerText.includes(\"can't play\")"
+SOUND = "loudest()?.decibels > -50"
+TILT = "document.querySelector('#jar').transform.baseVal[0].angle"
+
 
 class Tab:
     """A Chromium tab, driven through the DevTools protocol on a pair of pipes."""
@@ -74,9 +78,10 @@ class Tab:
         self.call("Page.addScriptToEvaluateOnNewDocument", source=EAVESDROP + first)
         self.call("Page.navigate", url=serve_site())
 
-    def evaluate(self, code):
-        reply = self.call("Runtime.evaluate", expression=code, returnByValue=True, userGesture=True)
-        return reply["result"].get("value")
+    def evaluate(self, code, is_gesture=False):
+        """The browser allows sound after a gesture, so just looking at the page mustn't be one."""
+        options = {"returnByValue": True, "userGesture": is_gesture}
+        return self.call("Runtime.evaluate", expression=code, **options)["result"].get("value")
 
     def wait_for(self, what, code):
         deadline = time.monotonic() + 30
@@ -90,7 +95,19 @@ class Tab:
         buttons = "[...document.querySelectorAll('button')]"
         button = f"{buttons}.find(b => b.innerText.startsWith('{label}'))"
         self.wait_for(f"the button {label}", f"!!{button}")
-        self.evaluate(f"{button}.click()")
+        self.evaluate(f"{button}.click()", is_gesture=True)
+
+    def place(self, selector, x, y):
+        """The point that's at a share of an element's width and height."""
+        box = self.evaluate(f"document.querySelector('{selector}').getBoundingClientRect().toJSON()")
+        return {"x": box["x"] + x * box["width"], "y": box["y"] + y * box["height"]}
+
+    def mouse(self, kind, x, y, button="none", buttons=0):
+        place = self.place(".stage", x, y)
+        self.call("Input.dispatchMouseEvent", type=kind, button=button, buttons=buttons, **place)
+
+    def finger(self, kind, *places):
+        self.call("Input.dispatchTouchEvent", type=kind, touchPoints=places)
 
     def close(self):
         self.process.stdin.close()

@@ -3,10 +3,7 @@
 from functools import partial
 
 import chromium
-
-NOTICE = "document.querySelector('.rocker').innerText.includes(\"can't play\")"
-SOUND = "loudest()?.decibels > -50"
-TILT = "document.querySelector('#jar').transform.baseVal[0].angle"
+from chromium import NOTICE, SOUND, TILT
 
 # A browser may refuse to start its sound again during a phone call, or with no loudspeaker.
 REFUSABLE = """
@@ -66,23 +63,16 @@ def jar_works_without_sound(tab, breakage):
     tab.wait_for("no other complaint", "!document.body.innerText.includes('went wrong')")
 
 
-def mouse(tab, kind, x, y, button="none", buttons=0):
-    """Sends a mouse event at a share of the picture's width and height."""
-    box = tab.evaluate("document.querySelector('.stage').getBoundingClientRect().toJSON()")
-    place = {"x": box["x"] + x * box["width"], "y": box["y"] + y * box["height"]}
-    tab.call("Input.dispatchMouseEvent", type=kind, button=button, buttons=buttons, **place)
-
-
 def menu_swallows_a_release(tab):
     tab.open_site()
     tab.wait_for("the jar", "!!document.querySelector('.stage')")
-    mouse(tab, "mousePressed", 0.75, 0.4, "left", 1)
-    mouse(tab, "mouseMoved", 0.75, 0.6, "left", 1)
+    tab.mouse("mousePressed", 0.75, 0.4, "left", 1)
+    tab.mouse("mouseMoved", 0.75, 0.6, "left", 1)
     tab.wait_for("the jar to tilt", f"{TILT} > 15")
 
     # The buttons are let go over the browser's menu, so the page next sees a mouse with none down.
-    mouse(tab, "mousePressed", 0.75, 0.6, "right", 3)
-    mouse(tab, "mouseMoved", 0.75, 0.7)
+    tab.mouse("mousePressed", 0.75, 0.6, "right", 3)
+    tab.mouse("mouseMoved", 0.75, 0.7)
     tab.wait_for("the jar to swing back", f"Math.abs({TILT}) < 0.5")
 
 
