@@ -38,6 +38,23 @@ NOTICE = "document.querySelector('.rocker').innerText.includes(\"can't play\")"
 SOUND = "loudest()?.decibels > -50"
 TILT = "document.querySelector('#jar').transform.baseVal[0].angle"
 
+# A browser may refuse to start its sound again during a phone call, or with no loudspeaker.
+REFUSABLE = """
+const resume = AudioContext.prototype.resume
+AudioContext.prototype.resume = function () {
+  const refusal = new DOMException('refused', 'InvalidStateError')
+  return window.isRefusing ? Promise.reject(refusal) : resume.call(this)
+}
+"""
+
+# Each of these takes away one step on the way to the loudspeaker.
+BREAKAGES = [
+    "delete window.AudioContext",
+    "AudioContext = function () { throw new DOMException('none', 'NotSupportedError') }",
+    "delete BaseAudioContext.prototype.audioWorklet; delete window.AudioWorkletNode",
+    "AudioWorklet.prototype.addModule = () => Promise.reject(new DOMException('', 'AbortError'))",
+]
+
 
 class Tab:
     """A Chromium tab, driven through the DevTools protocol on a pair of pipes."""

@@ -3,24 +3,7 @@
 from functools import partial
 
 import chromium
-from chromium import NOTICE, SOUND, TILT
-
-# A browser may refuse to start its sound again during a phone call, or with no loudspeaker.
-REFUSABLE = """
-const resume = AudioContext.prototype.resume
-AudioContext.prototype.resume = function () {
-  const refusal = new DOMException('refused', 'InvalidStateError')
-  return window.isRefusing ? Promise.reject(refusal) : resume.call(this)
-}
-"""
-
-# Each of these takes away one step on the way to the loudspeaker.
-BREAKAGES = [
-    "delete window.AudioContext",
-    "AudioContext = function () { throw new DOMException('none', 'NotSupportedError') }",
-    "delete BaseAudioContext.prototype.audioWorklet; delete window.AudioWorkletNode",
-    "AudioWorklet.prototype.addModule = () => Promise.reject(new DOMException('', 'AbortError'))",
-]
+from chromium import BREAKAGES, NOTICE, REFUSABLE, SOUND, TILT
 
 
 def interrupt_sound(tab):

@@ -2,11 +2,24 @@
 """Opens the built site on a touch screen, where the browser withholds sound until a finger lifts."""
 import sys
 import time
+from functools import partial
 
 import chromium
-from chromium import SOUND, TILT
+from chromium import BREAKAGES, NOTICE, REFUSABLE, SOUND, TILT
 
 WORDS = "document.body.innerText.includes('Tap for sound')"
+MUTED = "document.querySelector('.rocker').innerText.includes('Unmute')"
+RUNNING = "window.ear?.context.state == 'running'"
+
+# The synthesizer doesn't load until `letLoad` is called, as on a slow network.
+SLOW_SYNTH = """
+const addModule = AudioWorklet.prototype.addModule
+const allowed = new Promise(resolve => window.letLoad = resolve)
+AudioWorklet.prototype.addModule = function (...args) {
+  window.loading = true
+  return allowed.then(() => addModule.apply(this, args))
+}
+"""
 
 
 def open_on_phone(tab, first=""):
@@ -46,5 +59,60 @@ def first_drag_by_mouse(tab):
     tab.wait_for("the first drag to be heard", SOUND)
 
 
+def tap(tab, selector):
+    tab.evaluate(f"document.querySelector('{selector}').scrollIntoView()")
+    tab.finger("touchStart", tab.place(selector, 0.5, 0.5))
+    tab.finger("touchEnd")
+
+
+def expect_truth(tab, when, state):
+    """Waits for a state, in which the words must show just if nothing else explains a silence."""
+    tab.wait_for(when, state)
+    truth = f"{WORDS} == !({RUNNING} || {MUTED} || {NOTICE})"
+    tab.wait_for(f"the page to tell the truth, {when}", f"{state} && {truth}")
+
+
+def any_tap_will_do(tab, selector):
+    open_on_phone(tab)
+    expect_truth(tab, "at the start", "!window.ear")
+    tap(tab, selector)
+    expect_truth(tab, f"after a tap on {selector}", RUNNING)
+
+
+def every_silence_is_explained(tab):
+    open_on_phone(tab, SLOW_SYNTH + REFUSABLE)
+    tap(tab, "h1")
+    tab.wait_for("the synthesizer to be asked for", "window.loading")
+    time.sleep(0.5)
+    expect_truth(tab, "while the synthesizer loads", "!window.ear")
+    tab.click("Mute")
+    expect_truth(tab, "while muted", MUTED)
+    tab.click("Unmute")
+    expect_truth(tab, "once unmuted", f"!{MUTED}")
+    tab.evaluate("letLoad()")
+    expect_truth(tab, "once it has loaded", RUNNING)
+
+    tab.evaluate("isRefusing = true; ear.context.suspend()")
+    expect_truth(tab, "after an interruption", f"!({RUNNING})")
+    tap(tab, "h1")
+    expect_truth(tab, "after a refusal", NOTICE)
+    tab.evaluate("isRefusing = false")
+    tap(tab, "h1")
+    expect_truth(tab, "once the sound is back", f"{RUNNING} && !{NOTICE}")
+
+
+def no_tap_is_asked_for_in_vain(tab, breakage):
+    open_on_phone(tab, breakage)
+    tap(tab, "h1")
+    expect_truth(tab, f"after {breakage}", NOTICE)
+
+
 if __name__ == "__main__":
-    chromium.run(first_drag_by_finger, first_drag_by_mouse)
+    places = ["h1", ".stage", "[type=range]", "li button", "button:disabled"]
+    chromium.run(
+        *(partial(any_tap_will_do, selector=selector) for selector in places),
+        every_silence_is_explained,
+        *(partial(no_tap_is_asked_for_in_vain, breakage=breakage) for breakage in BREAKAGES),
+        first_drag_by_finger,
+        first_drag_by_mouse,
+    )
