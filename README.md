@@ -55,6 +55,10 @@ bubbles.** These are proved, for both whistles:
 - **"Poured in" is a net figure.** Turning the Water slider down takes whole millilitres back out,
   from the spill first. Playing one of the six calls starts with fresh water and an empty basin.
 - **A narrowed tube** may take a second to drain, and may keep 0.01 ml too much.
+- **A first drag on a touch screen is silent,** because the browser allows sound only once a finger
+  has lifted. So on a device with a touch screen, the picture says "Tap for sound" whenever sound
+  isn't running, unless the page is muted or says that it can't play sound. A tap anywhere will do.
+  A mouse or a keyboard needs no extra step.
 - **The sound may trail the picture,** by a fifth of a second at most after a stall.
 - **A call counts while the page is muted,** since a visitor who can't hear can still see it.
 
@@ -73,6 +77,8 @@ These are only tested:
   and then silence when it's muted. It would miss a note that's faint or very short.
 - **A browser that refuses sound.** A notice takes the place of Mute, until the sound comes back.
   test/mishaps.py tries that, and a drag whose release never arrives.
+- **"Tap for sound".** test/touch.py checks when the words show, and that they're clear of the jar,
+  on Chromium's emulated touch screen. No real phone has been tried.
 - **What the samples sound like, and when.** A note has its pitch, and fades within a thirtieth of a
   second of its end, even into a flood. No breath, bubble or splash holds a tone, and the second
   whistle adds nothing unless it has a note. The sound catches up within a second of a stall.

@@ -21,10 +21,22 @@ AudioWorklet.prototype.addModule = function (...args) {
 }
 """
 
+# Whether a touch anywhere on the words would reach the picture, and miss the jar.
+IS_CLEAR = """(() => {
+  const box = document.querySelector('.tap-for-sound').getBoundingClientRect()
+  for (let x = box.left; x <= box.right; x += 2) {
+    for (let y = box.top; y <= box.bottom; y += 2) {
+      const touched = document.elementFromPoint(x, y)
+      if (!touched?.closest('.stage') || touched.closest('#jar')) return false
+    }
+  }
+  return box.width > 50
+})()"""
 
-def open_on_phone(tab, first=""):
-    screen = {"width": 390, "height": 844, "deviceScaleFactor": 1, "mobile": True}
-    tab.call("Emulation.setDeviceMetricsOverride", **screen)
+
+def open_on_phone(tab, first="", screen=(390, 844)):
+    size = {"width": screen[0], "height": screen[1], "deviceScaleFactor": 1, "mobile": True}
+    tab.call("Emulation.setDeviceMetricsOverride", **size)
     tab.call("Emulation.setTouchEmulationEnabled", enabled=True)
     tab.open_site(first)
     tab.wait_for("the jar", "!!document.querySelector('.stage')")
@@ -57,6 +69,15 @@ def first_drag_by_mouse(tab):
     tab.mouse("mousePressed", 0.75, 0.25, "left", 1)
     tab.mouse("mouseMoved", 0.8, 0.65, "left", 1)
     tab.wait_for("the first drag to be heard", SOUND)
+
+
+def words_are_clear_of_the_jar(tab, screen):
+    open_on_phone(tab, screen=screen)
+    tab.wait_for("the words", WORDS)
+    for tilt in range(-35, 36, 2):
+        turn = f"document.querySelector('#jar').setAttribute('transform', 'rotate({tilt})')"
+        if not tab.evaluate(f"{turn}; {IS_CLEAR}"):
+            sys.exit(f"on a screen of {screen}, the words are out of place at a tilt of {tilt}")
 
 
 def tap(tab, selector):
@@ -109,10 +130,12 @@ def no_tap_is_asked_for_in_vain(tab, breakage):
 
 if __name__ == "__main__":
     places = ["h1", ".stage", "[type=range]", "li button", "button:disabled"]
+    screens = [(390, 844), (320, 568), (844, 390), (1180, 820)]
     chromium.run(
         *(partial(any_tap_will_do, selector=selector) for selector in places),
         every_silence_is_explained,
         *(partial(no_tap_is_asked_for_in_vain, breakage=breakage) for breakage in BREAKAGES),
         first_drag_by_finger,
         first_drag_by_mouse,
+        *(partial(words_are_clear_of_the_jar, screen=screen) for screen in screens),
     )

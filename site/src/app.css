@@ -19,9 +19,28 @@ h1 { margin: 0; font-size: 2.1rem; font-weight: 500; letter-spacing: 0; line-hei
 header p { margin: 0.25rem 0 0; color: var(--faded); font-size: 0.92rem }
 
 /* The picture is as large as it can be while the controls under it stay on the screen. */
-.case { grid-area: case; justify-self: center; width: min(100%, max(30rem, (100dvh - 19.5rem) * 1.49)) }
+.case { position: relative; grid-area: case; justify-self: center; width: min(100%, max(30rem, (100dvh - 19.5rem) * 1.49)) }
 .caption { display: flex; align-items: center; justify-content: space-between; padding-inline: 2% }
 .caption > * { margin: 0; color: var(--faded); font-size: 0.85rem; font-weight: 400 }
+
+/* The jar can't swing into this corner. The words shrink with the picture, so as to stay in it. */
+.tap-for-sound {
+  position: absolute;
+  top: 0.3em;
+  left: 0.5em;
+  margin: 0;
+  padding: 0.15em 0.6em;
+  border-radius: 1em;
+  background: var(--gold);
+  color: var(--soot);
+  font: 600 min(1rem, 3.4vw) / 1.4 var(--font-sans);
+  pointer-events: none;
+}
+
+/* A mouse or a key starts the sound as it goes down, but a finger only as it lifts. */
+@media not all and (any-pointer: coarse) {
+  .tap-for-sound { display: none }
+}
 
 .desk { grid-area: desk; display: grid; align-content: start; gap: 0.7rem }
 .instruments { display: grid; grid-template-columns: 14rem minmax(0, 1fr); gap: 0.8rem 1.5rem }

@@ -55,6 +55,9 @@ view Case() {
 
   <div class="case">
     <Stage is_cut_open={@is_cut_open}/>
+    if not (speaker.is_audible or speaker.is_unavailable or exhibit.is_muted) {
+      <p class="tap-for-sound">"Tap for sound"</p>
+    }
     <div class="caption">
       <p>
         "Drag the jar to rock it"

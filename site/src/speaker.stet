@@ -25,7 +25,11 @@ pub live is_unavailable = @is_refused or @has_no_synth
 // A browser allows sound only after a click or a key press, so there's no context until then.
 var audio: AudioContext? = none
 var is_ready = false
+var is_running = false
 var unsent: List<Cue> = []
+
+// The synthesizer may load before the browser lets it run, or after.
+pub live is_audible = @is_ready and @is_running
 
 action resume() {
   overlap if running
@@ -57,11 +61,17 @@ fn send(cues: [Cue]) {
   if @is_ready { @unsent.extend(cues) }
 }
 
+fn note_state(context: AudioContext) {
+  @is_running = context.state == :running
+  if @is_running { @is_refused = false }
+}
+
 task feed_synth {
   run while @audio is not none
 
   context = @audio else return
-  context.on_statechange(_ => if context.state == :running { @is_refused = false })
+  note_state(context)
+  context.on_statechange(_ => note_state(context))
   rate = F64(context.sample_rate)
   var (node, synth) = await sound.keep(context, () => Synth(rate), Synth.fill) else {
     @has_no_synth = true
