@@ -105,3 +105,24 @@ test "the bar is shared out as the figures are" {
 
   expect figures(tab)[2] > figures(tab)[0] + 50
 }
+
+fn choose(tab: BrowserTab, title: Str) { tab.click(css("li strong", text: title)) }
+
+test "Bubbles makes its call in each of 20 minutes, with the same 1,000 ml" {
+  set_time_limit(5m)
+  tab = open_tab("/")
+  tab.set_frame_rate(10)
+  choose(tab, "Bubbles")
+  for minute in 1..=20 {
+    var has_called = false
+    for part in 0..12 {
+      wait(5s)
+      expect adds_up(tab) and figures(tab)[4] == 1000
+
+      // The trace names the calls of the last 11 seconds at most.
+      if part >= 2 and tab.texts(css("#roll .name")).has("Bubbles") { has_called = true }
+    }
+
+    expect (minute, has_called) == (minute, true)
+  }
+}
