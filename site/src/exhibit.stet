@@ -2,6 +2,7 @@
 import ./air { tick_seconds }
 import ./hand { Hand, Rock, Side }
 import ./jar { Design, Jar }
+import ./jug { Jug }
 import ./listener { Call, Listener }
 import ./paper { Paper }
 import ./point { Point }
@@ -14,10 +15,10 @@ import ./synth { Cue }
 const longest_frame_seconds = 0.1
 
 pub var jar = Jar(Design { fill: 450, bore: 19, cavity: 3 })
+pub var jug = Jug()
 pub var hand = Hand.away
 pub var specks = Specks {}
 pub var is_muted = false
-pub var is_returning_spill = false
 
 // Each call that has been heard, with the latest at the end.
 pub var heard: List<Call> = []
@@ -25,7 +26,7 @@ pub var paper = Paper()
 var listener = Listener()
 
 pub fn redesign(design: Design) { @jar.redesign(design) }
-pub fn return_spill() { @is_returning_spill = true }
+pub fn return_spill() { @jug.ask_for_spill() }
 pub fn toggle_mute() { @is_muted = not @is_muted }
 
 pub fn grab(pointer: Int, at: Point) { @hand.grab(pointer, at, @jar.sway.tilt) }
@@ -107,12 +108,7 @@ fn tick() -> Cue {
   // A proof can't follow a var from one line to the next, so this works on a copy.
   var next = @jar
   before = next.water
-  next.adjust_fill()
-  if @is_returning_spill {
-    next.return_spill()
-    @is_returning_spill = next.water.spill > 0
-  }
-
+  @jug.tick(edit next, Call.all.any(call => is_playing(call)))
   @hand.tick(next.outflow)
   next.tick(@hand.aim())
   @jar = next
