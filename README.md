@@ -27,6 +27,9 @@ needs https or localhost.
 - Neither chamber holds more than fits, even while it spills. That's 716.702 ml for the spout's, and
   699.737 ml for the bird's.
 - Rocking never changes what has been poured in, and never moves spilled water back into the jar.
+- Spill goes back through the spout, a millilitre a step, when there's room and either the visitor
+  has asked for it, or a call is playing and the whistle isn't flooded. Otherwise it stays in the
+  basin, unless the Water slider takes it. Pouring it back never changes what has been poured in.
 - The four rounded figures add up to that total too, and each is within a millilitre of the truth.
 
 **A whistle sounds only while air is driven out through it fast enough, and a flooded whistle only
@@ -54,6 +57,8 @@ bubbles.** These are proved, for both whistles:
 
 - **"Poured in" is a net figure.** Turning the Water slider down takes whole millilitres back out,
   from the spill first. Playing one of the six calls starts with fresh water and an empty basin.
+- **A playing call refills itself.** While a call's button shows it as playing, the page pours the
+  spill back between floods. That ends as soon as the call stops, however it's stopped.
 - **A narrowed tube** may take a second to drain, and may keep 0.01 ml too much.
 - **A first drag on a touch screen is silent,** because the browser allows sound only once a finger
   has lifted. So on a device with a touch screen, the picture says "Tap for sound" whenever sound
@@ -70,6 +75,8 @@ These are only tested:
   at 20 mixes of tilt and slosh, and flooding is compared with the drawn water frame by frame.
 - **How fast the water runs, and when it spills.** The spout runs over only once it's full, and the
   beak dribbles when the whistle is under water.
+- **That a call goes on.** "Bubbles" is made in each of 20 minutes, and every call in each of ten.
+  That the jug takes a call as playing just when its button does is only tested too.
 - **The tube holds no more than fits,** to within 0.01 ml, except that it takes up to a second to
   drain after it's narrowed.
 - **The way from the speaker's line to the audio thread.** test/listen.py listens to a real
@@ -97,7 +104,7 @@ All of it is in site/src.
 
 | For | Files |
 |-|-|
-| The rules | water, air and whistle, which jar puts together |
+| The rules | water, air and whistle, which jar puts together, and jug |
 | The physics | shape, tube, gulp and sway |
 | Holding the jar, and hearing it | hand, listener, recipes and paper |
 | Sound | noises, synth and speaker |

@@ -32,9 +32,9 @@ pub fn Jug.tick(edit self, edit jar: Jar, is_call_playing: Bool) {
   // A call's own pouring never becomes the visitor's, so it can't outlast the call.
   claim @is_returning_spill == (old @is_returning_spill and jar.water.spill > 0)
 
+  // A playing call would run dry without its spill, which it takes back between floods.
+  is_refilling = is_call_playing and not jar.is_flooded()
   jar.adjust_fill()
-  if @is_returning_spill {
-    jar.return_spill()
-    @is_returning_spill = jar.water.spill > 0
-  }
+  if @is_returning_spill or is_refilling { jar.return_spill() }
+  if jar.water.spill == 0 { @is_returning_spill = false }
 }

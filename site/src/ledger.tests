@@ -1,4 +1,4 @@
-import test_tabs { BrowserTab, css, open_tab, wait }
+import test_tabs { BrowserTab, becomes_true, css, open_tab, wait }
 import ./page { QuietSpeaker, number_in }
 import ./speaker { Speaker }
 
@@ -125,4 +125,45 @@ test "Bubbles makes its call in each of 20 minutes, with the same 1,000 ml" {
 
     expect (minute, has_called) == (minute, true)
   }
+}
+
+// Lets some seconds pass, and returns the spill as it's shown in each frame.
+fn spills_during(tab: BrowserTab, seconds: Int) -> List<Int> {
+  List.filled_by(10 * seconds, _ => {
+    spilled = figures(tab)[3]
+    wait(100ms)
+    spilled
+  })
+}
+
+test "however a call stops playing, its spill then stays in the basin" {
+  tab = open_tab("/")
+  tab.set_frame_rate(10)
+  choose(tab, "Bubbles")
+  expect becomes_true(8s, () => figures(tab)[3] > 0)
+  match each("its button", "Stop rocking", "Tilt", "Whistle cavity") {
+    "its button" => choose(tab, "Bubbles")
+    "Stop rocking" => tab.click("Stop rocking")
+    "Tilt" => tab.type("Tilt", "0")
+    else => tab.type("Whistle cavity", "7")
+  }
+
+  var spills = spills_during(tab, 6)
+  tab.key_down("right")
+  spills.append(spills_during(tab, 10))
+  tab.key_up("right")
+  spills.append(spills_during(tab, 4))
+  expect spills[0] > 0 and spills == spills.sorted()
+}
+
+test "a jar that's shaped and rocked into a call by hand refills itself too" {
+  tab = open_tab("/")
+  tab.set_frame_rate(10)
+  tab.type("Water", "1000")
+  tab.type("Tube", "18")
+  tab.type("Whistle cavity", "6")
+  tab.click("Rock it for me")
+  expect tab.texts(css("[aria-pressed=true] strong")) == ["Bubbles"]
+  expect becomes_true(20s, () => figures(tab)[3] > 0)
+  expect becomes_true(10s, () => figures(tab)[3] == 0)
 }
