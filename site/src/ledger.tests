@@ -167,3 +167,34 @@ test "a jar that's shaped and rocked into a call by hand refills itself too" {
   expect becomes_true(20s, () => figures(tab)[3] > 0)
   expect becomes_true(10s, () => figures(tab)[3] == 0)
 }
+
+const spout_is_full = "The spout is full. Tip the jar toward the bird to make room."
+
+test "a pour that's held up says why, from the slider or from the basin" {
+  tab = open_tab("/")
+  tab.set_frame_rate(12)
+  tab.type("Tilt", "-35")
+  wait(8s)
+  tab.type("Water", "1200")
+  wait(8s)
+  expect 765 <= figures(tab)[4] <= 775 and tab.is_visible(spout_is_full)
+  tab.type("Tilt", "0")
+  expect becomes_true(6s, () => figures(tab)[4] == 1200)
+  expect becomes_true(1s, () => not tab.is_visible(spout_is_full))
+
+  always(
+    () => not tab.is_visible(spout_is_full),
+    () => {
+      wait(6s)
+      tab.type("Tilt", "-35")
+      wait(6s)
+    },
+  )
+
+  expect figures(tab)[3] > 100
+  tab.click("Pour the spill back")
+  expect becomes_true(1s, () => tab.is_visible(spout_is_full))
+  tab.type("Tilt", "0")
+  expect becomes_true(6s, () => figures(tab)[3] == 0)
+  expect becomes_true(1s, () => not tab.is_visible(spout_is_full))
+}
