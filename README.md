@@ -32,6 +32,15 @@ needs https or localhost.
   basin, unless the Water slider takes it. Pouring it back never changes what has been poured in.
 - The four rounded figures add up to that total too, and each is within a millilitre of the truth.
 
+**A pour that the visitor asked for never stays stalled without the page saying why.** These are
+proved of the jug, whose answer the page shows:
+
+- In any step in which the visitor is still waiting for water and none goes in, it says that the
+  spout is full.
+- It starts saying so only when the spout is within 15 ml of its brim and the visitor is waiting, so
+  never for a call's own pouring. It goes on until that pour is finished or called off, and for at
+  most half a second more.
+
 **A whistle sounds only while air is driven out through it fast enough, and a flooded whistle only
 bubbles.** These are proved, for both whistles:
 
@@ -59,6 +68,9 @@ bubbles.** These are proved, for both whistles:
   from the spill first. Playing one of the six calls starts with fresh water and an empty basin.
 - **A playing call refills itself.** While a call's button shows it as playing, the page pours the
   spill back between floods. That ends as soon as the call stops, however it's stopped.
+- **A pour that's held up says why,** under the water's figures: the spout is full, and tipping toward
+  the bird makes room. The message stays for the rest of that pour, even once the water runs freely,
+  so that it can't flicker and a screen reader is told once.
 - **A narrowed tube** may take a second to drain, and may keep 0.01 ml too much.
 - **A first drag on a touch screen is silent,** because the browser allows sound only once a finger
   has lifted. So on a device with a touch screen, the picture says "Tap for sound" whenever sound
@@ -77,6 +89,8 @@ These are only tested:
   beak dribbles when the whistle is under water.
 - **That a call goes on.** "Bubbles" is made in each of 20 minutes, and every call in each of ten.
   That the jug takes a call as playing just when its button does is only tested too.
+- **That the full spout's message is drawn,** in a live region, and moves no control. No real screen
+  reader has been tried.
 - **The tube holds no more than fits,** to within 0.01 ml, except that it takes up to a second to
   drain after it's narrowed.
 - **The way from the speaker's line to the audio thread.** test/listen.py listens to a real

@@ -114,6 +114,12 @@ class Tab:
         self.wait_for(f"the button {label}", f"!!{button}")
         self.evaluate(f"{button}.click()", is_gesture=True)
 
+    def slide(self, label, value):
+        slider = f"document.querySelector('[aria-label=\"{label}\"]')"
+        self.wait_for(f"the slider {label}", f"!!{slider}")
+        event = "new Event('input', { bubbles: true })"
+        self.evaluate(f"{slider}.value = {value}; {slider}.dispatchEvent({event})")
+
     def place(self, selector, x, y):
         """The point that's at a share of an element's width and height."""
         box = self.evaluate(f"document.querySelector('{selector}').getBoundingClientRect().toJSON()")

@@ -151,7 +151,11 @@ pub fn Jar.return_spill(edit self) {
 }
 
 // Whether the spout is far enough from its brim to take more.
-pub fn Jar.has_room(self) -> Bool { @water.spout + headroom <= spout_capacity }
+pub fn Jar.has_room(self) -> Bool {
+  claim result == (@water.spout <= 716_702 - 15_000)
+
+  @water.spout + headroom <= spout_capacity
+}
 
 // The voices aren't stored, so they can't lag behind the air or the water.
 pub fn Jar.voice(self) -> Voice {

@@ -1,12 +1,25 @@
 // What goes in at the spout: the water that the visitor asks for, and the spill on its way back.
+import ./air { ticks_per_second }
 import ./jar { Jar }
 
+// The message outlasts a pour by this much, so that it doesn't blink between nudges of the slider.
+const message_ticks = ticks_per_second / 2
+
 // `is_returning_spill` is true from when the visitor asks for the spill until it's all back.
-pub type Jug { pub readonly is_returning_spill: Bool = false }
+// `is_held_up` is true from when the visitor's pour meets a full spout until that pour is over.
+pub type Jug {
+  pub readonly is_returning_spill: Bool = false,
+  is_held_up: Bool = false,
+  message_ticks_left: Size = 0,
+}
+  // The message is gone within half a second of there being no pour to explain.
+  claim @message_ticks_left <= 120
 
 pub fn Jug.new() -> Jug { Jug {} }
 
 pub fn Jug.ask_for_spill(edit self) { @is_returning_spill = true }
+
+pub fn Jug.says_spout_is_full(self) -> Bool { @message_ticks_left > 0 }
 
 // Pours for one tick.
 pub fn Jug.tick(edit self, edit jar: Jar, is_call_playing: Bool) {
@@ -32,9 +45,29 @@ pub fn Jug.tick(edit self, edit jar: Jar, is_call_playing: Bool) {
   // A call's own pouring never becomes the visitor's, so it can't outlast the call.
   claim @is_returning_spill == (old @is_returning_spill and jar.water.spill > 0)
 
+  // If the visitor is still waiting for water and none went in, the message shows.
+  claim if @is_awaited(jar) and jar.water.spout <= before.water.spout { @says_spout_is_full() }
+
+  // It starts only at a full spout, and then holds for just as long as the visitor is waiting.
+  claim @is_held_up == (@is_awaited(jar) and (old @is_held_up or not jar.has_room()))
+  claim if @is_held_up {
+    @says_spout_is_full()
+  } else {
+    @message_ticks_left == max(old @message_ticks_left - 1, 0)
+  }
+
   // A playing call would run dry without its spill, which it takes back between floods.
   is_refilling = is_call_playing and not jar.is_flooded()
   jar.adjust_fill()
   if @is_returning_spill or is_refilling { jar.return_spill() }
   if jar.water.spill == 0 { @is_returning_spill = false }
+
+  is_unfinished = jar.water.poured < jar.design.fill or @is_returning_spill
+  @is_held_up = is_unfinished and (@is_held_up or not jar.has_room())
+  @message_ticks_left = if @is_held_up { message_ticks } else { max(@message_ticks_left - 1, 0) }
+}
+
+// Whether some of the water that the visitor asked for has yet to go in.
+spec fn Jug.is_awaited(self, jar: Jar) -> Bool {
+  jar.design.fill > jar.water.poured or @is_returning_spill and jar.water.spill > 0
 }

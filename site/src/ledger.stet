@@ -29,5 +29,10 @@ pub view Ledger() {
       <div class="in-spill"><dt>"Spilled"</dt><dd>{@tally.spill}</dd></div>
       <div class="total"><dt>"Poured in"</dt><dd>"{@poured.with_commas()} ml"</dd></div>
     </dl>
+    <p class="holdup" aria-live="polite">
+      if exhibit.jug.says_spout_is_full() {
+        "The spout is full. Tip the jar toward the bird to make room."
+      }
+    </p>
   </section>
 }

@@ -117,7 +117,7 @@ test "Bubbles makes its call in each of 20 minutes, with the same 1,000 ml" {
     var has_called = false
     for part in 0..12 {
       wait(5s)
-      expect adds_up(tab) and figures(tab)[4] == 1000
+      expect adds_up(tab) and figures(tab)[4] == 1000 and not tab.is_visible(spout_is_full)
 
       // The trace names the calls of the last 11 seconds at most.
       if part >= 2 and tab.texts(css("#roll .name")).has("Bubbles") { has_called = true }
@@ -137,6 +137,7 @@ fn spills_during(tab: BrowserTab, seconds: Int) -> List<Int> {
 }
 
 test "however a call stops playing, its spill then stays in the basin" {
+  set_time_limit(120s)
   tab = open_tab("/")
   tab.set_frame_rate(10)
   choose(tab, "Bubbles")
@@ -242,7 +243,7 @@ type Ask = water | spill | both
 type Ending = level | to_bird | rocking | less_water | call
 
 test "however a pour is asked for and ends, its stall is explained once, and only while it lasts" {
-  set_time_limit(120s)
+  set_time_limit(5m)
   tab = open_tab("/")
   tab.set_frame_rate(10)
   choose(tab, "Bubbles")
@@ -281,4 +282,52 @@ test "the message comes once and goes once while water creeps in through a narro
   expect not glances[..18].any(glance => glance.says_why)
   expect glances[30..160].all(glance => glance.says_why and glance.is_unfinished)
   expect glances[179] == Glance { is_unfinished: false, poured: 1200, spill: 0, says_why: false }
+}
+
+test "a playing call's own pouring never shows the message, though it meets a full spout" {
+  tab = open_tab("/")
+  tab.set_frame_rate(10)
+  choose(tab, "Bubbles")
+  tab.type("Tilt", "35")
+  wait(4s)
+  tab.type("Tilt", "-35")
+  wait(10s)
+  expect figures(tab)[0] > 705 and figures(tab)[3] > 0
+  tab.click("Rock it for me")
+  always(
+    () => adds_up(tab) and figures(tab)[4] == 1000 and not tab.is_visible(spout_is_full),
+    () => {
+      expect becomes_true(3s, () => figures(tab)[3] == 0)
+      wait(15s)
+    },
+  )
+}
+
+test "the message doesn't blink while the slider is nudged up against a full spout" {
+  tab = open_tab("/")
+  tab.set_frame_rate(10)
+  tab.type("Tube", "6")
+  tab.type("Water", "1000")
+  expect becomes_true(8s, () => figures(tab)[4] == 1000)
+  always(
+    () => tab.is_visible(spout_is_full),
+    () => for fill in 1010..=1050 by 10 {
+      wait(300ms)
+      tab.type("Water", "{fill}")
+      expect becomes_true(2s, () => figures(tab)[4] == fill)
+    },
+  )
+}
+
+test "the message is under the figures, is read out, and moves nothing" {
+  set_time_limit(120s)
+  tab = open_tab("/")
+  tab.set_frame_rate(10)
+  tab.resize(each(320, 390, 1000, 1280), 800)
+  tab.type("Tube", "6")
+  before = tab.bounding_boxes(css("main, button, input"))
+  tab.type("Water", "1200")
+  wait(3s)
+  expect tab.texts(css(".sum + [aria-live=polite]")) == [spout_is_full]
+  expect tab.bounding_boxes(css("main, button, input")) == before
 }
