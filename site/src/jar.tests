@@ -46,6 +46,14 @@ test "a tilt that's too gentle moves the water, but only hisses" {
   expect voices.any(voice => voice is :hissing(_)) and not voices.any(is_note)
 }
 
+test "a narrow tube keeps the air too slow for a small whistle, even at full tilt" {
+  var jar = Jar(Design { fill: 450, bore: 7, cavity: 3 })
+  for _ in 0..10 * ticks_per_second {
+    jar.tick(35.0)
+    expect jar.outflow < 30_000 and jar.voice() is :silent | :hissing(_)
+  }
+}
+
 test "a brimming jar floods its whistle, which bubbles and dribbles" {
   var jar = Jar(brimming)
   _ = hold(edit jar, 35.0, 1)
