@@ -57,6 +57,8 @@ bubbles.** These are proved, for both whistles:
 - Each frame hands the speaker those same voices, in a cue for each step of the jar and in order, or
   else silence. No other handler or task hands it anything. Once its synthesizer has loaded, the
   speaker lines them up for it, unchanged and in order.
+- They travel to the audio thread in batches, which nothing else adds to, and which only synth.stet
+  can open. The synthesizer queues each batch that it gets, unchanged.
 - The synthesizer's queue keeps the latest 48 cues, unchanged and in order, which is a fifth of a
   second's worth. If it runs out, the last cue's voices are held for 24 steps, or a tenth of a
   second, and then stop.
@@ -93,9 +95,13 @@ These are only tested:
   reader has been tried.
 - **The tube holds no more than fits,** to within 0.01 ml, except that it takes up to a second to
   drain after it's narrowed.
-- **The way from the speaker's line to the audio thread.** test/listen.py listens to a real
-  browser's output. It hears a note, then no held note from a flooded whistle or an indrawn breath,
-  and then silence when it's muted. It would miss a note that's faint or very short.
+- **The last hop, from the speaker's line to the audio thread.** `feed_synth` can't open a batch of
+  cues, but it could still drop, repeat or delay a whole one, give the synthesizer a wrong sample
+  rate, or wire or alter its output. So test/listen.py listens to a real browser's loudspeaker. It
+  hears a note, two at once for a second in the duet, a hiss from slow air, bubbles from a flood, and
+  silence when it's muted. In slow air or a flood it finds no held note, even the faintest that a
+  whistle sings, and in an indrawn breath no loud one. It would miss the odd lost batch, a lag, or a
+  faint note that slides or lasts under two thirds of a second.
 - **A browser that refuses sound.** A notice takes the place of Mute, until the sound comes back.
   test/mishaps.py tries that, and a drag whose release never arrives.
 - **"Tap for sound".** test/touch.py checks when the words show, and that they're clear of the jar,

@@ -9,12 +9,15 @@ import ./rocker { Rocker }
 import ./sonogram { Sonogram }
 import ./speaker { Speaker, WebAudio }
 import ./stage { Stage }
+import ./synth { Batch }
 import ./workshop { Workshop }
 
 with Speaker = WebAudio {}
 
 // No handler or task can play anything but the jar's own frames.
 claim never uses Speaker.play except [exhibit.play_frame]
+claim never uses Batch.extend except [speaker.send]
+claim never uses speaker.send except [WebAudio.play]
 
 task wake_speaker_at_gestures {
   loop {

@@ -1,7 +1,7 @@
 // The way that sound leaves the page. It's a port so that a test can listen in.
 import browser
 import sound
-import ./synth { Cue, Synth }
+import ./synth { Batch, Cue, Synth }
 
 pub port Speaker {
   // Called at every gesture. A browser may refuse sound at the start of a touch and allow it at the
@@ -14,7 +14,13 @@ pub data WebAudio {}
 
 pub WebAudio is Speaker {
   fn wake(self) { resume() }
-  fn play(self, cues: [Cue]) { send(cues) }
+
+  fn play(self, cues: [Cue]) {
+    claim send.calls.size == 1
+    claim before send(sent) { identical(sent, cues) }
+
+    send(cues)
+  }
 }
 
 // A refusal lasts only until the sound runs again, but a synthesizer that didn't load never plays.
@@ -26,7 +32,7 @@ pub live is_unavailable = @is_refused or @has_no_synth
 var audio: AudioContext? = none
 var is_ready = false
 var is_running = false
-var unsent: List<Cue> = []
+var unsent = Batch()
 
 // The synthesizer may load before the browser lets it run, or after.
 pub live is_audible = @is_ready and @is_running
@@ -56,7 +62,7 @@ action resume() {
 }
 
 fn send(cues: [Cue]) {
-  claim if old @is_ready { identical(@unsent, old @unsent + cues) }
+  claim if old @is_ready { identical(@unsent.items(), old @unsent.items() + cues) }
 
   if @is_ready { @unsent.extend(cues) }
 }
@@ -82,7 +88,7 @@ task feed_synth {
   @is_ready = true
   loop {
     await until not @unsent.is_empty()
-    cues = replace(edit @unsent, [])
-    await synth.run((edit it) => it.add(cues))
+    batch = replace(edit @unsent, Batch())
+    await synth.run((edit it) => it.receive(batch))
   }
 }

@@ -47,6 +47,20 @@ pub fn cue_for(jar: Jar, before: Water) -> Cue {
   }
 }
 
+// Cues on their way to the audio thread. Other files can't read them back out, and so can't change,
+// reorder or pick among them.
+pub type Batch { cues: List<Cue> = [] }
+
+pub fn Batch.new() -> Batch {
+  claim result.cues.is_empty()
+
+  Batch {}
+}
+
+pub fn Batch.is_empty(self) -> Bool { @cues.is_empty() }
+pub fn Batch.extend(edit self, cues: [Cue]) { @cues.extend(cues) }
+pub spec fn Batch.items(self) -> [Cue] { @cues }
+
 pub type Synth {
   step: F64,
   waiting: Deque<Cue> = Deque(),
@@ -62,7 +76,14 @@ pub type Synth {
 
 pub fn Synth.new(sample_rate: F64) -> Synth { Synth { step: 1.0 / sample_rate } }
 
-pub fn Synth.add(edit self, cues: [Cue]) {
+pub fn Synth.receive(edit self, batch: Batch) {
+  claim Synth.add.calls.size == 1
+  claim before Synth.add(_, added) { identical(added, batch.cues) }
+
+  @add(batch.cues)
+}
+
+fn Synth.add(edit self, cues: [Cue]) {
   // Cues wait in order and unchanged. Only the latest 48 are kept, which is a fifth of a second.
   spec all = old @waiting.items() + cues
   claim identical(@waiting.items(), all[max(all.size - 48, 0)..])
