@@ -29,7 +29,8 @@ needs https or localhost.
 - Rocking never changes what has been poured in, and never moves spilled water back into the jar.
 - Spill goes back through the spout, a millilitre a step, when there's room and either the visitor
   has asked for it, or a call is playing and the whistle isn't flooded. Otherwise it stays in the
-  basin, unless the Water slider takes it. Pouring it back never changes what has been poured in.
+  basin, until the Water slider takes it or another call is started. Pouring it back never changes
+  what has been poured in.
 - The four rounded figures add up to that total too, and each is within a millilitre of the truth.
 
 **A pour that the visitor asked for never stays stalled without the page saying why.** These are
@@ -70,9 +71,9 @@ bubbles.** These are proved, for both whistles:
   from the spill first. Playing one of the six calls starts with fresh water and an empty basin.
 - **A playing call refills itself.** While a call's button shows it as playing, the page pours the
   spill back between floods. That ends as soon as the call stops, however it's stopped.
-- **A pour that's held up says why,** under the water's figures: the spout is full, and tipping toward
-  the bird makes room. The message stays for the rest of that pour, even once the water runs freely,
-  so that it can't flicker and a screen reader is told once.
+- **A pour that's held up says why,** under the water's figures: the spout is full, and tipping
+  toward the bird makes room. The message stays for the rest of that pour, even once the water runs
+  freely, so that it can't flicker and a screen reader is told once.
 - **A narrowed tube** may take a second to drain, and may keep 0.01 ml too much.
 - **A first drag on a touch screen is silent,** because the browser allows sound only once a finger
   has lifted. So on a device with a touch screen, the picture says "Tap for sound" whenever sound
@@ -91,17 +92,17 @@ These are only tested:
   beak dribbles when the whistle is under water.
 - **That a call goes on.** "Bubbles" is made in each of 20 minutes, and every call in each of ten.
   That the jug takes a call as playing just when its button does is only tested too.
-- **That the full spout's message is drawn,** in a live region, and moves no control. No real screen
-  reader has been tried.
+- **That the full spout's message is drawn,** moves no control, and changes its live region only as
+  it comes and goes, which test/announce.py watches. No real screen reader has been tried.
 - **The tube holds no more than fits,** to within 0.01 ml, except that it takes up to a second to
   drain after it's narrowed.
 - **The last hop, from the speaker's line to the audio thread.** `feed_synth` can't open a batch of
   cues, but it could still drop, repeat or delay a whole one, give the synthesizer a wrong sample
   rate, or wire or alter its output. So test/listen.py listens to a real browser's loudspeaker. It
-  hears a note, two at once for a second in the duet, a hiss from slow air, bubbles from a flood, and
-  silence when it's muted. In slow air or a flood it finds no held note, even the faintest that a
-  whistle sings, and in an indrawn breath no loud one. It would miss the odd lost batch, a lag, or a
-  faint note that slides or lasts under two thirds of a second.
+  hears a note, two at once for a second in the duet, a hiss from slow air, bubbles from a flood,
+  and silence when it's muted. In slow air or a flood it finds no held note, even the faintest that
+  a whistle sings, and in an indrawn breath no loud one. It would miss the odd lost batch, a lag, or
+  a faint note that slides or lasts under two thirds of a second.
 - **A browser that refuses sound.** A notice takes the place of Mute, until the sound comes back.
   test/mishaps.py tries that, and a drag whose release never arrives.
 - **"Tap for sound".** test/touch.py checks when the words show, and that they're clear of the jar,

@@ -4,6 +4,8 @@ import ./exhibit
 import ./gauge { Gauge }
 import ./guide { Guide }
 import ./hand { Side }
+import ./jar { Jar }
+import ./jug { Jug }
 import ./ledger { Ledger }
 import ./rocker { Rocker }
 import ./sonogram { Sonogram }
@@ -18,6 +20,10 @@ with Speaker = WebAudio {}
 claim never uses Speaker.play except [exhibit.play_frame]
 claim never uses Batch.extend except [speaker.send]
 claim never uses speaker.send except [WebAudio.play]
+
+// Only the jug pours, so no pour can stall or take the spill without its claims applying.
+claim never uses Jar.adjust_fill except [Jug.tick]
+claim never uses Jar.return_spill except [Jug.tick]
 
 task wake_speaker_at_gestures {
   loop {

@@ -27,20 +27,17 @@ pub fn Jug.tick(edit self, edit jar: Jar, is_call_playing: Bool) {
   spec lack = before.design.fill - before.water.poured
   spec is_spill_due = old @is_returning_spill or is_call_playing and not before.is_flooded()
 
-  // Spill goes back through the spout whenever it's due and there's room, and otherwise stays put.
-  spec returned = if is_spill_due and before.has_room() { min(before.water.spill, 1000) } else { 0 }
-  claim if lack == 0 {
-    jar.water.spill == before.water.spill - returned
-      and jar.water.spout == before.water.spout + returned
-  }
-
-  claim if lack > 0 and not is_spill_due { jar.water.spill == before.water.spill }
-
   // Only the Water slider changes what has been poured in.
-  claim jar.water.poured
-    == before.water.poured
-      + (if lack < 0 { -1 } else if lack > 0 and before.has_room() { 1 } else { 0 })
-  claim jar.design == before.design
+  spec change = if lack < 0 { -1 } else if lack > 0 and before.has_room() { 1 } else { 0 }
+  claim jar.water.poured == before.water.poured + change and jar.design == before.design
+
+  // Spill goes back through the spout whenever it's due and the slider's water has left room.
+  // Otherwise it stays put, unless the slider is taking water out.
+  spec spout = before.water.spout + change * 1000
+  spec returned = if is_spill_due and spout <= 701_702 { min(before.water.spill, 1000) } else { 0 }
+  claim if change >= 0 {
+    jar.water.spill == before.water.spill - returned and jar.water.spout == spout + returned
+  }
 
   // A call's own pouring never becomes the visitor's, so it can't outlast the call.
   claim @is_returning_spill == (old @is_returning_spill and jar.water.spill > 0)
