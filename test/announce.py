@@ -20,7 +20,7 @@ def full_spout_is_told_once(tab):
     tab.slide("Tube", 10)
     tab.evaluate(WATCH)
     tab.slide("Water", 1200)
-    tab.wait_for("the pour to finish", "document.querySelector('.total').innerText.includes('1,200')")
+    tab.wait_for("the last drop", "document.querySelector('.total').innerText.includes('1,200')")
     tab.wait_for("the message to go", "told.at(-1) === ''")
     told = tab.evaluate("told")
     if told != ["The spout is full. Tip the jar toward the bird to make room.", ""]:

@@ -122,7 +122,8 @@ class Tab:
 
     def place(self, selector, x, y):
         """The point that's at a share of an element's width and height."""
-        box = self.evaluate(f"document.querySelector('{selector}').getBoundingClientRect().toJSON()")
+        element = f"document.querySelector('{selector}')"
+        box = self.evaluate(f"{element}.getBoundingClientRect().toJSON()")
         return {"x": box["x"] + x * box["width"], "y": box["y"] + y * box["height"]}
 
     def mouse(self, kind, x, y, button="none", buttons=0):

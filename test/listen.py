@@ -23,8 +23,8 @@ window.watch = selector => {
 }
 """
 
-# Keeps a spectrum of the last 90 ms or so, in decibels from 500 to 3,000 Hz, for each twentieth of a
-# second of the audio's clock in which the page has shown `selector` for at least 0.4 seconds.
+# Keeps a spectrum of the last 90 ms or so, in decibels from 500 to 3,000 Hz, for each twentieth of
+# a second of the audio's clock in which the page has shown `selector` for at least 0.4 seconds.
 RECORD = """
 window.record = selector => {
   const { context } = ear, spectra = window.spectra = []

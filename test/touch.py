@@ -1,5 +1,5 @@
 #!/usr/bin/env python3
-"""Opens the built site on a touch screen, where the browser withholds sound until a finger lifts."""
+"""Opens the built site on a touch screen, where sound is withheld until a finger lifts."""
 import sys
 import time
 from functools import partial
