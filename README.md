@@ -7,8 +7,10 @@ whistling vessels of the ancient Andes. Every sound is synthesized as the water 
 - **Rock it** by dragging, by holding ← or →, or with the Tilt slider. Or press "Rock it for me".
 - **Shape it** by changing the water, the tube and the whistles. A narrow tube makes one long sigh.
   A wide one lets air gulp back past the water, which breaks the note into a warble or chirps.
-- **Find its six calls.** The page ticks off each one that it hears, and can play them for you.
+- **Find its six calls** on a jar of your own. The page can play each one for you, and if you press
+  "Help me find it", a potter advises you a step at a time.
 - **Switch off Cutaway** to see the painted outside.
+- **Press "Start again"** to ready the page for the next visitor.
 
 It's written in Stet, whose pages are experimental, and has been tried only in Chromium. Its sound
 needs https or localhost.
@@ -64,6 +66,28 @@ bubbles.** These are proved, for both whistles:
   second's worth. If it runs out, the last cue's voices are held for 24 steps, or a tenth of a
   second, and then stop.
 - Each sample sings one note for each whistling voice in its cue, and none for any other voice.
+
+## Finding the calls
+
+- **Playing a call lends the visitor its jar.** That stays borrowed, even after the call stops,
+  until they move a shaping slider or start a search. Any other jar is their own, even one that's
+  shaped just like a call's.
+- **A call is "heard" on a borrowed jar, and "found" if it's made wholly on their own,** however
+  it's rocked, with or without a search. Only found calls score, and none goes back to heard.
+- **"Help me find it" starts a search,** in place of any other. On a borrowed jar, that stops the
+  rocking and brings back the visitor's own last settings, level, with fresh water and an empty
+  basin. Otherwise a search never touches the jar. It ends when its call is next made, or when the
+  visitor gives up or presses a call's play button.
+- **Advice is one step at a time:** move a slider to the stretch that's marked on it, pour the spill
+  back, or rock the jar. It starts from the visitor's jar, and follows each slider as it moves. A
+  mark on Water spans at least 100 ml.
+- **Whoever follows the advice finds the call,** from any jar and any state of its water. That takes
+  at most one move of each slider, one pouring back, and then 30 seconds of "Rock it for me".
+- **A jar that only hisses says why.** Outside a search, once the visitor's own jar has hissed for
+  two seconds in all without having sung, the page says that the air is too slow. It counts from
+  half a second after the jar was last shaped. The words go at the next note, reshaping or search.
+- **"Start again"** brings back the opening jar, level and still, unmuted and in cutaway, with no
+  spill, waiting pour, message, mark, search or trace.
 
 ## Its other rules
 
