@@ -3,7 +3,8 @@ import ./air { tick_seconds }
 import ./hand { Hand, Rock, Side }
 import ./jar { Design, Jar }
 import ./jug { Jug }
-import ./listener { Call, Listener }
+import ./listener { Call }
+import ./notebook { Notebook }
 import ./paper { Paper }
 import ./point { Point }
 import ./recipes
@@ -19,13 +20,14 @@ pub var jug = Jug()
 pub var hand = Hand.away
 pub var specks = Specks {}
 pub var is_muted = false
-
-// Each call that has been heard, with the latest at the end.
-pub var heard: List<Call> = []
+pub var notebook = Notebook()
 pub var paper = Paper()
-var listener = Listener()
 
-pub fn redesign(design: Design) { @jar.redesign(design) }
+pub fn redesign(design: Design) {
+  @jar.redesign(design)
+  @notebook.own()
+}
+
 pub fn return_spill() { @jug.ask_for_spill() }
 pub fn toggle_mute() { @is_muted = not @is_muted }
 
@@ -50,9 +52,9 @@ pub fn toggle_recipe(call: Call) {
     return
   }
 
+  @notebook.borrow(@jar.design)
   @jar.start_over(recipes.design_for(call))
   @hand = :rocking(recipes.first_rock(call))
-  @listener = Listener()
 }
 
 // A key that's let go in another window is never reported.
@@ -120,8 +122,5 @@ fn tick() -> Cue {
 
 fn listen_to(cue: Cue) {
   @paper.trace(cue)
-  for call in @listener.hear(cue) {
-    @paper.name(call)
-    @heard = @heard.filter(other => other != call) + [call]
-  }
+  for call in @notebook.hear(cue) { @paper.name(call) }
 }

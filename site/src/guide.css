@@ -21,9 +21,10 @@ button:hover { background: #ffffff12 }
 button[aria-pressed=true] { border-color: var(--gold); background: #f0bb5c1a }
 
 .medal { display: grid; flex: none; place-items: center; width: 1.9rem; height: 1.9rem; border-radius: 50%; background: var(--rule); transition: background 0.4s }
-.heard .medal { background: var(--gold); color: var(--soot) }
+.found .medal { background: var(--gold); color: var(--soot) }
 
 .words { display: grid; flex: 1; line-height: 1.3 }
 strong { font: 500 1.05rem / 1.25 var(--font-heading) }
 small { color: var(--faded); font-size: 0.8rem }
-.tick { display: flex; align-items: center; gap: 0.2rem; color: var(--gold); font-size: 0.75rem }
+.tick { display: flex; align-items: center; gap: 0.2rem; color: var(--faded); font-size: 0.75rem }
+.found .tick { color: var(--gold); font-weight: 600 }

@@ -1,4 +1,4 @@
-// A field guide to the jar's calls. It ticks off those that have been heard, and can play each one.
+// A field guide to the jar's calls. It marks those that are heard or found, and can play each one.
 import icons { Icon }
 import ./exhibit
 import ./listener { Call }
@@ -8,22 +8,25 @@ pub view Guide() {
   <section>
     <header>
       <h2>"Its six calls"</h2>
-      <p class="score">"{exhibit.heard.size} of {Call.all.size} heard"</p>
+      <p class="score">"{exhibit.notebook.found.size} of {Call.all.size} found"</p>
     </header>
     <ul>
       for call in Call.all { <Entry call={call}/> }
     </ul>
     <p class="sr-only" role="status">
-      if exhibit.heard.last() is some(call) { "Heard: {recipes.title(call)}" }
+      if exhibit.notebook.latest is some(call) {
+        verb = if exhibit.notebook.mark(call) == :found { "Found" } else { "Heard" }
+        "{verb}: {recipes.title(call)}"
+      }
     </p>
   </section>
 }
 
 view Entry(call: Call) {
   live is_playing = exhibit.is_playing(call)
-  live is_heard = exhibit.heard.has(call)
+  live mark = exhibit.notebook.mark(call)
 
-  <li class.heard={@is_heard}>
+  <li class.heard={@mark == :heard} class.found={@mark == :found}>
     <button class="plain" aria-pressed={@is_playing} on.click={exhibit.toggle_recipe(call)}>
       <span class="medal">
         <Icon name={if @is_playing { icons.pause } else { icons.play }}/>
@@ -32,8 +35,10 @@ view Entry(call: Call) {
         <strong>{recipes.title(call)}</strong>
         <small>{recipes.explanation(call)}</small>
       </span>
-      if @is_heard {
-        <span class="tick"><Icon name={icons.check}/>"heard"</span>
+      if @mark is some(mark) {
+        <span class="tick">
+          <Icon name={if mark == :found { icons.check } else { icons.ear }}/>{mark.name}
+        </span>
       }
     </button>
   </li>

@@ -7,22 +7,23 @@ with test_tabs, Speaker = QuietSpeaker {}
 fn choose(tab: BrowserTab, title: Str) { tab.click(css("li strong", text: title)) }
 fn playing(tab: BrowserTab) -> List<Text> { tab.texts(css("[aria-pressed=true] strong")) }
 fn heard(tab: BrowserTab) -> List<Text> { tab.texts(css(".heard strong")) }
+fn found(tab: BrowserTab) -> List<Text> { tab.texts(css(".found strong")) }
 
-test "choosing a call reshapes the jar and rocks it, and it's ticked off once it's heard" {
+test "choosing a call reshapes the jar and rocks it, and it's marked as heard but doesn't score" {
   tab = open_tab("/")
   tab.set_frame_rate(12)
-  expect tab.texts(css(".score")) == ["0 of 6 heard"]
+  expect tab.texts(css(".score")) == ["0 of 6 found"]
   choose(tab, "Long sigh")
   expect tab.texts(css(".reading")) == ["560 ml", "9 mm wide", "12 ml, near 693 Hz", "plugged"]
   expect playing(tab) == ["Long sigh"] and tab.is_visible("Stop rocking")
   wait(2s)
   expect heard(tab) == []
   wait(2s)
-  expect heard(tab) == ["Long sigh"] and tab.texts(css(".score")) == ["1 of 6 heard"]
+  expect heard(tab) == ["Long sigh"] and tab.texts(css(".score")) == ["0 of 6 found"]
   expect tab.texts(role(:status)) == ["Heard: Long sigh"]
 }
 
-test "a call that's made by hand counts too, and counts once" {
+test "a call that's made by hand is found, and counts once" {
   tab = open_tab("/")
   tab.set_frame_rate(12)
   for side in ["right", "left", "right"] {
@@ -31,9 +32,9 @@ test "a call that's made by hand counts too, and counts once" {
     tab.key_up(side)
   }
 
-  expect heard(tab) == ["Run of chirps", "Drawn breath"]
-  expect tab.texts(css(".score")) == ["2 of 6 heard"]
-  expect tab.texts(role(:status)) == ["Heard: Run of chirps"]
+  expect found(tab) == ["Run of chirps", "Drawn breath"] and heard(tab) == []
+  expect tab.texts(css(".score")) == ["2 of 6 found"]
+  expect tab.texts(role(:status)) == ["Found: Run of chirps"]
 }
 
 test "a call counts while the page is muted" {
@@ -64,4 +65,57 @@ test "another call starts with fresh water and an empty basin" {
   expect becomes_true(8s, () => tab.is_enabled("Pour the spill back"))
   choose(tab, "Duet")
   expect tab.texts(css(".sum dd")) == ["267", "5", "268", "0", "540 ml"]
+}
+
+test "a found call stays found when it's played, and a heard one can be found later" {
+  tab = open_tab("/")
+  tab.set_frame_rate(12)
+  tab.click("Rock it for me")
+  wait(2s)
+  choose(tab, "Run of chirps")
+  wait(5s)
+  expect found(tab) == ["Run of chirps"] and heard(tab) == ["Drawn breath"]
+  expect tab.texts(css(".tick")) == ["found", "heard"]
+  tab.type("Tube", "19")
+  wait(6s)
+  expect found(tab) == ["Run of chirps", "Drawn breath"] and heard(tab) == []
+}
+
+test "a jar stays borrowed after its call stops, however it's then rocked" {
+  tab = open_tab("/")
+  tab.set_frame_rate(12)
+  choose(tab, "Run of chirps")
+  choose(tab, "Run of chirps")
+  match each("button", "key", "slider") {
+    "button" => tab.click("Rock it for me")
+    "key" => tab.key_down("right")
+    else => tab.type("Tilt", "35")
+  }
+
+  wait(3s)
+  expect heard(tab) == ["Run of chirps"] and found(tab) == []
+}
+
+test "a sigh that a borrowed jar began is found only after three seconds on the visitor's own" {
+  tab = open_tab("/")
+  tab.set_frame_rate(20)
+  choose(tab, "Long sigh")
+  wait(2500ms)
+  tab.type("Second whistle", "1")
+  always(() => tab.count(css("#whistle.singing")) == 1 and found(tab) == [], () => wait(2900ms))
+  expect heard(tab) == []
+  wait(200ms)
+  expect found(tab) == ["Long sigh"] and tab.texts(css(".score")) == ["1 of 6 found"]
+}
+
+test "reshaping the visitor's own jar doesn't interrupt a call" {
+  tab = open_tab("/")
+  tab.set_frame_rate(20)
+  tab.type("Tube", "10")
+  tab.type("Whistle cavity", "12")
+  tab.type("Tilt", "35")
+  wait(2500ms)
+  tab.type("Second whistle", "1")
+  wait(1s)
+  expect found(tab) == ["Long sigh"]
 }
