@@ -14,9 +14,9 @@ main {
   color: inherit;
 }
 
-header { grid-area: header }
+header { grid-area: header; display: flex; flex-wrap: wrap; align-items: center; justify-content: space-between }
 h1 { margin: 0; font-size: 2.1rem; font-weight: 500; letter-spacing: 0; line-height: 1.15 }
-header p { margin: 0.25rem 0 0; color: var(--faded); font-size: 0.92rem }
+header p { flex-basis: 100%; margin: 0.25rem 0 0; color: var(--faded); font-size: 0.92rem }
 
 /* The picture is as large as it can be while the controls under it stay on the screen. */
 .case { position: relative; grid-area: case; justify-self: center; width: min(100%, max(30rem, (100dvh - 19.5rem) * 1.49)) }

@@ -41,6 +41,7 @@ view Page() {
   >
     <header>
       <h1>"The Jar That Whistles"</h1>
+      <button class="small" on.click={exhibit.start_again()}>"Start again"</button>
       <p>
         "Potters in the ancient Andes made joined vessels that sing as water moves inside them. "
         "This one is invented, and cut open so that you can see how."
@@ -60,10 +61,8 @@ view Page() {
 }
 
 view Case() {
-  var is_cut_open = true
-
   <div class="case">
-    <Stage is_cut_open={@is_cut_open}/>
+    <Stage is_cut_open={exhibit.is_cut_open}/>
     if not (speaker.is_audible or speaker.is_unavailable or exhibit.is_muted) {
       <p class="tap-for-sound">"Tap for sound"</p>
     }
@@ -72,7 +71,15 @@ view Case() {
         "Drag the jar to rock it"
         <span class="wide-only">", or hold " <kbd>"←"</kbd> " or " <kbd>"→"</kbd></span>
       </p>
-      <label><input type="checkbox" role="switch" checked={edit @is_cut_open}/>"Cutaway"</label>
+      <label>
+        <input
+          type="checkbox"
+          role="switch"
+          checked={exhibit.is_cut_open}
+          on.change={exhibit.toggle_cutaway()}
+        />
+        "Cutaway"
+      </label>
     </div>
   </div>
 }

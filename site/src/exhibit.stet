@@ -15,13 +15,28 @@ import ./synth { Cue }
 // A hidden tab gets no frames, so a long gap counts as a short one.
 const longest_frame_seconds = 0.1
 
-pub var jar = Jar(Design { fill: 450, bore: 19, cavity: 3 })
+const opening_design = Design { fill: 450, bore: 19, cavity: 3 }
+
+pub var jar = Jar(opening_design)
 pub var jug = Jug()
 pub var hand = Hand.away
 pub var specks = Specks {}
 pub var is_muted = false
+pub var is_cut_open = true
 pub var notebook = Notebook()
 pub var paper = Paper()
+
+// Readies the page for the next visitor.
+pub fn start_again() {
+  @jar = Jar(opening_design)
+  @jug = Jug()
+  @hand = :away
+  @specks = Specks {}
+  @is_muted = false
+  @is_cut_open = true
+  @notebook = Notebook()
+  @paper = Paper()
+}
 
 pub fn redesign(design: Design) {
   @jar.redesign(design)
@@ -30,6 +45,7 @@ pub fn redesign(design: Design) {
 
 pub fn return_spill() { @jug.ask_for_spill() }
 pub fn toggle_mute() { @is_muted = not @is_muted }
+pub fn toggle_cutaway() { @is_cut_open = not @is_cut_open }
 
 pub fn grab(pointer: Int, at: Point) { @hand.grab(pointer, at, @jar.sway.tilt) }
 pub fn drag(pointer: Int, to: Point) { @hand.drag(pointer, to) }
