@@ -1,4 +1,5 @@
 main {
+  --potter-height: 4.25rem;
   display: grid;
   grid-template:
     "header panel" auto
@@ -19,7 +20,7 @@ h1 { margin: 0; font-size: 2.1rem; font-weight: 500; letter-spacing: 0; line-hei
 header p { flex-basis: 100%; margin: 0.25rem 0 0; color: var(--faded); font-size: 0.92rem }
 
 /* The picture is as large as it can be while the controls under it stay on the screen. */
-.case { position: relative; grid-area: case; justify-self: center; width: min(100%, max(30rem, (100dvh - 19.5rem) * 1.49)) }
+.case { position: relative; grid-area: case; justify-self: center; width: min(100%, max(30rem, (100dvh - 19.5rem - var(--potter-height)) * 1.49)) }
 .caption { display: flex; align-items: center; justify-content: space-between; padding-inline: 2% }
 .caption > * { margin: 0; color: var(--faded); font-size: 0.85rem; font-weight: 400 }
 

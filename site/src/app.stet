@@ -7,6 +7,7 @@ import ./hand { Side }
 import ./jar { Jar }
 import ./jug { Jug }
 import ./ledger { Ledger }
+import ./potter { Potter }
 import ./rocker { Rocker }
 import ./sonogram { Sonogram }
 import ./speaker { Speaker, WebAudio }
@@ -81,6 +82,7 @@ view Case() {
         "Cutaway"
       </label>
     </div>
+    <Potter/>
   </div>
 }
 

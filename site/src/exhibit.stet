@@ -1,6 +1,7 @@
 // The exhibit's state, and the loop that keeps it moving.
 import ./air { tick_seconds }
 import ./hand { Hand, Rock, Side }
+import ./hiss { HissWatch }
 import ./jar { Design, Jar }
 import ./jug { Jug }
 import ./listener { Call }
@@ -24,6 +25,7 @@ pub var specks = Specks {}
 pub var is_muted = false
 pub var is_cut_open = true
 pub var notebook = Notebook()
+pub var hiss_watch = HissWatch()
 pub var paper = Paper()
 
 // Readies the page for the next visitor.
@@ -35,12 +37,14 @@ pub fn start_again() {
   @is_muted = false
   @is_cut_open = true
   @notebook = Notebook()
+  @hiss_watch = HissWatch()
   @paper = Paper()
 }
 
 pub fn redesign(design: Design) {
   @jar.redesign(design)
   @notebook.own()
+  @hiss_watch = HissWatch()
 }
 
 pub fn return_spill() { @jug.ask_for_spill() }
@@ -71,6 +75,7 @@ pub fn toggle_recipe(call: Call) {
   @notebook.borrow(@jar.design)
   @jar.start_over(recipes.design_for(call))
   @hand = :rocking(recipes.first_rock(call))
+  @hiss_watch = HissWatch()
 }
 
 // A key that's let go in another window is never reported.
@@ -138,5 +143,6 @@ fn tick() -> Cue {
 
 fn listen_to(cue: Cue) {
   @paper.trace(cue)
+  @hiss_watch.hear(cue, @notebook.is_borrowing())
   for call in @notebook.hear(cue) { @paper.name(call) }
 }

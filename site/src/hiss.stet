@@ -1,0 +1,29 @@
+// Notices a jar that has only hissed since it was last shaped.
+import ./air { ticks_per_second }
+import ./synth { Cue }
+
+// Just after a jar is shaped, it's still spending the air that its old shape squeezed.
+const settling_ticks = ticks_per_second / 2
+const patience_ticks = 2 * ticks_per_second
+
+pub type HissWatch { age: Int = 0, hiss_ticks: Int = 0, has_sung: Bool = false }
+
+// Starts on a jar that has just been shaped.
+pub fn HissWatch.new() -> HissWatch { HissWatch {} }
+
+pub fn HissWatch.says_air_is_too_slow(self) -> Bool { @hiss_ticks >= patience_ticks }
+
+// While the jar is excused, its hissing is forgotten, but a note is still remembered.
+pub fn HissWatch.hear(edit self, cue: Cue, is_excused: Bool) {
+  if @age < settling_ticks {
+    @age += 1
+    return
+  }
+
+  if cue.voice.is_note() or cue.second_voice.is_note() { @has_sung = true }
+  if @has_sung or is_excused {
+    @hiss_ticks = 0
+  } else if cue.voice is :hissing(_) {
+    @hiss_ticks += 1
+  }
+}
