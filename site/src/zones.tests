@@ -1,0 +1,52 @@
+import ./air { ticks_per_second }
+import ./hand { Hand, Rock }
+import ./jar { Jar, SecondCavity }
+import ./listener { Listener }
+import ./recipes
+import ./synth
+
+// Whether "Rock it for me" makes the call in time, once the jar has been held at this tilt.
+fn makes(call: Call, design: Design, tilt: F64) -> Bool {
+  var jar = Jar(design), hand = Hand.rocking(Rock { toward: :bird }), listener = Listener()
+  for _ in 0..3 * ticks_per_second { jar.tick(tilt) }
+  for _ in 0..30 * ticks_per_second {
+    hand.tick(jar.outflow)
+    jar.tick(hand.aim())
+    if listener.hear(synth.cue_for(jar, jar.water)).has(call) { return true }
+  }
+
+  false
+}
+
+test "every corner of every zone makes its call, even with its spare water gone" {
+  set_time_limit(120s)
+  call = each(Call.all)
+  zone = each(zones_for(call))
+  for fill in [zone.water.low - spare_water(call), zone.water.high] {
+    for bore in [zone.tube.low, zone.tube.high] {
+      for cavity in [zone.cavity.low, zone.cavity.high] {
+        for second in [zone.second.low, zone.second.high] {
+          design = Design { fill, bore, cavity, second_cavity: SecondCavity.of(second) }
+          expect (design, makes(call, design, -35.0)) == (design, true)
+        }
+      }
+    }
+  }
+}
+
+test "the jar that each call lends is in one of its zones" {
+  call = each(Call.all)
+  design = recipes.design_for(call)
+  expect zones_for(call).any(zone => {
+    Slider.all.all(slider => zone.span(slider).has(setting(slider, design)))
+  })
+}
+
+test "only the bubbles need more water than a steady tilt leaves in the jar" {
+  var jar = Jar(Design { fill: 700, bore: each(6, 24), cavity: 1 })
+  for _ in 0..90 * ticks_per_second { jar.tick(35.0) }
+  left = 700 - jar.water.tally().spill
+  for call in Call.all {
+    expect zones_for(call).all(zone => (zone.water.low > left) == (call == :bubbles))
+  }
+}
