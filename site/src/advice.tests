@@ -1,17 +1,9 @@
+import /test/visitor { moved_to }
 import ./jar { SecondCavity }
 import ./listener { Call }
 import ./zones { zones_for }
 
 const opening = Design { fill: 450, bore: 19, cavity: 3 }
-
-pub fn moved(design: Design, slider: Slider, to: Int) -> Design {
-  match slider {
-    :water => Design { ..design, fill: to }
-    :tube => Design { ..design, bore: to }
-    :cavity => Design { ..design, cavity: to }
-    :second => Design { ..design, second_cavity: SecondCavity.of(to) }
-  }
-}
 
 fn move(slider: Slider, is_up: Bool, low: Int, high: Int) -> Move? {
   Move { slider, is_up, mark: Span { low, high } }
@@ -27,7 +19,7 @@ test "the opening jar is changed as little as it can be" {
 }
 
 test "an overshoot is sent back the other way, to the same mark" {
-  expect next_move(zones_for(:warble), moved(opening, :tube, 11)) == move(:tube, true, 12, 14)
+  expect next_move(zones_for(:warble), moved_to(opening, :tube, 11)) == move(:tube, true, 12, 14)
 }
 
 // Drags each slider that's named a notch at a time, and stops somewhere in its mark.
@@ -39,11 +31,12 @@ fn expect_steady_way_in(zones: [Zone], start: Design, is_far_end: Bool) {
     notch = (if step.slider == :water { 10 } else { 1 }) * (if step.is_up { 1 } else { -1 })
     while not step.mark.has(setting(step.slider, design)) {
       expect (design, next_move(zones, design, asked: step.slider)) == (design, some(step))
-      design = moved(design, step.slider, setting(step.slider, design) + notch)
+      design = moved_to(design, step.slider, setting(step.slider, design) + notch)
     }
 
     if is_far_end {
-      design = moved(design, step.slider, if step.is_up { step.mark.high } else { step.mark.low })
+      design =
+        moved_to(design, step.slider, if step.is_up { step.mark.high } else { step.mark.low })
     }
   }
 

@@ -1,0 +1,111 @@
+// A visitor who plays with a jar at random, and then follows a search's advice to the letter.
+import random { Rng }
+import /site/src/air { ticks_per_second }
+import /site/src/hand { Hand, Rock }
+import /site/src/jar { Design, Jar, SecondCavity }
+import /site/src/jug { Jug }
+import /site/src/listener { Call, Listener }
+import /site/src/search { Search }
+import /site/src/synth
+import /site/src/zones { Slider }
+
+// The limits are one move of each slider, one pouring back, and 30 seconds of "Rock it for me".
+pub type Outcome = found | moved_twice | poured_twice | nothing_to_pour | out_of_time
+
+type Visit {
+  jar: Jar,
+  jug: Jug = Jug(),
+  hand: Hand = :away,
+  listener: Listener = Listener(),
+  search: Search? = none,
+}
+
+// The seed decides what the jar has been through before it's given this design, where each slider
+// is put within its mark, and how long the visitor takes over each step.
+pub fn follow_advice(call: Call, design: Design, seed: Int) -> Outcome {
+  var rng = random.new(seed)
+  var visit = Visit { jar: Jar(if rng.chance(0.5) { design } else { any_design(edit rng) }) }
+  visit.fiddle(edit rng)
+  visit.jar.redesign(design)
+  visit.fiddle(edit rng)
+  visit.search = Search(call, visit.jar, visit.jug.is_returning_spill)
+
+  var moved = List<Slider>(), has_poured = false, ticks_rocked = 0
+  loop {
+    if ticks_rocked == 0 { visit.wait(any_pause(edit rng)) }
+    step = visit.search?.step else return :found
+    match step {
+      :move(move) => {
+        if moved.has(move.slider) { return :moved_twice }
+        moved.push(move.slider)
+        notch = if move.slider == :water { 10 } else { 1 }
+        within = move.mark.low + notch * rng.below((move.mark.high - move.mark.low) / notch + 1)
+        to = [move.mark.low, move.mark.high, within][rng.below(3)]
+        visit.jar.redesign(moved_to(visit.jar.design, move.slider, to))
+      }
+      :pour => {
+        if has_poured { return :poured_twice }
+        if visit.jar.water.tally().spill == 0 { return :nothing_to_pour }
+        has_poured = true
+        if visit.hand is :propping(_) { visit.hand = :propping(0.0) }
+        visit.jug.ask_for_spill()
+      }
+      :rock => {
+        if ticks_rocked == 30 * ticks_per_second { return :out_of_time }
+        if visit.hand is not :rocking(_) { visit.hand = :rocking(Rock { toward: :bird }) }
+        ticks_rocked += 1
+      }
+    }
+
+    visit.wait(1)
+  }
+}
+
+pub fn any_design(edit rng: Rng) -> Design {
+  Design {
+    fill: 10 * rng.below(121),
+    bore: 6 + rng.below(19),
+    cavity: 1 + rng.below(14),
+    second_cavity: if rng.chance(0.5) { none } else { 1 + rng.below(6) },
+  }
+}
+
+pub fn moved_to(design: Design, slider: Slider, to: Int) -> Design {
+  match slider {
+    :water => Design { ..design, fill: to }
+    :tube => Design { ..design, bore: to }
+    :cavity => Design { ..design, cavity: to }
+    :second => Design { ..design, second_cavity: SecondCavity.of(to) }
+  }
+}
+
+fn any_pause(edit rng: Rng) -> Int {
+  rng.below([0, 0, 1, 3, 10, 60][rng.below(6)] * ticks_per_second + 1)
+}
+
+fn Visit.fiddle(edit self, edit rng: Rng) {
+  @hand = match rng.below(6) {
+    0 => :away
+    1 | 2 => :propping(35.0)
+    3 => :propping(-35.0)
+    4 => :propping(F64(rng.below(71) - 35))
+    else => :rocking(Rock { toward: :bird })
+  }
+
+  if rng.chance(0.1) { @jug.ask_for_spill() }
+  @wait(any_pause(edit rng))
+}
+
+fn Visit.wait(edit self, ticks: Int) {
+  for _ in 0..ticks {
+    @jug.tick(edit @jar, false)
+    @hand.tick(@jar.outflow)
+    @jar.tick(@hand.aim())
+    calls = @listener.hear(synth.cue_for(@jar, @jar.water))
+    if edit @search is some(search) { search.follow(@jar, @jug.is_returning_spill) }
+    if @search is some(search) and calls.has(search.call) {
+      @search = none
+      return
+    }
+  }
+}
