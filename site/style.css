@@ -30,3 +30,6 @@ h2 {
 }
 
 input[type=range] { width: 100%; margin: 0 }
+
+/* The button that a search's step names. */
+button.asked { box-shadow: 0 0 0 2px var(--night), 0 0 0 4px var(--foam) }

@@ -108,7 +108,8 @@ fn expect_opening_page(tab: BrowserTab, opening_screen: Str) {
   expect drawn_tilt(tab) == 0.0 and tab.screen() == opening_screen
   expect tab.texts(css(".sum dd")) == ["215", "20", "215", "0", "450 ml"]
   expect tab.texts(css(".score")) == ["0 of 6 found"] and tab.is_checked("Cutaway")
-  expect tab.count(css(".heard, .found, #roll *, .pour, .drop, .ripple, .paintwork.shown")) == 0
+  expect tab.count(css(".heard, .found, .mark, #roll *, .pour, .drop, .ripple, .paintwork.shown"))
+    == 0
 }
 
 fn expect_fresh_start(tab: BrowserTab, opening_screen: Str) {
@@ -132,6 +133,7 @@ test "Start again brings back the opening page at once, and it stays still and s
   expect tab.has_text(css(".holdup"), "The spout is full")
   tab.click("Mute")
   tab.click("Cutaway")
+  tab.click("Help me find it: Duet")
   expect_fresh_start(tab, opening_screen)
 }
 

@@ -9,6 +9,7 @@ import ./notebook { Notebook }
 import ./paper { Paper }
 import ./point { Point }
 import ./recipes
+import ./search { Search }
 import ./speaker { Speaker }
 import ./specks { Specks }
 import ./synth { Cue }
@@ -27,6 +28,10 @@ pub var is_cut_open = true
 pub var notebook = Notebook()
 pub var hiss_watch = HissWatch()
 pub var paper = Paper()
+pub var search: Search? = none
+
+// The call that the last search ended by finding.
+pub var congratulated: Call? = none
 
 // Readies the page for the next visitor.
 pub fn start_again() {
@@ -39,13 +44,41 @@ pub fn start_again() {
   @notebook = Notebook()
   @hiss_watch = HissWatch()
   @paper = Paper()
+  end_search()
 }
 
 pub fn redesign(design: Design) {
   @jar.redesign(design)
   @notebook.own()
   @hiss_watch = HissWatch()
+  update_advice()
 }
+
+pub fn start_search(call: Call) {
+  // Their own jar comes back level, so that it neither spills nor sounds until they rock it.
+  if @notebook.set_aside is some(own) {
+    @jar = Jar(own)
+    @hand = :away
+    @notebook.own()
+    @hiss_watch = HissWatch()
+  }
+
+  @search = Search(call, @jar, is_spill_returning())
+  @congratulated = none
+  @hiss_watch.excuse()
+}
+
+pub fn end_search() {
+  @search = none
+  @congratulated = none
+}
+
+fn update_advice() {
+  is_returning = is_spill_returning()
+  if edit @search is some(under_way) { under_way.follow(@jar, is_returning) }
+}
+
+fn is_spill_returning() -> Bool { @jug.is_returning_spill or is_any_playing() }
 
 pub fn return_spill() { @jug.ask_for_spill() }
 pub fn toggle_mute() { @is_muted = not @is_muted }
@@ -66,7 +99,10 @@ pub fn is_playing(call: Call) -> Bool {
   @hand is :rocking(_) and @jar.design == recipes.design_for(call)
 }
 
+fn is_any_playing() -> Bool { Call.all.any(call => is_playing(call)) }
+
 pub fn toggle_recipe(call: Call) {
+  end_search()
   if is_playing(call) {
     @hand = :away
     return
@@ -131,18 +167,26 @@ fn tick() -> Cue {
   // A proof can't follow a var from one line to the next, so this works on a copy.
   var next = @jar
   before = next.water
-  @jug.tick(edit next, Call.all.any(call => is_playing(call)))
+  @jug.tick(edit next, is_any_playing())
   @hand.tick(next.outflow)
   next.tick(@hand.aim())
   @jar = next
   @specks.tick(next, before)
   cue = synth.cue_for(next, before)
   listen_to(cue)
+  update_advice()
   cue
 }
 
 fn listen_to(cue: Cue) {
   @paper.trace(cue)
-  @hiss_watch.hear(cue, @notebook.is_borrowing())
-  for call in @notebook.hear(cue) { @paper.name(call) }
+  @hiss_watch.hear(cue)
+  if @notebook.is_borrowing() or @search is not none { @hiss_watch.excuse() }
+  for call in @notebook.hear(cue) {
+    @paper.name(call)
+    if @search?.call == call {
+      @search = none
+      @congratulated = call
+    }
+  }
 }

@@ -1,4 +1,5 @@
-// A field guide to the jar's calls. It marks those that are heard or found, and can play each one.
+// A field guide to the jar's calls. It marks those that are heard or found, plays each one, and
+// starts a search for it.
 import icons { Icon }
 import ./exhibit
 import ./listener { Call }
@@ -24,6 +25,8 @@ pub view Guide() {
 
 view Entry(call: Call) {
   live is_playing = exhibit.is_playing(call)
+  live is_sought = exhibit.search?.call == call
+  live offer = if @is_sought { "Give up" } else { "Help me find it" }
   live mark = exhibit.notebook.mark(call)
 
   <li class.heard={@mark == :heard} class.found={@mark == :found}>
@@ -33,13 +36,21 @@ view Entry(call: Call) {
       </span>
       <span class="words">
         <strong>{recipes.title(call)}</strong>
+        if @mark is some(mark) {
+          <span class="tick">
+            <Icon name={if mark == :found { icons.check } else { icons.ear }}/>{mark.name}
+          </span>
+        }
         <small>{recipes.explanation(call)}</small>
       </span>
-      if @mark is some(mark) {
-        <span class="tick">
-          <Icon name={if mark == :found { icons.check } else { icons.ear }}/>{mark.name}
-        </span>
-      }
+    </button>
+    <button
+      class="plain help"
+      class.sought={@is_sought}
+      aria-label="{@offer}: {recipes.title(call)}"
+      on.click={if @is_sought { exhibit.end_search() } else { exhibit.start_search(call) }}
+    >
+      {@offer}
     </button>
   </li>
 }

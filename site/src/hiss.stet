@@ -13,17 +13,15 @@ pub fn HissWatch.new() -> HissWatch { HissWatch {} }
 
 pub fn HissWatch.says_air_is_too_slow(self) -> Bool { @hiss_ticks >= patience_ticks }
 
-// While the jar is excused, its hissing is forgotten, but a note is still remembered.
-pub fn HissWatch.hear(edit self, cue: Cue, is_excused: Bool) {
+// Forgets the hissing so far. A note is still remembered.
+pub fn HissWatch.excuse(edit self) { @hiss_ticks = 0 }
+
+pub fn HissWatch.hear(edit self, cue: Cue) {
   if @age < settling_ticks {
     @age += 1
     return
   }
 
   if cue.voice.is_note() or cue.second_voice.is_note() { @has_sung = true }
-  if @has_sung or is_excused {
-    @hiss_ticks = 0
-  } else if cue.voice is :hissing(_) {
-    @hiss_ticks += 1
-  }
+  if @has_sung { @hiss_ticks = 0 } else if cue.voice is :hissing(_) { @hiss_ticks += 1 }
 }

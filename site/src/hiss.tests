@@ -7,7 +7,7 @@ const note = Cue { voice: :whistling(900.0, 1.0) }
 fn complains_after(stretches: [(Cue, Int)]) -> Bool {
   var watch = HissWatch()
   for (cue, ticks) in stretches {
-    for _ in 0..ticks { watch.hear(cue, false) }
+    for _ in 0..ticks { watch.hear(cue) }
   }
 
   watch.says_air_is_too_slow()

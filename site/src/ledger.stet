@@ -10,6 +10,7 @@ pub view Ledger() {
       <h2>"Where the water is"</h2>
       <button
         class="small"
+        class.asked={exhibit.search?.step == :pour}
         disabled={@tally.spill == 0 or exhibit.jug.is_returning_spill}
         on.click={exhibit.return_spill()}
       >

@@ -1,12 +1,32 @@
 // What the potter says, under the picture.
 import ./exhibit
+import ./recipes
+import ./wording
 
 pub view Potter() {
-  <div class="potter">
+  live call = exhibit.search?.call
+  live step = exhibit.search?.step
+  live is_too_slow = exhibit.hiss_watch.says_air_is_too_slow()
+
+  <div class="potter" class.searching={@call is not none}>
     <div class="words" aria-live="polite">
-      if exhibit.hiss_watch.says_air_is_too_slow() {
+      if @call is some(call) and @step is some(step) {
+        <h2>"Finding {recipes.title(call)}"</h2>
+        <p class="step" key={call}>{wording.words_for(call, step)}</p>
+      }
+      if exhibit.congratulated is some(found) {
+        <p class="praise">"Well done! You found “{recipes.title(found)}” on your own jar."</p>
+      }
+      if @is_too_slow {
         <p>"The air is too slow to sing. Try a steeper tip, a wider tube or a larger cavity."</p>
       }
     </div>
+    if @call is not none {
+      <button class="link" on.click={exhibit.end_search()}>"Give up"</button>
+    } else if exhibit.congratulated is none and not @is_too_slow {
+      <p class="invitation">
+        "Can you shape a jar for each of its six calls? Ask the potter for help with any of them."
+      </p>
+    }
   </div>
 }

@@ -1,6 +1,7 @@
-import test_tabs { becomes_true, css, open_tab, wait }
-import ./page { QuietSpeaker }
+import test_tabs { BrowserTab, becomes_true, css, open_tab, wait }
+import ./page { QuietSpeaker, cues_during, drawn_tilt }
 import ./speaker { Speaker }
+import ./synth { Cue }
 
 with test_tabs, Speaker = QuietSpeaker {}
 
@@ -47,4 +48,224 @@ test "a borrowed jar may hiss all it likes, and a fresh start has no complaint" 
   expect becomes_true(3s, () => tab.is_visible(too_slow))
   tab.click(each(css("li strong", text: "Drawn breath"), css("button", text: "Start again")))
   always(() => not tab.is_visible(too_slow), () => wait(20s))
+}
+
+const titles = ["Long sigh", "Warble", "Run of chirps", "Duet", "Drawn breath", "Bubbles"]
+
+fn open_page() -> BrowserTab {
+  tab = open_tab("/")
+  tab.set_frame_rate(10)
+  tab
+}
+
+fn search_for(tab: BrowserTab, title: Str) { tab.click("Help me find it: {title}") }
+fn play(tab: BrowserTab, title: Str) { tab.click(css("li strong", text: title)) }
+fn found(tab: BrowserTab) -> List<Text> { tab.texts(css(".found strong")) }
+fn step(tab: BrowserTab) -> Text { tab.texts(css(".step")).join("") }
+fn marked(tab: BrowserTab) -> List<Text> { tab.texts(css(".slider:has(.mark) > :first-child")) }
+fn praise(title: Str) -> Text { "Well done! You found “{title}” on your own jar." }
+
+fn shape(tab: BrowserTab, settings: [Int]) {
+  for i, slider in ["Water", "Tube", "Whistle cavity", "Second whistle"] {
+    tab.type(slider, "{settings[i]}")
+  }
+}
+
+fn numbers_in(text: Str) -> List<Int> {
+  text.replace(",", "").split(' ').list().filter_map(word => word.to_int())
+}
+
+fn adds_up(tab: BrowserTab) -> Bool {
+  shown = numbers_in(tab.texts(css(".sum dd")).join(" "))
+  shown[..4].sum() == shown[4]
+}
+
+// Does as the page says, and returns the controls that it named before it said to rock.
+fn follow_to_rocking(tab: BrowserTab, is_high_end: Bool = false) -> List<Text> {
+  var used = List<Text>()
+  while not step(tab).starts_with("Rock it!") {
+    control = marked(tab).first() else "Pour the spill back"
+    expect step(tab).contains(control) and not used.has(control)
+    used.push(control)
+    if control == "Pour the spill back" {
+      tab.click(control)
+    } else {
+      ends = numbers_in(step(tab))
+      tab.type(control, "{ends[if is_high_end { ends.size - 1 } else { 0 }]}")
+    }
+
+    wait(100ms)
+  }
+
+  expect marked(tab) == []
+  used
+}
+
+fn rock_until_found(tab: BrowserTab, title: Str, limit: Duration = 30s) {
+  rocking_step = step(tab)
+  tab.click("Rock it for me")
+  expect becomes_true(limit, () => {
+    expect adds_up(tab)
+    step(tab) != rocking_step
+  })
+
+  expect step(tab) == "" and found(tab).has(title) and tab.is_visible(praise(title))
+}
+
+test "the opening jar only has to be rocked for its chirps, which then stay found" {
+  tab = open_page()
+  search_for(tab, "Run of chirps")
+  expect follow_to_rocking(tab) == [] and tab.texts(css("button.asked")) == ["Rock it for me"]
+  start = Clock.now()
+  rock_until_found(tab, "Run of chirps", limit: 2s)
+  expect tab.texts(css(".score")) == ["1 of 6 found"]
+  wait(start + 5s - Clock.now())
+  expect found(tab) == ["Run of chirps", "Drawn breath"]
+  play(tab, "Run of chirps")
+  wait(3s)
+  expect found(tab) == ["Run of chirps", "Drawn breath"] and tab.count(css(".heard, .praise")) == 0
+}
+
+test "from the opening jar, each other call needs one slider at most, at either end of its mark" {
+  tab = open_page()
+  (title, sliders) = each(
+    ("Drawn breath", ""),
+    ("Warble", "Tube"),
+    ("Duet", "Second whistle"),
+    ("Bubbles", "Water"),
+    ("Long sigh", "Tube"),
+  )
+
+  search_for(tab, title)
+  expect follow_to_rocking(tab, is_high_end: each(false, true)).join(", ") == sliders
+  rock_until_found(tab, title)
+}
+
+test "a search on a borrowed jar brings back the visitor's own, fresh and still" {
+  tab = open_page()
+  tab.type("Tube", "22")
+  tab.type("Whistle cavity", "5")
+  play(tab, "Warble")
+  wait(3s)
+  play(tab, "Duet")
+  wait(5s)
+  if each(true, false) {
+    play(tab, "Duet")
+    tab.type("Tilt", "35")
+    wait(3s)
+  }
+
+  // The duet's note is long enough to be a sigh too.
+  expect tab.texts(css(".heard strong")) == ["Long sigh", "Warble", "Duet"]
+  expect tab.texts(css(".score")) == ["0 of 6 found"]
+  search_for(tab, "Bubbles")
+  expect tab.texts(css(".reading")) == ["450 ml", "22 mm wide", "5 ml, near 1,073 Hz", "plugged"]
+  expect cues_during(3s).all(cue => cue.voice is :silent)
+  expect tab.texts(css(".sum dd"))[3..] == ["0", "450 ml"]
+  expect drawn_tilt(tab) == 0.0 and tab.is_visible("Rock it for me")
+}
+
+test "a jar that's shaped just like a call's is the visitor's own, muted or not" {
+  tab = open_page()
+  tab.click("Mute")
+  shape(tab, [480, 13, 7, 0])
+  search_for(tab, "Warble")
+  expect follow_to_rocking(tab) == []
+  rock_until_found(tab, "Warble")
+}
+
+test "the bubbles are found from a jar that has spilled, and is tipped with its spout full" {
+  set_time_limit(120s)
+  tab = open_page()
+  shape(tab, [1200, 24, 14, 6])
+  tab.type("Tilt", "35")
+  wait(60s)
+  expect numbers_in(tab.texts(css(".in-spill dd"))[0])[0] > 400
+  tab.type("Tilt", "-35")
+  wait(each(100ms, 8s))
+  search_for(tab, "Bubbles")
+  expect tab.texts(css("button.asked")) == ["Pour the spill back"]
+  expect follow_to_rocking(tab) == ["Pour the spill back"]
+  rock_until_found(tab, "Bubbles")
+}
+
+test "each call is found from a dry jar with the narrowest tube and the smallest cavity" {
+  set_time_limit(120s)
+  tab = open_page()
+  shape(tab, [0, 6, 1, 0])
+  wait(3s)
+  title = each(titles)
+  search_for(tab, title)
+  expect follow_to_rocking(tab, is_high_end: each(false, true)).has("Water")
+  rock_until_found(tab, title)
+}
+
+test "the advice follows an overshoot, and a change that it didn't ask for" {
+  tab = open_page()
+  search_for(tab, "Warble")
+  expect step(tab)
+    == "Make the tube narrower. Small gulps shake a note but don't stop it. Set Tube between 12 and 14 mm."
+  tab.type("Tube", "9")
+  expect step(tab)
+    == "Make the tube wider. Then air can gulp back and shake the note. Set Tube between 12 and 14 mm."
+  tab.type("Tube", "13")
+  expect step(tab).starts_with("Rock it!")
+  tab.type("Whistle cavity", "1")
+  expect step(tab).starts_with("Make the cavity larger.") and marked(tab) == ["Whistle cavity"]
+}
+
+test "a search runs alone, and ends unpraised at Give up, a play button or Start again" {
+  tab = open_page()
+  search_for(tab, "Warble")
+  search_for(tab, "Duet")
+  expect tab.texts(css(".potter h2")) == ["Finding Duet"] and marked(tab) == ["Second whistle"]
+  match each("Give up", "Give up: Duet", "Start again", "play") {
+    "play" => play(tab, "Duet")
+    button => tab.click(button)
+  }
+
+  wait(3s)
+  expect tab.count(css(".step, .mark, .sought, .praise, .found")) == 0
+}
+
+test "another call is found along the way, and doesn't end the search" {
+  tab = open_page()
+  search_for(tab, "Duet")
+  tab.click("Rock it for me")
+  first_step = step(tab)
+  always(() => step(tab) == first_step, () => wait(6s))
+  expect found(tab) == ["Run of chirps", "Drawn breath"]
+}
+
+// All that's played while the visitor's own jar is filled, tipped and spilled.
+fn sound_of_a_spill(tab: BrowserTab, searches: [Str]) -> List<Cue> {
+  tab.click("Start again")
+  tab.type("Water", "1100")
+  tab.type("Tilt", "35")
+  var cues = List<Cue>()
+  for i in 0..6 {
+    if searches.get(i) is some(title) { search_for(tab, title) }
+    cues.append(cues_during(1s))
+  }
+
+  cues
+}
+
+test "searching the visitor's own jar changes nothing that it does" {
+  tab = open_page()
+  wait(1s)
+  expect sound_of_a_spill(tab, titles)[..1400] == sound_of_a_spill(tab, [])[..1400]
+}
+
+test "a search takes the place of the complaint that the air is too slow" {
+  tab = open_page()
+  tab.type("Tube", "7")
+  tab.type("Tilt", "35")
+  expect becomes_true(3s, () => tab.is_visible(too_slow))
+  search_for(tab, "Warble")
+  always(() => not tab.is_visible(too_slow), () => wait(3s))
+  tab.click("Give up")
+  wait(1800ms)
+  expect not tab.is_visible(too_slow)
+  expect becomes_true(400ms, () => tab.is_visible(too_slow))
 }

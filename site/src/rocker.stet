@@ -9,7 +9,11 @@ pub view Rocker() {
   live aim = exhibit.hand.aim().round().to_int_clamped()
 
   <div class="rocker">
-    <button class="primary" on.click={exhibit.toggle_rocking()}>
+    <button
+      class="primary"
+      class.asked={exhibit.search?.step == :rock and not @is_rocking}
+      on.click={exhibit.toggle_rocking()}
+    >
       <Icon name={if @is_rocking { icons.pause } else { icons.play }}/>
       if @is_rocking { "Stop rocking" } else { "Rock it for me" }
     </button>

@@ -1,5 +1,11 @@
 section { display: grid; gap: 0.4rem }
 
 .slider { display: grid; grid-template-columns: auto 1fr; align-items: baseline; font-size: 0.9rem }
-.slider input { grid-column: 1 / -1 }
+.slider input { position: relative; grid-area: 2 / 1 / 3 / 3 }
+.slider.asked > span { color: var(--foam) }
+
+/* The rail lies under the slider, along the line that the middle of its thumb follows. */
+.rail { position: relative; grid-area: 2 / 1 / 3 / 3; align-self: stretch; margin-inline: 8px }
+.mark { position: absolute; inset-block: 0; box-sizing: border-box; border: 2px solid var(--foam); border-radius: 0.3rem; background: #9be3de40 }
+
 .reading { color: var(--faded); font-variant-numeric: tabular-nums; text-align: end }

@@ -2,9 +2,15 @@
 import ./exhibit
 import ./jar { Design, SecondCavity }
 import ./whistle { Cavity }
+import ./zones { Span }
 
 pub view Workshop() {
   live design = exhibit.jar.design
+  live move = exhibit.search?.move()
+
+  fn mark_on(slider: zones.Slider) -> Span? {
+    if @move?.slider == slider { @move?.mark } else { none }
+  }
 
   <section>
     <h2>"Shape the jar"</h2>
@@ -15,6 +21,7 @@ pub view Workshop() {
       min={0}
       max={1200}
       step={10}
+      mark={mark_on(:water)}
       on.input={exhibit.redesign(Design { ..@design, fill: value })}
     />
     <Slider
@@ -23,6 +30,7 @@ pub view Workshop() {
       amount={@design.bore}
       min={6}
       max={24}
+      mark={mark_on(:tube)}
       on.input={exhibit.redesign(Design { ..@design, bore: value })}
     />
     <Slider
@@ -31,6 +39,7 @@ pub view Workshop() {
       amount={@design.cavity}
       min={1}
       max={14}
+      mark={mark_on(:cavity)}
       on.input={exhibit.redesign(Design { ..@design, cavity: value })}
     />
     <Slider
@@ -41,6 +50,7 @@ pub view Workshop() {
       amount={@design.second_cavity else 0}
       min={0}
       max={6}
+      mark={mark_on(:second)}
       on.input={exhibit.redesign(Design { ..@design, second_cavity: SecondCavity.of(value) })}
     />
   </section>
@@ -58,11 +68,24 @@ view Slider(
   min: Int,
   max: Int,
   step: Int = 1,
+  mark: Span?,
   on.input: Int,
 ) {
-  <div class="slider">
+  <div class="slider" class.asked={mark is not none}>
     <span aria-hidden="true">{label}</span>
     <span class="reading" aria-hidden="true">{reading}</span>
+    if mark is some(span) {
+      // It reaches a little past its ends, but never so far that a press on it picks another notch.
+      length = F64(max - min)
+      reach = (0.4 * F64(step)).clamp(0.0, 0.02 * length)
+      <div class="rail">
+        <div
+          class="mark"
+          style.left="{100.0 * (F64(span.low - min) - reach) / length}%"
+          style.width="{100.0 * (F64(span.high - span.low) + 2.0 * reach) / length}%"
+        ></div>
+      </div>
+    }
     <input
       type="range"
       aria-label={label}

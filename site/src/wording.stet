@@ -1,0 +1,72 @@
+// The potter's words for each step of a search.
+import ./advice { Move }
+import ./listener { Call }
+import ./search { Step }
+import ./zones { Slider }
+
+pub fn words_for(call: Call, step: Step) -> Text {
+  match step {
+    :move(move) => "{order(move)} {reason(call, move.slider, move.is_up)} {target(move)}"
+    :pour => "Stand the jar level, and press “Pour the spill back”. Too much water has run out."
+    :rock => "Rock it! {way_to_rock(call)} Or press “Rock it for me”."
+  }
+}
+
+fn order(move: Move) -> Str {
+  match (move.slider, move.is_up) {
+    (:water, true) => "Add more water."
+    (:water, false) => "Take some water out."
+    (:tube, true) => "Make the tube wider."
+    (:tube, false) => "Make the tube narrower."
+    (:cavity, true) => "Make the cavity larger."
+    (:cavity, false) => "Make the cavity smaller."
+    (:second, true) => "Open the second whistle more."
+    (:second, false) => "Make the second whistle smaller."
+  }
+}
+
+table reason(call: Call, slider: Slider, is_up: Bool) -> Str {
+  :bubbles | :water             | true  => "It has to rise over the whistle."
+  :breath  | :water             | true  => "More water sucks in more air."
+  _        | :water             | true  => "More water pushes out more air."
+  _        | :water             | false => "The bird needs room for its air."
+  :warble  | :tube              | true  => "Then air can gulp back and shake the note."
+  :chirps  | :tube              | true  => "Big gulps of air chop up the note."
+  :bubbles | :tube              | true  => "Then the water can rush up to the whistle."
+  _        | :tube              | true  => "Faster water moves the air faster."
+  :warble  | :tube              | false => "Small gulps shake a note but don't stop it."
+  :sigh    | :tube              | false => "Slow water makes one long, smooth note."
+  _        | :tube              | false => "Slow water keeps the air going longer."
+  :duet    | :second            | true  => "A duet takes two, and both must sing."
+  :warble  | :cavity or :second | true  => "A big whistle sings on through the gulps."
+  _        | :cavity or :second | true  => "A big whistle sings on slower air."
+  :chirps  | :cavity or :second | false => "A tiny whistle stops at every gulp."
+  _        | :cavity or :second | false => "A small whistle is easier to shake."
+}
+
+fn target(move: Move) -> Text {
+  (low, high) = (move.mark.low.with_commas(), move.mark.high.with_commas())
+  unit = if move.slider == :tube { "mm" } else { "ml" }
+  setting = if move.slider == :second and move.mark.low == 0 {
+    "to {high} ml or less"
+  } else if low == high {
+    "to {low} {unit}"
+  } else {
+    "between {low} and {high} {unit}"
+  }
+
+  "Set {label(move.slider)} {setting}."
+}
+
+pub table label(slider: Slider) -> Str {
+  :water  => "Water"
+  :tube   => "Tube"
+  :cavity => "Whistle cavity"
+  :second => "Second whistle"
+}
+
+// The water has to start at the far end, or there's too little of it left to run.
+fn way_to_rock(call: Call) -> Text {
+  (first, second) = if call == :breath { ("bird", "spout") } else { ("spout", "bird") }
+  "Tip it to the {first} until the water stops, then hold it toward the {second}."
+}
