@@ -1,5 +1,7 @@
+:global(html) { --potter-height: 4.25rem }
+
 main {
-  --potter-height: 4.25rem;
+  --room-for-jar: 60vh;
   display: grid;
   grid-template:
     "header panel" auto
@@ -20,8 +22,9 @@ h1 { margin: 0; font-size: 2.1rem; font-weight: 500; letter-spacing: 0; line-hei
 header p { flex-basis: 100%; margin: 0.25rem 0 0; color: var(--faded); font-size: 0.92rem }
 
 /* The picture is as large as it can be while the controls under it stay on the screen. */
-.case { position: relative; grid-area: case; justify-self: center; width: min(100%, max(30rem, (100dvh - 19.5rem - var(--potter-height)) * 1.49)) }
+.case { position: relative; grid-area: case; justify-self: center; width: min(100%, max(30rem, (100dvh - 19.75rem - var(--potter-height)) * 1.49)) }
 .caption { display: flex; align-items: center; justify-content: space-between; padding-inline: 2% }
+.case > :global(.potter) { margin-top: 0.25rem }
 .caption > * { margin: 0; color: var(--faded); font-size: 0.85rem; font-weight: 400 }
 
 /* The jar can't swing into this corner. The words shrink with the picture, so as to stay in it. */
@@ -56,11 +59,31 @@ header p { flex-basis: 100%; margin: 0.25rem 0 0; color: var(--faded); font-size
   main { display: flex; flex-direction: column; gap: 0.8rem; padding: 1rem }
   h1 { font-size: 1.7rem }
   .case { align-self: center }
+
+  /* The controls that a step can name come first, where they fit on one screen with the jar. */
+  .desk, .panel { display: contents }
+  .instruments, .calls { order: 1 }
+}
+
+@media (max-width: 36rem) {
+  :global(html) { --potter-height: 5.25rem }
+}
+
+/* On a tall screen, the jar has the whole width, and the rest grows to fill the room below it. */
+@media (min-width: 56.01rem) and (max-aspect-ratio: 2 / 3) {
+  :global(html) { font-size: min(2.2vw, 1.25vh) }
+  main { grid-template: "header" "case" "desk" "panel" / minmax(0, 1fr); row-gap: 0.8rem }
+  .case { width: 100% }
+  .instruments { grid-template-columns: 15rem minmax(0, 1fr) }
+  .panel { grid-template-columns: 1.1fr 1fr; column-gap: 1.5rem }
+  .calls { grid-row: span 2 }
 }
 
 /* On a phone, the jar stays in view while the controls scroll under it. */
 @media (max-width: 36rem) and (min-height: 40rem) {
-  :global(html) { scroll-padding-top: calc(67vw + 2.5rem) }
+  :global(html) { scroll-padding-top: calc(67vw + 2.75rem + var(--potter-height)) }
+  main { --room-for-jar: 0px }
   .case { position: sticky; top: 0; z-index: 1; width: calc(100% + 2rem); padding-bottom: 0.4rem; background: var(--night) }
   .caption { padding-inline: 1rem }
+  .case > :global(.potter) { margin-inline: 0.5rem }
 }

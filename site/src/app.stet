@@ -54,7 +54,7 @@ view Page() {
       <div class="instruments"><Gauge/><Sonogram/></div>
     </div>
     <div class="panel">
-      <Guide/>
+      <div class="calls"><Guide/></div>
       <Workshop/>
       <Ledger/>
     </div>

@@ -48,9 +48,16 @@ view Entry(call: Call) {
       class="plain help"
       class.sought={@is_sought}
       aria-label="{@offer}: {recipes.title(call)}"
-      on.click={if @is_sought { exhibit.end_search() } else { exhibit.start_search(call) }}
+      on.click={if @is_sought { exhibit.end_search() } else { ask_for_help(call) }}
     >
       {@offer}
     </button>
   </li>
+}
+
+// On a small screen, every control that a step can name comes into view now, so that no later step
+// has to scroll one from under a finger.
+fn ask_for_help(call: Call) {
+  exhibit.start_search(call)
+  Window.scroll_into_view("rocker")
 }

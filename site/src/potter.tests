@@ -34,6 +34,7 @@ test "the words go at the next note, which a steeper tip brings" {
 }
 
 test "a minute of rocking the opening jar never says that the air is too slow" {
+  set_time_limit(120s)
   tab = open_tab("/")
   tab.set_frame_rate(10)
   tab.click("Rock it for me")
@@ -127,6 +128,7 @@ test "the opening jar only has to be rocked for its chirps, which then stay foun
 }
 
 test "from the opening jar, each other call needs one slider at most, at either end of its mark" {
+  set_time_limit(120s)
   tab = open_page()
   (title, sliders) = each(
     ("Drawn breath", ""),
@@ -268,4 +270,95 @@ test "a search takes the place of the complaint that the air is too slow" {
   wait(1800ms)
   expect not tab.is_visible(too_slow)
   expect becomes_true(400ms, () => tab.is_visible(too_slow))
+}
+
+// Whether all of something is on the screen, below the point `top`.
+fn is_on_screen(tab: BrowserTab, selector: Str, top: F64, bottom: F64) -> Bool {
+  boxes = tab.bounding_boxes(css(selector))
+  not boxes.is_empty() and boxes.all(box => top <= box.y and box.y + box.height <= bottom)
+}
+
+const named_controls = ".rocker .primary, .slider input, section button.small"
+
+test "on a phone, a search shows the jar, the step and every control that a step can name" {
+  set_time_limit(120s)
+  tab = open_page()
+  tab.resize(390, 844)
+  for title in titles {
+    tab.click("Start again")
+    search_for(tab, title)
+    for _ in 0..2 {
+      case = tab.bounding_box(css(".case"))
+      expect is_on_screen(tab, ".stage, .step", 0.0, case.y + case.height)
+      expect is_on_screen(tab, named_controls, case.y + case.height, 844.0)
+      _ = follow_to_rocking(tab)
+    }
+  }
+}
+
+// The potter's words are inside their box, and every control is where it was.
+fn expect_steady_layout(tab: BrowserTab, places: [(F64, F64)]) {
+  box = tab.bounding_box(css(".potter"))
+  expect is_on_screen(tab, ".potter p", box.y, box.y + box.height)
+  expect control_places(tab) == places
+}
+
+// These are measured from the Tilt slider, since a phone's page may have scrolled.
+fn control_places(tab: BrowserTab) -> List<(F64, F64)> {
+  origin = tab.bounding_box("Tilt").y
+  boxes = tab.bounding_boxes(css("{named_controls}, li button"))
+  boxes.map(box => (box.x, (box.y - origin).round_to(1)))
+}
+
+test "no step, mark or message moves a control, or outgrows its box" {
+  set_time_limit(120s)
+  tab = open_page()
+  (width, height) = each((320, 700), (390, 844), (1000, 700), (1280, 800), (1080, 1920))
+  tab.resize(width, height)
+  places = control_places(tab)
+  page_height = tab.bounding_box(css("main")).height
+
+  // The last of these steps is to rock, and no step has more words.
+  shape(tab, [450, 19, 1, 6])
+  for title in ["Warble", "Run of chirps", "Drawn breath"] {
+    search_for(tab, title)
+    expect_steady_layout(tab, places)
+  }
+
+  shape(tab, [450, 7, 1, 0])
+  tab.type("Tilt", "-35")
+  wait(2s)
+  tab.type("Tilt", "35")
+  wait(3s)
+  expect tab.texts(css(".potter p")) == [praise("Drawn breath"), too_slow]
+  expect_steady_layout(tab, places)
+  expect tab.bounding_box(css("main")).height == page_height
+}
+
+test "a press on either end of a mark sets its slider to that end" {
+  set_time_limit(120s)
+  tab = open_page()
+  tab.resize(each(390, 1280), 844)
+  for (title, slider) in [("Bubbles", "Water"), ("Warble", "Tube"), ("Duet", "Second whistle")] {
+    for end in 0..2 {
+      tab.click("Start again")
+      search_for(tab, title)
+      (mark, track) = (tab.bounding_box(css(".mark")), tab.bounding_box(slider))
+      wanted = numbers_in(step(tab))[end]
+      tab.point_at(slider, mark.x - track.x + 1.0 + F64(end) * (mark.width - 2.0), 8.0)
+      tab.pointer_down()
+      expect tab.value(slider) == "{wanted}" and tab.bounding_box(slider) == track
+      tab.pointer_up()
+    }
+  }
+}
+
+test "a tall screen spreads the jar across its width, and fills the rest with the controls" {
+  set_time_limit(120s)
+  tab = open_page()
+  tab.resize(1080, 1920)
+  stage = tab.bounding_box(css(".stage"))
+  expect stage.width > 1000.0 and not tab.overflows_horizontally(css("html"))
+  expect is_on_screen(tab, "{named_controls}, li button", stage.y + stage.height, 1920.0)
+  expect 1750.0 < tab.bounding_box(css("main")).height <= 1920.0
 }

@@ -1,4 +1,4 @@
-.rocker { display: flex; flex-wrap: wrap; align-items: center; gap: 0.6rem 1.25rem }
+.rocker { display: flex; flex-wrap: wrap; align-items: center; gap: 0.6rem 1.25rem; scroll-margin-top: var(--room-for-jar) }
 .rocker > button { min-width: 6.25rem }
 .rocker > .primary { min-width: 9.75rem }
 

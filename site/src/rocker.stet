@@ -8,7 +8,7 @@ pub view Rocker() {
   live is_rocking = exhibit.hand is :rocking(_)
   live aim = exhibit.hand.aim().round().to_int_clamped()
 
-  <div class="rocker">
+  <div id="rocker" class="rocker">
     <button
       class="primary"
       class.asked={exhibit.search?.step == :rock and not @is_rocking}

@@ -20,7 +20,7 @@ fn order(move: Move) -> Str {
     (:tube, false) => "Make the tube narrower."
     (:cavity, true) => "Make the cavity larger."
     (:cavity, false) => "Make the cavity smaller."
-    (:second, true) => "Open the second whistle more."
+    (:second, true) => "Open up the second whistle."
     (:second, false) => "Make the second whistle smaller."
   }
 }

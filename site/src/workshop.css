@@ -5,7 +5,7 @@ section { display: grid; gap: 0.4rem }
 .slider.asked > span { color: var(--foam) }
 
 /* The rail lies under the slider, along the line that the middle of its thumb follows. */
-.rail { position: relative; grid-area: 2 / 1 / 3 / 3; align-self: stretch; margin-inline: 8px }
+.rail { position: relative; grid-area: 2 / 1 / 3 / 3; align-self: stretch; margin-inline: 0.5rem }
 .mark { position: absolute; inset-block: 0; box-sizing: border-box; border: 2px solid var(--foam); border-radius: 0.3rem; background: #9be3de40 }
 
 .reading { color: var(--faded); font-variant-numeric: tabular-nums; text-align: end }
