@@ -7,6 +7,7 @@ import ./hand { Side }
 import ./jar { Jar }
 import ./jug { Jug }
 import ./ledger { Ledger }
+import ./notebook { Notebook }
 import ./potter { Potter }
 import ./rocker { Rocker }
 import ./sonogram { Sonogram }
@@ -25,6 +26,11 @@ claim never uses speaker.send except [WebAudio.play]
 // Only the jug pours, so no pour can stall or take the spill without its claims applying.
 claim never uses Jar.adjust_fill except [Jug.tick]
 claim never uses Jar.return_spill except [Jug.tick]
+
+// The jar changes hands in just these places, each of which tells the notebook.
+claim never uses Jar.start_over except [exhibit.toggle_recipe]
+claim never uses Notebook.own except [exhibit.redesign, exhibit.start_search]
+claim never uses Notebook.hear except [exhibit.listen_to]
 
 task wake_speaker_at_gestures {
   loop {

@@ -55,6 +55,18 @@ pub fn redesign(design: Design) {
 }
 
 pub fn start_search(call: Call) {
+  // A search never touches the visitor's own jar, and never runs on a borrowed one.
+  claim if old @notebook.set_aside is some(own) {
+    @jar.design == own
+      and @jar.water.poured == own.fill
+      and @jar.water.spill == 0
+      and @hand is :away
+  } else {
+    identical(@jar, old @jar) and identical(@hand, old @hand) and identical(@jug, old @jug)
+  }
+
+  claim @notebook.set_aside is none
+
   // Their own jar comes back level, so that it neither spills nor sounds until they rock it.
   if @notebook.set_aside is some(own) {
     @jar = Jar(own)
@@ -74,6 +86,10 @@ pub fn end_search() {
 }
 
 fn update_advice() {
+  // Advice moves no water, and makes no sound.
+  claim identical(@jar, old @jar) and identical(@hand, old @hand) and identical(@jug, old @jug)
+  claim never uses Speaker
+
   is_returning = is_spill_returning()
   if edit @search is some(under_way) { under_way.follow(@jar, is_returning) }
 }
@@ -102,6 +118,9 @@ pub fn is_playing(call: Call) -> Bool {
 fn is_any_playing() -> Bool { Call.all.any(call => is_playing(call)) }
 
 pub fn toggle_recipe(call: Call) {
+  // A call's jar is always noted as borrowed.
+  claim before Jar.start_over(_, _) { Notebook.borrow called }
+
   end_search()
   if is_playing(call) {
     @hand = :away

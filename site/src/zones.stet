@@ -20,7 +20,7 @@ pub table setting(slider: Slider, design: Design) -> Int {
 }
 
 // A stretch of a slider, with both of its ends.
-pub data Span { low: Int, high: Int } where low <= high
+pub data Span { low: Int, high: Int } where 0 <= low <= high <= 1200
 
 pub fn Span.has(self, amount: Int) -> Bool { @low <= amount <= @high }
 
