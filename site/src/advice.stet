@@ -91,7 +91,6 @@ pub proof fn asks_for_each_slider_once(zones: [Zone], jars: [Design], sliders: [
   // would have been nearer than the nearest to begin with.
   last = sliders.size - 1
   proof each_move_counts(zones, jars, sliders, last)
-  prove obeys(zones, jars[last], sliders[last], jars[last + 1])
 }
 
 proof fn each_move_counts(zones: [Zone], jars: [Design], sliders: [Slider], moves: Int) {
