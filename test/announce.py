@@ -54,5 +54,16 @@ def each_step_is_told_once(tab):
         sys.exit(f"a screen reader was told {told}")
 
 
+def a_found_call_is_told_once(tab):
+    tab.open_site()
+    tab.slide("Tilt", 0)
+    tab.evaluate(WATCH % "[role=status]")
+    tab.click("Rock it for me")
+    tab.wait_for("a second call", "told.includes('Found: Drawn breath')")
+    told = tab.evaluate("told")
+    if told[:2] != ["Found: Run of chirps", "Found: Drawn breath"]:
+        sys.exit(f"a screen reader was told {told}")
+
+
 if __name__ == "__main__":
-    chromium.run(full_spout_is_told_once, each_step_is_told_once)
+    chromium.run(full_spout_is_told_once, each_step_is_told_once, a_found_call_is_told_once)

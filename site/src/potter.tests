@@ -143,6 +143,19 @@ test "from the opening jar, each other call needs one slider at most, at either 
   rock_until_found(tab, title)
 }
 
+test "from the opening jar, rocking by hand as the step says finds each call too" {
+  set_time_limit(120s)
+  tab = open_page()
+  title = each(titles)
+  search_for(tab, title)
+  _ = follow_to_rocking(tab)
+  first_tilt = if step(tab).contains("Tip it to the bird until") { 35 } else { -35 }
+  tab.type("Tilt", "{first_tilt}")
+  wait(6s)
+  tab.type("Tilt", "{-first_tilt}")
+  expect becomes_true(10s, () => tab.is_visible(praise(title)))
+}
+
 test "a search on a borrowed jar brings back the visitor's own, fresh and still" {
   tab = open_page()
   tab.type("Tube", "22")
