@@ -20,6 +20,9 @@ needs https or localhost.
     stet test --scripts     # runs the tests, some of them in Chromium
     stet release            # writes the site to site/dist
 
+After a change to the physics, the listener or the rocking hand, check the advice, which takes about
+five minutes: `stet build slow/survey.stet && tmp/survey`.
+
 ## The rules that it keeps
 
 **The water always totals the whole millilitres poured in.** These are proved:
@@ -67,6 +70,26 @@ bubbles.** These are proved, for both whistles:
   second, and then stop.
 - Each sample sings one note for each whistling voice in its cue, and none for any other voice.
 
+**No sound from a borrowed jar counts toward finding a call.** These are proved:
+
+- A call becomes found exactly when it's recognized while the jar is noted as the visitor's own.
+  Playing, reshaping and listening never take it back, and the score counts it once.
+- A play button notes its jar as borrowed before it lends it. Only reshaping or starting a search
+  makes that jar the visitor's own, and the listener then forgets all that it had heard.
+- Starting a search on a borrowed jar lets go of it, and brings back the settings that were set
+  aside, with fresh water and an empty basin. On their own, it leaves the jar, the jug and the hand
+  as they were.
+- Bringing the advice up to date changes none of those three, and can't reach the speaker.
+
+**The advice leads straight to a jar that makes the call.** Each call has a few zones, which are
+ranges of the four sliders. That their jars make the call is only tested, and so is that a search
+shows the move for the jar as it now is. These are proved of the choice of move:
+
+- A slider is asked for exactly when the jar is in none of the zones, and in the right direction.
+- Every setting that's marked is on one of the ways into a zone that take the fewest moves. So
+  wherever in its mark each slider is put, none is asked for twice.
+- A mark on Water spans at least 100 ml.
+
 ## Finding the calls
 
 - **Playing a call lends the visitor its jar.** That stays borrowed, even after the call stops,
@@ -77,10 +100,13 @@ bubbles.** These are proved, for both whistles:
 - **"Help me find it" starts a search,** in place of any other. On a borrowed jar, that stops the
   rocking and brings back the visitor's own last settings, level, with fresh water and an empty
   basin. Otherwise a search never touches the jar. It ends when its call is next made, or when the
-  visitor gives up or presses a call's play button.
+  visitor gives up or presses a call's play button. Its congratulations stay until the next search,
+  play button or fresh start.
 - **Advice is one step at a time:** move a slider to the stretch that's marked on it, pour the spill
-  back, or rock the jar. It starts from the visitor's jar, and follows each slider as it moves. A
-  mark on Water spans at least 100 ml.
+  back, or rock the jar. It starts from the visitor's jar, and follows each slider as it moves. The
+  zones keep clear of jars that only sometimes work, so it may change one that would have done.
+- **The spill is asked for only if the jar has too little water without it.** That step says to
+  stand the jar level first, since one that's left tipped toward the bird can leak it all again.
 - **Whoever follows the advice finds the call,** from any jar and any state of its water. That takes
   at most one move of each slider, one pouring back, and then 30 seconds of "Rock it for me".
 - **A jar that only hisses says why.** Outside a search, once the visitor's own jar has hissed for
@@ -88,13 +114,17 @@ bubbles.** These are proved, for both whistles:
   half a second after the jar was last shaped. The words go at the next note, reshaping or search.
 - **"Start again"** brings back the opening jar, level and still, unmuted and in cutaway, with no
   spill, waiting pour, message, mark, search or trace.
+- **The potter's words have a box of their own under the jar,** so they never move a control. On a
+  phone, the sliders come straight after the rocking controls, and starting a search scrolls them
+  all into view below the jar. On a tall screen, the jar has the whole width.
 
 ## Its other rules
 
 - **"Poured in" is a net figure.** Turning the Water slider down takes whole millilitres back out,
   from the spill first. Playing one of the six calls starts with fresh water and an empty basin.
 - **A playing call refills itself.** While a call's button shows it as playing, the page pours the
-  spill back between floods. That ends as soon as the call stops, however it's stopped.
+  spill back between floods. That ends as soon as the call stops, however it's stopped. The button
+  also shows the visitor's own jar as playing, if it's shaped like the call's and rocking itself.
 - **A pour that's held up says why,** under the water's figures: the spout is full, and tipping
   toward the bird makes room. The message stays for the rest of that pour, even once the water runs
   freely, so that it can't flicker and a screen reader is told once.
@@ -110,6 +140,15 @@ bubbles.** These are proved, for both whistles:
 
 These are only tested:
 
+- **That following the advice finds the call in time.** The zones were measured by simulation.
+  slow/survey.stet follows 275,880 searches, from every setting of Water and Tube, with random
+  whistles, tilts, spills and pauses, and all keep to the limits. The tests follow 900, and try
+  every zone's corners. Rocking by hand usually works too, but only "Rock it for me" is promised.
+- **When the spill is asked for, and that a step holds still** while the water sloshes or its slider
+  is on its way. test/announce.py watches that each step changes the live region once.
+- **The potter's words and marks, "Start again", and the layouts.** Of the complaint that the air is
+  too slow, it's proved that only a hiss brings it nearer and that a note ends it, but its timing is
+  tested.
 - **The room below the whistle** takes trigonometry. It's within 2 microlitres of a separate formula
   at 20 mixes of tilt and slosh, and flooding is compared with the drawn water frame by frame.
 - **How fast the water runs, and when it spills.** The spout runs over only once it's full, and the
@@ -152,10 +191,13 @@ All of it is in site/src.
 | The rules | water, air and whistle, which jar puts together, and jug |
 | The physics | shape, tube, gulp and sway |
 | Holding the jar, and hearing it | hand, listener, recipes and paper |
+| Finding the calls | notebook, zones, advice, search, wording and hiss |
 | Sound | noises, synth and speaker |
 | The page's state and its loop | exhibit |
 | The picture | stage, clay, cutaway, paintwork, labels, currents, specks and spray |
-| The controls and instruments | app, rocker, workshop, guide, ledger, gauge and sonogram |
+| The controls and instruments | app, rocker, workshop, guide, potter, ledger, gauge and sonogram |
 
 The page uses Stet's look and icons. It leaves out widgets/shortcuts, which runs a command for each
-press, because the arrow keys here act for as long as they're held.
+press, because the arrow keys here act for as long as they're held. It leaves out widgets/toasts,
+which would cover a phone's controls, because the potter's words belong beside the jar. It leaves
+out widgets/range_slider, because a marked stretch is only shown, and has no thumbs to move.
