@@ -7,6 +7,7 @@ whistling vessels of the ancient Andes. Every sound is synthesized as the water 
 - **Rock it** by dragging, by holding ← or →, or with the Tilt slider. Or press "Rock it for me".
 - **Shape it** by changing the water, the tube and the whistles. A narrow tube makes one long sigh.
   A wide one lets air gulp back past the water, which breaks the note into a warble or chirps.
+- **Press "Try the whistle"** to give it a puff, and hear its note without rocking the jar.
 - **Find its six calls** on a jar of your own. The page can play each one for you, and if you press
   "Help me find it", a potter advises you a step at a time.
 - **Switch off Cutaway** to see the painted outside.
@@ -111,12 +112,30 @@ shows the move for the jar as it now is. These are proved of the choice of move:
   at most one move of each slider, one pouring back, and then 30 seconds of "Rock it for me".
 - **A jar that only hisses says why.** Outside a search, once the visitor's own jar has hissed for
   two seconds in all without having sung, the page says that the air is too slow. It counts from
-  half a second after the jar was last shaped. The words go at the next note, reshaping or search.
+  half a second after the jar was last shaped. The words go at the jar's own next note, or at a
+  reshaping or a search.
 - **"Start again"** brings back the opening jar, level and still, unmuted and in cutaway, with no
-  spill, waiting pour, message, mark, search or trace.
+  spill, waiting pour, puff, message, mark, search or trace.
 - **The potter's words have a box of their own under the jar,** so they never move a control. On a
   phone, the sliders come straight after the rocking controls, and starting a search scrolls them
   all into view below the jar. On a tall screen, the jar has the whole width.
+
+## Trying the whistle
+
+- **A press blows one puff, half a second long,** by mouse, finger or key, on a still jar or a
+  rocked one. Holding the button gives just one, and a press during a puff does nothing.
+- **Each open whistle sings within a tenth of the pitch that its slider shows,** whatever the tube,
+  and on a dry jar too. Moving a cavity slider during a puff changes its note.
+- **A flooded whistle still only bubbles,** even for a puff.
+- **While it lasts, the puff takes the place of the jar's own air at the whistles.** It's 105 ml a
+  second, and the speaker, the trace, the gauge and the picture all follow it. Mute silences it.
+  Only "Start again" cuts it off.
+- **A puff never counts toward a call,** heard or found. Calls and the words about slow air go by
+  the jar's own air alone, which runs on under a puff, so they come just as they would without it.
+- **A puff moves no water, no slider and no tilt.** A borrowed jar stays borrowed, a playing call
+  goes on playing, and a search keeps its step.
+- **A puff waits for sound that's still starting,** as it is at the first press on a fresh page, so
+  that all of it is heard. After a second it goes ahead anyway.
 
 ## Its other rules
 
