@@ -8,6 +8,7 @@ import ./listener { Call }
 import ./notebook { Notebook }
 import ./paper { Paper }
 import ./point { Point }
+import ./puff { Puff }
 import ./recipes
 import ./search { Search }
 import ./speaker { Speaker }
@@ -22,6 +23,7 @@ const opening_design = Design { fill: 450, bore: 19, cavity: 3 }
 pub var jar = Jar(opening_design)
 pub var jug = Jug()
 pub var hand = Hand.away
+pub var puff = Puff.spent
 pub var specks = Specks {}
 pub var is_muted = false
 pub var is_cut_open = true
@@ -38,6 +40,7 @@ pub fn start_again() {
   @jar = Jar(opening_design)
   @jug = Jug()
   @hand = :away
+  @puff = :spent
   @specks = Specks {}
   @is_muted = false
   @is_cut_open = true
@@ -96,6 +99,7 @@ fn update_advice() {
 
 fn is_spill_returning() -> Bool { @jug.is_returning_spill or is_any_playing() }
 
+pub fn try_whistle() { @puff.ask() }
 pub fn return_spill() { @jug.ask_for_spill() }
 pub fn toggle_mute() { @is_muted = not @is_muted }
 pub fn toggle_cutaway() { @is_cut_open = not @is_cut_open }
@@ -177,10 +181,13 @@ fn play_frame(ticks: Size, is_silent: Bool) {
 }
 
 fn tick() -> Cue {
-  // The cue has the voices of the jar as this tick leaves it.
-  claim Jar.tick.calls.size == 1
+  // The cue has the voices of the jar as this tick leaves it, with any puff blowing through it.
+  claim Jar.tick.calls.size == 1 and Puff.tick.calls.size == 1
   claim every Jar.tick(moved, _) returned _ {
-    identical(result.voice, moved.voice()) and identical(result.second_voice, moved.second_voice())
+    every Puff.tick(breath) returned _ {
+      identical(result.voice, breath.through(moved).voice())
+        and identical(result.second_voice, breath.through(moved).second_voice())
+    }
   }
 
   // A proof can't follow a var from one line to the next, so this works on a copy.
@@ -190,15 +197,19 @@ fn tick() -> Cue {
   @hand.tick(next.outflow)
   next.tick(@hand.aim())
   @jar = next
+  @puff.tick()
+  blown = @puff.through(next)
   @specks.tick(next, before)
-  cue = synth.cue_for(next, before)
-  listen_to(cue)
+  cue = synth.cue_for(blown, before)
+  @paper.trace(cue)
+
+  // A puff isn't one of the jar's calls, so only the jar's own air is listened to.
+  listen_to(synth.cue_for(next, before))
   update_advice()
   cue
 }
 
 fn listen_to(cue: Cue) {
-  @paper.trace(cue)
   @hiss_watch.hear(cue)
   if @notebook.is_borrowing() or @search is not none { @hiss_watch.excuse() }
   for call in @notebook.hear(cue) {

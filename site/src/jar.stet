@@ -157,6 +157,9 @@ pub fn Jar.has_room(self) -> Bool {
   @water.spout + headroom <= spout_capacity
 }
 
+// A copy that has other air passing its whistles. It's only for hearing and showing.
+pub fn Jar.with_outflow(self, outflow: Int) -> Jar { Jar { ..self, outflow } }
+
 // The voices aren't stored, so they can't lag behind the air or the water.
 pub fn Jar.voice(self) -> Voice {
   claim (result is :whistling(_, _)) == @can_sound(@design.cavity)

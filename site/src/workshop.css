@@ -1,4 +1,8 @@
 section { display: grid; gap: 0.4rem }
+header { display: flex; align-items: center; justify-content: space-between; gap: 0.5rem }
+
+/* It reaches into the gap above, since a laptop's screen has no height to spare. */
+button { margin-block: -0.4rem -0.2rem }
 
 .slider { display: grid; grid-template-columns: auto 1fr; align-items: baseline; font-size: 0.9rem }
 .slider input { position: relative; grid-area: 2 / 1 / 3 / 3 }

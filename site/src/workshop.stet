@@ -13,7 +13,10 @@ pub view Workshop() {
   }
 
   <section>
-    <h2>"Shape the jar"</h2>
+    <header>
+      <h2>"Shape the jar"</h2>
+      <button class="small" on.click={exhibit.try_whistle()}>"Try the whistle"</button>
+    </header>
     <Slider
       label="Water"
       reading="{@design.fill.with_commas()} ml"
