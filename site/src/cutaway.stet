@@ -3,6 +3,7 @@ import math { pi }
 import ./currents { Cascade, Currents, Squeeze, Trickle }
 import ./jar { Jar }
 import ./point { Point }
+import ./puff { Puff }
 import ./shape { Bore, Chamber, Pool, ball_radius, bird, spout, tube_y }
 import ./specks { Specks }
 import ./svg
@@ -12,13 +13,15 @@ import ./whistle { Cavity, Voice }
 // The air's way from the whistle to the open beak.
 const throat = "M {svg.pair(bird.neck_end())} Q 136 -130 154 -125"
 
-pub view Cutaway(jar: Jar, specks: Specks) {
+pub view Cutaway(jar: Jar, puff: Puff, specks: Specks) {
+  // A puff shows at the whistles, but doesn't squeeze the trapped air.
+  live blown = puff.through(jar)
   live ends = jar.ends()
 
   <g class="whistles" class.flooded={jar.is_flooded()}>
-    <Whistle id="whistle" cavity={jar.design.cavity} voice={jar.voice()} angle={-38.0}/>
+    <Whistle id="whistle" cavity={jar.design.cavity} voice={@blown.voice()} angle={-38.0}/>
     if jar.design.second_cavity is some(cavity) {
-      <Whistle id="second-whistle" cavity={cavity} voice={jar.second_voice()} angle={158.0}/>
+      <Whistle id="second-whistle" cavity={cavity} voice={@blown.second_voice()} angle={158.0}/>
     }
     <path class="throat" d={throat}/>
   </g>
@@ -37,7 +40,7 @@ pub view Cutaway(jar: Jar, specks: Specks) {
       <Cascade jar={jar} chamber={bird}/>
     </Inside>
   </g>
-  <Currents jar={jar} specks={specks}/>
+  <Currents jar={@blown} specks={specks}/>
 }
 
 view Hollow(chamber: Chamber) {

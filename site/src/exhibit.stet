@@ -199,7 +199,7 @@ fn tick() -> Cue {
   @jar = next
   @puff.tick()
   blown = @puff.through(next)
-  @specks.tick(next, before)
+  @specks.tick(blown, before)
   cue = synth.cue_for(blown, before)
   @paper.trace(cue)
 

@@ -6,7 +6,7 @@ import ./whistle { Cavity }
 const full_scale = 130_000.0
 
 pub view Gauge() {
-  live jar = exhibit.jar
+  live jar = exhibit.puff.through(exhibit.jar)
   live needle = percent_along(@jar.outflow)
 
   <section>

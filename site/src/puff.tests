@@ -1,6 +1,6 @@
 import test_tabs { BrowserTab, becomes_true, css, open_tab, wait }
 import ./jar { Design }
-import ./page { QuietSpeaker, cues_during, drawn_tilt }
+import ./page { QuietSpeaker, cues_during, drawn_tilt, number_in }
 import ./speaker { Speaker }
 import ./synth { Cue }
 import ./whistle { Voice }
@@ -72,6 +72,21 @@ test "a puff sounds for half a second and is traced, and the jar doesn't stir" {
 
   expect traced(tab, "first") == 40 and traced(tab, "second") == 0
   expect cues_during(2s).all(cue => cue.voice is :silent) and tab.screen() == traced_screen
+}
+
+test "the gauge and the picture show a puff's air, which squeezes nothing" {
+  tab = open_tab("/")
+  tab.type("Second whistle", "6")
+  tab.click(button)
+  wait(250ms)
+
+  // That's 105 of the 130 ml a second that fill the gauge's right half.
+  expect number_in(tab, ".flow-bar.singing", "width") == 40.4
+  expect tab.count(css(".cavity.singing")) == 2 and tab.count(css(".ripple")) > 0
+  expect number_in(tab, ".airways", "opacity") > 0.9
+    and number_in(tab, ".squeeze", "opacity") == 0.0
+  wait(1s)
+  expect number_in(tab, ".flow-bar", "width") == 0.0 and tab.count(css(".singing, .ripple")) == 0
 }
 
 test "a dry jar with the narrowest tube gives each cavity's note" {
@@ -172,7 +187,11 @@ test "a puff sings while the jar is drawing breath" {
   tab = open_tab("/")
   tab.click(css("li strong", text: "Drawn breath"))
   expect cues_during(1s).last()?.voice is some(:inhaling(_))
-  cues = blow(tab)
+  tab.click(button)
+  start = cues_during(250ms)
+  expect tab.count(css(".airways.inward")) == 0 and number_in(tab, ".flow-bar", "x") == 50.0
+  cues = start + cues_during(750ms)
+  expect tab.count(css(".airways.inward")) == 1
   expect cues[..120].all(cue => sings(cue.voice, 2160.0, 2640.0))
   expect cues[120..].all(cue => cue.voice is :inhaling(_))
 }

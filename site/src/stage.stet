@@ -40,7 +40,7 @@ pub view Stage(is_cut_open: Bool) {
     <Pour pouring={exhibit.specks.pouring} tilt={@jar.sway.tilt}/>
     <g id="jar" transform="rotate({svg.number(@jar.sway.tilt)})">
       <clay.Body bore={@jar.design.bore}/>
-      <Cutaway jar={@jar} specks={exhibit.specks}/>
+      <Cutaway jar={@jar} puff={exhibit.puff} specks={exhibit.specks}/>
       <Paintwork bore={@jar.design.bore} is_shown={not is_cut_open}/>
     </g>
     <Labels is_shown={is_cut_open and @jar.sway.tilt.abs() < 1.0}/>
