@@ -1,4 +1,4 @@
-import test_tabs { BrowserTab, becomes_true, css, open_tab, wait }
+import test_tabs { BrowserTab, becomes_true, css, open_blank_tab, open_tab, wait }
 import ./jar { Design }
 import ./page { QuietSpeaker, cues_during, drawn_tilt, number_in }
 import ./speaker { Speaker }
@@ -128,6 +128,78 @@ test "a press during a puff does nothing" {
   tab.click(button)
   start = cues_during(each(0ms, 250ms, 480ms))
   expect is_one_puff(start + blow(tab))
+}
+
+test "holding the mouse on the button gives one puff" {
+  tab = open_tab("/")
+  tab.set_frame_rate(10)
+  tab.point_at(button, 20.0, 10.0)
+  tab.pointer_down()
+  held = cues_during(3s)
+  tab.pointer_up()
+  expect is_one_puff(held + cues_during(1s))
+}
+
+test "holding a key on the button gives one puff" {
+  tab = open_tab("/")
+  tab.set_frame_rate(10)
+  tab.focus(button)
+  if each(false, true) { tab.key_down("shift") }
+  key = each("enter", "space")
+  tab.key_down(key)
+  var held = List<Cue>()
+  for _ in 0..15 {
+    held.append(cues_during(200ms))
+    tab.key_repeat(key)
+  }
+
+  tab.key_up(key)
+  expect is_one_puff(held + cues_during(1s))
+}
+
+fn open_touch_screen() -> BrowserTab {
+  tab = open_blank_tab()
+  tab.add_touch_screen()
+  tab.visit("/")
+  tab.set_frame_rate(10)
+  tab
+}
+
+test "a finger gives one puff, however long it stays" {
+  tab = open_touch_screen()
+  tab.finger_down(button, 20.0, 10.0)
+  held = cues_during(each(0s, 3s))
+  tab.finger_up()
+  expect is_one_puff(held + cues_during(1s))
+}
+
+test "a finger that scrolls from the button gives no puff" {
+  tab = open_touch_screen()
+  tab.resize(390, 844)
+  tab.finger_down(button, 20.0, 10.0)
+  tab.finger_move(button, 20.0, -100.0)
+  tab.finger_up()
+  expect cues_during(1s).all(cue => cue.voice is :silent)
+}
+
+test "a second finger gives a puff while the first keeps hold of the jar" {
+  tab = open_touch_screen()
+  tab.finger_down(css(".stage"), -100.0, -100.0)
+  tab.finger_move(css(".stage"), -128.2, -59.8)
+  wait(1s)
+  tab.finger_down(button, 20.0, 10.0, finger: 2)
+  tab.finger_up(finger: 2)
+  expect cues_during(1s).count(cue => sings(cue.voice, 1247.0, 1525.0)) == 120
+  expect drawn_tilt(tab).round() == -20.0
+}
+
+test "a key or the mouse gives a puff while an arrow keeps hold of the jar" {
+  tab = open_tab("/")
+  tab.key_down("left")
+  wait(1s)
+  if each(true, false) { tab.press_in(button, "enter") } else { tab.click(button) }
+  expect cues_during(1s).count(cue => sings(cue.voice, 1247.0, 1525.0)) == 120
+  expect drawn_tilt(tab).round() == -35.0
 }
 
 test "moving a cavity slider during a puff changes its note, and not its length" {

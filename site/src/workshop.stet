@@ -15,7 +15,7 @@ pub view Workshop() {
   <section>
     <header>
       <h2>"Shape the jar"</h2>
-      <button class="small" on.click={exhibit.try_whistle()}>"Try the whistle"</button>
+      <PuffButton/>
     </header>
     <Slider
       label="Water"
@@ -57,6 +57,18 @@ pub view Workshop() {
       on.input={exhibit.redesign(Design { ..@design, second_cavity: SecondCavity.of(value) })}
     />
   </section>
+}
+
+// A finger makes no click while another is holding the jar, so its lifting counts too. If a click
+// does follow, that's a press during the puff.
+view PuffButton() {
+  <button
+    class="small"
+    on.click={exhibit.try_whistle()}
+    on.pointerup={if event.touch { exhibit.try_whistle() }}
+  >
+    "Try the whistle"
+  </button>
 }
 
 fn describe_cavity(cavity: Cavity) -> Text {
