@@ -184,7 +184,7 @@ fn tick() -> Cue {
   // The cue has the voices of the jar as this tick leaves it, with any puff blowing through it.
   claim Jar.tick.calls.size == 1 and Puff.tick.calls.size == 1
   claim every Jar.tick(moved, _) returned _ {
-    every Puff.tick(breath) returned _ {
+    every Puff.tick(breath, _) returned _ {
       identical(result.voice, breath.through(moved).voice())
         and identical(result.second_voice, breath.through(moved).second_voice())
     }
@@ -197,7 +197,7 @@ fn tick() -> Cue {
   @hand.tick(next.outflow)
   next.tick(@hand.aim())
   @jar = next
-  @puff.tick()
+  @puff.tick(speaker.is_starting)
   blown = @puff.through(next)
   @specks.tick(blown, before)
   cue = synth.cue_for(blown, before)

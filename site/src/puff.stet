@@ -4,21 +4,26 @@ import ./jar { Jar }
 
 const puff_ticks = ticks_per_second / 2
 
+// A page's first press also starts its sound, which takes a moment. The puff waits so as to be
+// heard whole, but only for this long, since the sound may never come.
+const longest_wait = ticks_per_second
+
 // In microlitres a second. Much less would leave the smallest cavity over a tenth flat, and much
 // more would blow the largest as sharp.
 const puff_flow = 105_000
 
-// A puff is `asked` for between ticks, and starts with the next one.
-pub type Puff = spent | asked | blowing(age: Int)
+// Both counts are in ticks.
+pub type Puff = spent | asked(waited: Int) | blowing(age: Int)
 
 pub fn Puff.ask(edit self) {
-  if self is :spent { self = :asked }
+  if self is :spent { self = :asked(0) }
 }
 
-pub fn Puff.tick(edit self) {
+pub fn Puff.tick(edit self, is_sound_starting: Bool) {
   self = match self {
     :spent => :spent
-    :asked => :blowing(1)
+    :asked(waited) if is_sound_starting and waited < longest_wait => :asked(waited + 1)
+    :asked(_) => :blowing(1)
     :blowing(age) => if age < puff_ticks { :blowing(age + 1) } else { :spent }
   }
 }

@@ -56,6 +56,18 @@ test "every pair of whistles sings within a tenth of what its sliders show, wet 
   }
 }
 
+test "a puff waits up to a second for the sound to start, and then lasts its full time" {
+  (starting_ticks, wait_ticks) = each((0, 0), (30, 30), (240, 240), (9999, 240))
+  var puff = Puff.spent
+  puff.ask()
+  for tick in 0..600 {
+    // Pressing again doesn't put it off.
+    if tick == 20 { puff.ask() }
+    puff.tick(tick < starting_ticks)
+    expect (puff is :blowing(_)) == (wait_ticks <= tick < wait_ticks + 120)
+  }
+}
+
 test "a puff sounds for half a second and is traced, and the jar doesn't stir" {
   tab = open_tab("/")
   traced_screen = tab.screen().replace(" Rock the jar, and its song is traced here.", "")

@@ -37,6 +37,9 @@ var unsent = Batch()
 // The synthesizer may load before the browser lets it run, or after.
 pub live is_audible = @is_ready and @is_running
 
+// Whether sound has been asked for, and has yet to come or be refused.
+pub live is_starting = @audio is not none and not @is_audible and not @is_unavailable
+
 action resume() {
   overlap if running
 
