@@ -4,11 +4,13 @@ import ./exhibit
 import ./gauge { Gauge }
 import ./guide { Guide }
 import ./hand { Side }
+import ./hiss { HissWatch }
 import ./jar { Jar }
 import ./jug { Jug }
 import ./ledger { Ledger }
 import ./notebook { Notebook }
 import ./potter { Potter }
+import ./puff { Puff }
 import ./rocker { Rocker }
 import ./sonogram { Sonogram }
 import ./speaker { Speaker, WebAudio }
@@ -31,6 +33,13 @@ claim never uses Jar.return_spill except [Jug.tick]
 claim never uses Jar.start_over except [exhibit.toggle_recipe]
 claim never uses Notebook.own except [exhibit.redesign, exhibit.start_search]
 claim never uses Notebook.hear except [exhibit.listen_to]
+
+// A puff is the only air that isn't the jar's own, and only a tick's own cue is listened to.
+claim never uses Jar.with_outflow except [Puff.through]
+claim never uses Puff.tick except [exhibit.sound_with_puff]
+claim never uses Puff.through except [exhibit.sound_with_puff, Gauge, Stage]
+claim never uses HissWatch.hear except [exhibit.listen_to]
+claim never uses exhibit.listen_to except [exhibit.tick]
 
 task wake_speaker_at_gestures {
   loop {

@@ -14,6 +14,7 @@ import ./search { Search }
 import ./speaker { Speaker }
 import ./specks { Specks }
 import ./synth { Cue }
+import ./water { Water }
 
 // A hidden tab gets no frames, so a long gap counts as a short one.
 const longest_frame_seconds = 0.1
@@ -97,9 +98,17 @@ fn update_advice() {
   if edit @search is some(under_way) { under_way.follow(@jar, is_returning) }
 }
 
+pub fn try_whistle() {
+  // A press changes nothing about the jar, its calls or the potter's words.
+  claim identical(@jar, old @jar) and identical(@hand, old @hand) and identical(@jug, old @jug)
+  claim identical(@notebook, old @notebook) and identical(@hiss_watch, old @hiss_watch)
+  claim identical(@search, old @search)
+
+  @puff.ask()
+}
+
 fn is_spill_returning() -> Bool { @jug.is_returning_spill or is_any_playing() }
 
-pub fn try_whistle() { @puff.ask() }
 pub fn return_spill() { @jug.ask_for_spill() }
 pub fn toggle_mute() { @is_muted = not @is_muted }
 pub fn toggle_cutaway() { @is_cut_open = not @is_cut_open }
@@ -190,6 +199,14 @@ fn tick() -> Cue {
     }
   }
 
+  // Only the jar's own voices are listened to, so a puff counts toward no call and no message.
+  claim listen_to.calls.size == 1
+  claim every Jar.tick(moved, _) returned _ {
+    every listen_to(heard) returned _ {
+      identical(heard.voice, moved.voice()) and identical(heard.second_voice, moved.second_voice())
+    }
+  }
+
   // A proof can't follow a var from one line to the next, so this works on a copy.
   var next = @jar
   before = next.water
@@ -197,19 +214,31 @@ fn tick() -> Cue {
   @hand.tick(next.outflow)
   next.tick(@hand.aim())
   @jar = next
-  @puff.tick(speaker.is_starting)
-  blown = @puff.through(next)
-  @specks.tick(blown, before)
-  cue = synth.cue_for(blown, before)
-  @paper.trace(cue)
-
-  // A puff isn't one of the jar's calls, so only the jar's own air is listened to.
+  cue = sound_with_puff(next, before, speaker.is_starting)
   listen_to(synth.cue_for(next, before))
   update_advice()
   cue
 }
 
+// Moves any puff on, and then draws and returns all that there is to hear.
+fn sound_with_puff(moved: Jar, before: Water, is_sound_starting: Bool) -> Cue {
+  // A puff moves no water, slider or tilt, and changes no mark, message or search.
+  claim identical(@jar, old @jar) and identical(@hand, old @hand) and identical(@jug, old @jug)
+  claim identical(@notebook, old @notebook) and identical(@hiss_watch, old @hiss_watch)
+  claim identical(@search, old @search)
+
+  @puff.tick(is_sound_starting)
+  blown = @puff.through(moved)
+  @specks.tick(blown, before)
+  cue = synth.cue_for(blown, before)
+  @paper.trace(cue)
+  cue
+}
+
 fn listen_to(cue: Cue) {
+  claim before Notebook.hear(_, heard) { identical(heard, cue) }
+  claim before HissWatch.hear(_, heard) { identical(heard, cue) }
+
   @hiss_watch.hear(cue)
   if @notebook.is_borrowing() or @search is not none { @hiss_watch.excuse() }
   for call in @notebook.hear(cue) {
