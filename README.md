@@ -53,9 +53,9 @@ bubbles.** These are proved, for both whistles:
 
 - An unplugged whistle has a note exactly when it isn't flooded and air is leaving at its threshold
   or faster. That threshold is between 20 and 80 ml a second for every cavity.
-- Air counts as leaving only if the bird's air was squeezed, and lost at least that much in that
-  step. What escapes along the tube doesn't count. Pouring and reshaping add no air, and a freshly
-  filled jar has none squeezed.
+- Apart from a puff, air counts as leaving only if the bird's air was squeezed, and lost at least
+  that much in that step. What escapes along the tube doesn't count. Pouring and reshaping add no
+  air, and a freshly filled jar has none squeezed.
 - Only water squeezes that air, since the bird never draws in more than it has room for. Air starts
   a gulp along the tube only while water is running the other way.
 - A flooded whistle's voice is bubbling, or else silence.
@@ -81,6 +81,16 @@ bubbles.** These are proved, for both whistles:
   aside, with fresh water and an empty basin. On their own, it leaves the jar, the jug and the hand
   as they were.
 - Bringing the advice up to date changes none of those three, and can't reach the speaker.
+
+**A puff never counts toward a call, and moves no water, no slider and no tilt.** These are proved:
+
+- In every step, the calls and the words about slow air are judged by the voices of the jar's own
+  air, and by no others.
+- Neither the press nor the blowing changes the jar, the jug, the hand, the marks, the watch for
+  slow air or the search. Only the sound and the drawing ask what a puff does to the whistles.
+- A press during a puff does nothing. Left alone, a puff blows for 120 steps, or half a second.
+- During a puff, each open whistle that isn't flooded has a note within a tenth of its cavity's
+  pitch, on any jar. A flooded one has none.
 
 **The advice leads straight to a jar that makes the call.** Each call has a few zones, which are
 ranges of the four sliders. That their jars make the call is only tested, and so is that a search
@@ -168,6 +178,10 @@ These are only tested:
 - **The potter's words and marks, "Start again", and the layouts.** Of the complaint that the air is
   too slow, it's proved that only a hiss brings it nearer and that a note ends it, but its timing is
   tested.
+- **The puff's button, what's drawn of a puff, and that "Start again" cuts one off.** Four jars are
+  rocked with and without puffs, and show the same figures, tilt, marks and messages. test/puff.py
+  holds Enter, the mouse and a finger on the button in Chromium, and times a fresh page's first puff
+  at the loudspeaker while the synthesizer loads late.
 - **The room below the whistle** takes trigonometry. It's within 2 microlitres of a separate formula
   at 20 mixes of tilt and slosh, and flooding is compared with the drawn water frame by frame.
 - **How fast the water runs, and when it spills.** The spout runs over only once it's full, and the
@@ -207,7 +221,7 @@ All of it is in site/src.
 
 | For | Files |
 |-|-|
-| The rules | water, air and whistle, which jar puts together, and jug |
+| The rules | water, air and whistle, which jar puts together, and jug and puff |
 | The physics | shape, tube, gulp and sway |
 | Holding the jar, and hearing it | hand, listener, recipes and paper |
 | Finding the calls | notebook, zones, advice, search, wording and hiss |
