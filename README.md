@@ -26,6 +26,10 @@ five minutes: `stet build slow/survey.stet && tmp/survey`.
 
 ## The rules that it keeps
 
+The jar moves in ticks, 240 to the second. Each rule below is proved of the parts that keep it, such
+as the water, the puff or the record of found calls. That each control works the right part, that
+nothing else resets that part, and that the page shows its answer, are only tested.
+
 **The water always totals the whole millilitres poured in.** These are proved:
 
 - The two chambers, the tube and the spill add up to exactly what has been poured in, and none of
@@ -33,20 +37,20 @@ five minutes: `stet build slow/survey.stet && tmp/survey`.
 - Neither chamber holds more than fits, even while it spills. That's 716.702 ml for the spout's, and
   699.737 ml for the bird's.
 - Rocking never changes what has been poured in, and never moves spilled water back into the jar.
-- Spill goes back through the spout, a millilitre a step, when there's room and either the visitor
+- Spill goes back through the spout, a millilitre a tick, when there's room and either the visitor
   has asked for it, or a call is playing and the whistle isn't flooded. Otherwise it stays in the
-  basin, until the Water slider takes it or another call is started. Pouring it back never changes
+  basin, until the Water slider takes it or the jar is filled afresh. Pouring it back never changes
   what has been poured in.
 - The four rounded figures add up to that total too, and each is within a millilitre of the truth.
 
 **A pour that the visitor asked for never stays stalled without the page saying why.** These are
-proved of the jug, whose answer the page shows:
+proved:
 
-- In any step in which the visitor is still waiting for water and none goes in, it says that the
-  spout is full.
-- It starts saying so only when the spout is within 15 ml of its brim and the visitor is waiting, so
-  never for a call's own pouring. It goes on until that pour is finished or called off, and for at
-  most half a second more.
+- In any tick in which the visitor is waiting for water and none goes in, the message that the spout
+  is full is on.
+- It comes on only when the spout is within 15 ml of its brim and the visitor is waiting, so never
+  for a call's own pouring. It stays until that pour is finished or called off, and for at most half
+  a second more.
 
 **A whistle sounds only while air is driven out through it fast enough, and a flooded whistle only
 bubbles.** These are proved, for both whistles:
@@ -54,51 +58,51 @@ bubbles.** These are proved, for both whistles:
 - An unplugged whistle has a note exactly when it isn't flooded and air is leaving at its threshold
   or faster. That threshold is between 20 and 80 ml a second for every cavity.
 - Apart from a puff, air counts as leaving only if the bird's air was squeezed, and lost at least
-  that much in that step. What escapes along the tube doesn't count. Pouring and reshaping add no
+  that much in that tick. What escapes along the tube doesn't count. Pouring and reshaping add no
   air, and a freshly filled jar has none squeezed.
 - Only water squeezes that air, since the bird never draws in more than it has room for. Air starts
   a gulp along the tube only while water is running the other way.
-- A flooded whistle's voice is bubbling, or else silence.
-- It's flooded exactly when the bird's water fills the room below it, to the microlitre, allowing
-  for the tilt and the slosh. A full bird's whistle is always flooded.
-- Each frame hands the speaker those same voices, in a cue for each step of the jar and in order, or
-  else silence. No other handler or task hands it anything. Once its synthesizer has loaded, the
-  speaker lines them up for it, unchanged and in order.
-- They travel to the audio thread in batches, which nothing else adds to, and which only synth.stet
-  can open. The synthesizer queues each batch that it gets, unchanged.
-- The synthesizer's queue keeps the latest 48 cues, unchanged and in order, which is a fifth of a
-  second's worth. If it runs out, the last cue's voices are held for 24 steps, or a tenth of a
-  second, and then stop.
-- Each sample sings one note for each whistling voice in its cue, and none for any other voice.
+- A flooded whistle bubbles, or is silent.
+- It's flooded exactly when the bird's water fills the room below it, allowing for the tilt and the
+  slosh. Working out that room is only tested. A full bird's whistle is always flooded.
+- Each frame hands the speaker either silence or the sound of each of its ticks, unchanged and in
+  order, and nothing else hands it any sound. That it's silence just when muted is only tested.
+- Once the synthesizer has loaded, those ticks are packed for it unchanged and in order, and it
+  queues each batch that reaches it. Their delivery is only tested.
+- It keeps the latest fifth of a second of them. If it runs out, it holds the last sound for a tenth
+  of a second, and then stops.
+- It sings one note for each whistle that has a note in the tick that it's playing, and no other.
 
-**No sound from a borrowed jar counts toward finding a call.** These are proved:
+**No sound from a borrowed jar counts toward finding a call.** That a lent jar stays noted as
+borrowed, and that no control but "Start again" wipes the score, are only tested. These are proved:
 
 - A call becomes found exactly when it's recognized while the jar is noted as the visitor's own.
-  Playing, reshaping and listening never take it back, and the score counts it once.
-- A play button notes its jar as borrowed before it lends it. Only reshaping or starting a search
-  makes that jar the visitor's own, and the listener then forgets all that it had heard.
-- Starting a search on a borrowed jar lets go of it, and brings back the settings that were set
-  aside, with fresh water and an empty basin. On their own, it leaves the jar, the jug and the hand
-  as they were.
-- Bringing the advice up to date changes none of those three, and can't reach the speaker.
+  Hearing more calls never takes it back, and the score counts it once.
+- A play button notes its jar as borrowed before it lends it. When reshaping or a search makes that
+  jar the visitor's own, any call that was under way has to begin again.
+- Starting a search on a borrowed jar stops the rocking, and brings back the settings that were set
+  aside, with fresh water and an empty basin. On the visitor's own jar, it changes nothing about the
+  jar, its pouring or its rocking.
+- Bringing the advice up to date changes none of those either, and makes no sound.
 
 **A puff never counts toward a call, and moves no water, no slider and no tilt.** These are proved:
 
-- In every step, the calls and the words about slow air are judged by the voices of the jar's own
-  air, and by no others.
-- Neither the press nor the blowing changes the jar, the jug, the hand, the marks, the watch for
-  slow air or the search. Only the sound and the drawing ask what a puff does to the whistles.
-- A press during a puff does nothing. Left alone, a puff blows for 120 steps, or half a second.
+- Calls and the words about slow air go only by the sound of the jar's own air, and never by a
+  puff's. That they come just as they would without the puff is only tested.
+- Neither the press nor the blowing changes the jar, its sliders, its pouring or its rocking, the
+  calls heard and found, the words about slow air or the search.
+- Asking for a puff during one does nothing. Left alone, a puff blows for half a second.
 - During a puff, each open whistle that isn't flooded has a note within a tenth of its cavity's
   pitch, on any jar. A flooded one has none.
 
 **The advice leads straight to a jar that makes the call.** Each call has a few zones, which are
-ranges of the four sliders. That their jars make the call is only tested, and so is that a search
-shows the move for the jar as it now is. These are proved of the choice of move:
+ranges of the four sliders. That their jars make the call is only tested. So are reading the jar's
+settings, comparing them with a zone, and putting the move into words. These are proved of the
+choice of move:
 
-- A slider is asked for exactly when the jar is in none of the zones, and in the right direction.
-- Every setting that's marked is on one of the ways into a zone that take the fewest moves. So
-  wherever in its mark each slider is put, none is asked for twice.
+- A slider is asked for exactly when the jar is in none of the zones, and toward its mark.
+- Every setting that's marked is on a way into a zone that takes the fewest moves. So a visitor who
+  moves only the slider that's asked for, to anywhere in its mark, is never asked for one twice.
 - A mark on Water spans at least 100 ml.
 
 ## Finding the calls
@@ -193,7 +197,7 @@ These are only tested:
 - **The tube holds no more than fits,** to within 0.01 ml, except that it takes up to a second to
   drain after it's narrowed.
 - **The last hop, from the speaker's line to the audio thread.** `feed_synth` can't open a batch of
-  cues, but it could still drop, repeat or delay a whole one, give the synthesizer a wrong sample
+  ticks, but it could still drop, repeat or delay a whole one, give the synthesizer a wrong sample
   rate, or wire or alter its output. So test/listen.py listens to a real browser's loudspeaker. It
   hears a note, two at once for a second in the duet, a hiss from slow air, bubbles from a flood,
   and silence when it's muted. In slow air or a flood it finds no held note, even the faintest that
