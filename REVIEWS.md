@@ -2,13 +2,14 @@
 
 ## 2027-01-09, at 7363281
 
-I drove the built page in Chromium by mouse, keys and emulated touch, at ten screens, and listened
-to its loudspeaker. I tried puffs that were repeated, held, muted, cut off and slowed by a busy
-processor, two fingers at once, arrows after a control lost the focus, stalled pours, Back and
-reload. In simulation, 90,000 searches with sliders dragged a notch at a time, some on shaken jars,
-were all found by "Rock it for me" within the limits. I also rocked 10,892 jars in the zones by hand
-as the potter says, for every call but the duet, which 5,000 random searches covered. I saw no water
-lost or made, no note from slow air or a flood, and no puff count toward a call.
+I drove the built page in Chromium by mouse, keys and emulated touch, at eight screen sizes, and
+listened to its loudspeaker. I tried puffs that were repeated, held, muted, cut off and slowed by a
+busy processor, two fingers at once, arrows after a control lost the focus, stalled pours, Back and
+reload. In 8,385 frames of random presses, the figures always added up and no flooded whistle sang.
+
+In simulation, 90,000 searches with sliders dragged a notch at a time, some on shaken jars, were all
+found by "Rock it for me" within the limits. I also simulated rocking by hand as the potter says, on
+10,934 jars in the zones of five calls, and in 5,000 random searches for the duet.
 
 ### One bug
 
