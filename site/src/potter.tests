@@ -375,3 +375,34 @@ test "a tall screen spreads the jar across its width, and fills the rest with th
   expect is_on_screen(tab, "{named_controls}, li button", stage.y + stage.height, 1920.0)
   expect 1750.0 < tab.bounding_box(css("main")).height <= 1920.0
 }
+
+fn notes_while_holding(tab: BrowserTab, arrow: Str, time: Duration) -> Int {
+  tab.key_down(arrow)
+  cues = cues_during(time)
+  tab.key_up(arrow)
+  cues.count(cue => cue.voice.is_note())
+}
+
+test "one smooth note isn't a run of chirps, and doesn't end a search for them" {
+  tab = open_page()
+  tab.type("Tube", "9")
+  tab.click(css("h1"))
+  is_searching = each(false, true)
+  if is_searching { search_for(tab, "Run of chirps") }
+  expect notes_while_holding(tab, "left", 10s) == 0
+
+  // There are 240 ticks to a second.
+  expect (F64(notes_while_holding(tab, "right", 4s)) / 240.0).is_near(2.4, 0.1)
+  expect found(tab) == ["Drawn breath"] and tab.texts(css(".score")) == ["1 of 6 found"]
+  expect tab.texts(css("#roll .name")) == ["Drawn breath"]
+  expect step(tab).starts_with("Make the tube wider.") == is_searching
+}
+
+test "a narrow tube that's rocked for half a minute sighs, and doesn't chirp" {
+  tab = open_page()
+  shape(tab, each([680, 10, 4, 0], [680, 7, 11, 0]))
+  wait(15s)
+  tab.click("Rock it for me")
+  wait(30s)
+  expect found(tab).has("Long sigh") and not found(tab).has("Run of chirps")
+}
