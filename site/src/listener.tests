@@ -30,6 +30,35 @@ test "four notes are a run of chirps only if they come close together" {
   expect calls_in(repeated(note(1500.0, 20) + held(:silent, 200), 9)) == []
 }
 
+type NoteTicks = Int where 1 <= it <= 30
+type GapTicks = Int where 1 <= it <= 130
+data Peep { ticks: NoteTicks, gap: GapTicks, is_second_whistle: Bool, is_wavering: Bool }
+
+fn cues_of(peep: Peep) -> List<Cue> {
+  sung = List.filled_by(peep.ticks, tick => {
+    voice = Voice.whistling(if peep.is_wavering and tick % 8 >= 4 { 1400.0 } else { 1500.0 }, 1.0)
+    if peep.is_second_whistle { Cue { second_voice: voice } } else { Cue { voice } }
+  })
+
+  sung + held(:hissing(0.2), peep.gap)
+}
+
+// A twentieth of a second is 12 ticks, and a pause of more than 120 ends a run.
+test "a run is named at its fourth note of a twentieth of a second or more" (peeps: List<Peep>) {
+  var listener = Listener(), chirps = 0
+  for peep in peeps {
+    if peep.ticks >= 12 { chirps += 1 }
+    times_named = cues_of(peep).count(cue => listener.hear(cue).has(:chirps))
+    expect times_named == (if peep.ticks >= 12 and chirps == 4 { 1 } else { 0 })
+    if peep.gap > 120 { chirps = 0 }
+  }
+}
+
+test "a chirp lasts 12 ticks or more" {
+  expect calls_in(repeated(note(1500.0, 11) + held(:hissing(0.2), 1), 50)) == []
+  expect calls_in(repeated(note(1500.0, 12) + held(:hissing(0.2), 1), 4)) == [:chirps]
+}
+
 test "a duet takes both whistles at once" {
   both = Cue { voice: :whistling(700.0, 1.0), second_voice: :whistling(1000.0, 1.0) }
   expect calls_in(List.filled(300, both)) == [:duet]

@@ -1,3 +1,4 @@
+import random
 import ./air { ticks_per_second }
 import ./hand { Hand, Rock }
 import ./jar { Jar, SecondCavity }
@@ -31,6 +32,16 @@ test "every corner of every zone makes its call, even with its spare water gone"
         }
       }
     }
+  }
+}
+
+test "a tube that's too narrow to gulp makes no run of chirps" {
+  set_time_limit(120s)
+  bore = each(6..=10)
+  var rng = random.new(bore)
+  for _ in 0..40 {
+    design = Design { fill: 10 * rng.below(121), bore, cavity: 1 + rng.below(14) }
+    expect (design, makes(:chirps, design, 0.0)) == (design, false)
   }
 }
 
