@@ -112,6 +112,8 @@ choice of move:
   shaped just like a call's.
 - **A call is "heard" on a borrowed jar, and "found" if it's made wholly on their own,** however
   it's rocked, with or without a search. Only found calls score, and none goes back to heard.
+- **A run takes four chirps, and a note is a chirp only if it lasts a twentieth of a second.** That
+  goes for heard, found and the trace's names alike.
 - **"Help me find it" starts a search,** in place of any other. On a borrowed jar, that stops the
   rocking and brings back the visitor's own last settings, level, with fresh water and an empty
   basin. Otherwise a search never touches the jar. It ends when its call is next made, or when the

@@ -12,6 +12,9 @@ const duet_ticks = ticks_per_second
 const breath_ticks = 3 * ticks_per_second / 2
 const bubble_ticks = ticks_per_second / 2
 
+// A dying note flickers on and off, and a flicker is too short to hear as a note of its own.
+const shortest_chirp_ticks = ticks_per_second / 20
+
 // A phrase is over after this long without a note or a bubble.
 const pause_ticks = ticks_per_second / 2
 
@@ -21,16 +24,31 @@ const audible_change = 1.015
 // One unbroken note. `extreme` is its highest pitch while it's rising, and its lowest otherwise.
 data Note { extreme: F64, is_rising: Bool = true, dips: Int = 0, steady_ticks: Int = 0 }
 
-data Phrase { notes: Int = 0, duet_ticks: Int = 0, bubble_ticks: Int = 0, quiet_ticks: Int = 0 }
+data Phrase { chirps: Size = 0, duet_ticks: Int = 0, bubble_ticks: Int = 0, quiet_ticks: Int = 0 }
 
-pub type Listener { note: Note? = none, phrase: Phrase = Phrase {}, breath_ticks: Int = 0 }
+pub type Listener {
+  note: Note? = none,
+  note_ticks: Int = 0,
+  phrase: Phrase = Phrase {},
+  breath_ticks: Int = 0,
+}
 
 pub fn Listener.new() -> Listener { Listener {} }
 
 // Returns the calls that have just been recognized, which they are while they're still sounding.
 pub fn Listener.hear(edit self, cue: Cue) -> List<Call> {
+  // A note counts as a chirp only in its twelfth unbroken tick, which is a twentieth of a second.
+  spec is_note = cue.voice is :whistling(_, _) or cue.second_voice is :whistling(_, _)
+  claim @note_ticks == (if is_note { old @note_ticks + 1 } else { 0 })
+  claim @phrase.chirps <= old @phrase.chirps + (if @note_ticks == 12 { 1 } else { 0 })
+
+  // A run is named just as its fourth chirp counts.
+  claim result.has(:chirps)
+    == (old @phrase.chirps == 3 and @note_ticks == 12 and cue.voice is not :bubbling(_))
+
   before = self
   @follow_note(cue)
+  @note_ticks = if @note is none { 0 } else { @note_ticks + 1 }
   @follow_phrase(cue)
   @breath_ticks = if cue.voice is :inhaling(_) { @breath_ticks + 1 } else { 0 }
   Call.all.filter(call => @is_hearing(call) and not before.is_hearing(call))
@@ -40,7 +58,7 @@ fn Listener.is_hearing(self, call: Call) -> Bool {
   match call {
     :sigh => @note is some(note) and note.steady_ticks >= sigh_ticks
     :warble => @note is some(note) and note.dips >= warble_dips
-    :chirps => @phrase.notes >= chirp_notes
+    :chirps => @phrase.chirps >= chirp_notes
     :duet => @phrase.duet_ticks >= duet_ticks
     :breath => @breath_ticks >= breath_ticks
     :bubbles => @phrase.bubble_ticks >= bubble_ticks
@@ -54,12 +72,7 @@ fn Listener.follow_note(edit self, cue: Cue) {
     return
   }
 
-  if edit @note is some(note) {
-    note.follow(pitch)
-  } else {
-    @note = Note { extreme: pitch }
-    @phrase.notes += 1
-  }
+  if edit @note is some(note) { note.follow(pitch) } else { @note = Note { extreme: pitch } }
 }
 
 fn Note.follow(edit self, pitch: F64) {
@@ -74,11 +87,12 @@ fn Note.follow(edit self, pitch: F64) {
 
 fn Listener.follow_phrase(edit self, cue: Cue) {
   is_bubbling = cue.voice is :bubbling(_)
+  if @note_ticks == shortest_chirp_ticks { @phrase.chirps += 1 }
   if cue.voice.is_note() and cue.second_voice.is_note() { @phrase.duet_ticks += 1 }
 
   // A whistle that splutters as it floods isn't chirping, so its notes don't add up.
   if is_bubbling {
-    @phrase = Phrase { ..@phrase, notes: 0, bubble_ticks: @phrase.bubble_ticks + 1 }
+    @phrase = Phrase { ..@phrase, chirps: 0, bubble_ticks: @phrase.bubble_ticks + 1 }
   }
 
   @phrase.quiet_ticks = if @note is none and not is_bubbling { @phrase.quiet_ticks + 1 } else { 0 }
