@@ -406,3 +406,47 @@ test "a narrow tube that's rocked for half a minute sighs, and doesn't chirp" {
   wait(30s)
   expect found(tab).has("Long sigh") and not found(tab).has("Run of chirps")
 }
+
+// Where a slider is put within its mark.
+type Aim = low | middle | high
+
+// The arrow to hold for a step to rock, which may say to wait for the water at one side first.
+fn arrow_for(words: Str, has_water_stopped: Bool) -> Str {
+  is_spout_first = words.contains("to the spout until the water stops") and not has_water_stopped
+  expect is_spout_first or words.contains("toward the bird")
+  if is_spout_first { "left" } else { "right" }
+}
+
+test "on a 9 mm tube, the bubbles are found by hand within a minute and one pouring back" {
+  set_time_limit(120s)
+  tab = open_page()
+  tab.type("Tube", "9")
+  search_for(tab, "Bubbles")
+  aim = each(Aim.all)
+  while marked(tab).first() is some(slider) {
+    ends = numbers_in(step(tab))
+    tab.type(slider, "{ends[0] + (ends[1] - ends[0]) * Int(aim) / 2}")
+  }
+
+  expect becomes_true(20s, () => tab.texts(css(".total dd")) == tab.texts(css(".reading"))[..1])
+  tab.click(css("h1"))
+  deadline = Clock.now() + 1m
+  var pours = 0, has_water_stopped = false
+  while step(tab) != "" and Clock.now() < deadline {
+    if step(tab).contains("Pour the spill back") {
+      tab.click("Pour the spill back")
+      pours += 1
+      has_water_stopped = false
+      expect becomes_true(10s, () => tab.texts(css(".in-spill dd")) == ["0"])
+      continue
+    }
+
+    (arrow, figures) = (arrow_for(step(tab), has_water_stopped), tab.texts(css(".sum dd")))
+    tab.key_down(arrow)
+    wait(1s)
+    tab.key_up(arrow)
+    if tab.texts(css(".sum dd")) == figures { has_water_stopped = true }
+  }
+
+  expect pours <= 1 and tab.is_visible(praise("Bubbles"))
+}
