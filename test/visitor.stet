@@ -1,15 +1,22 @@
 // A visitor who plays with a jar at random, and then follows a search's advice to the letter.
 import random { Rng }
 import /site/src/air { ticks_per_second }
-import /site/src/hand { Hand, Rock }
+import /site/src/hand { Hand, Rock, Side }
 import /site/src/jar { Design, Jar, SecondCavity }
 import /site/src/jug { Jug }
 import /site/src/listener { Call, Listener }
 import /site/src/search { Search }
 import /site/src/synth
+import /site/src/wording
 import /site/src/zones { Slider }
 
-// The limits are one move of each slider, one pouring back, and 30 seconds of "Rock it for me".
+// The visitor presses "Rock it for me", or does what the step's words say with the arrow keys.
+pub table Way | seconds: Int {
+  button      | 30
+  by_hand     | 60
+}
+
+// The limits are one move of each slider, one pouring back, and the way's seconds of rocking.
 pub type Outcome = found | moved_twice | poured_twice | nothing_to_pour | out_of_time
 
 type Visit {
@@ -22,7 +29,7 @@ type Visit {
 
 // The seed decides what the jar has been through before it's given this design, where each slider
 // is put within its mark, and how long the visitor takes over each step.
-pub fn follow_advice(call: Call, design: Design, seed: Int) -> Outcome {
+pub fn follow_advice(call: Call, design: Design, seed: Int, way: Way = :button) -> Outcome {
   var rng = random.new(seed)
   var visit = Visit { jar: Jar(if rng.chance(0.5) { design } else { any_design(edit rng) }) }
   visit.fiddle(edit rng)
@@ -30,7 +37,7 @@ pub fn follow_advice(call: Call, design: Design, seed: Int) -> Outcome {
   visit.fiddle(edit rng)
   visit.search = Search(call, visit.jar, visit.jug.is_returning_spill)
 
-  var moved = List<Slider>(), has_poured = false, ticks_rocked = 0
+  var moved = List<Slider>(), has_poured = false, ticks_rocked = 0, still_ticks = 0
   loop {
     if ticks_rocked == 0 { visit.wait(any_pause(edit rng)) }
     step = visit.search?.step else return :found
@@ -47,18 +54,39 @@ pub fn follow_advice(call: Call, design: Design, seed: Int) -> Outcome {
         if has_poured { return :poured_twice }
         if visit.jar.water.tally().spill == 0 { return :nothing_to_pour }
         has_poured = true
-        if visit.hand is :propping(_) { visit.hand = :propping(0.0) }
+        if way == :by_hand or visit.hand is :propping(_) { visit.hand = :propping(0.0) }
         visit.jug.ask_for_spill()
+        still_ticks = 0
+        if way == :by_hand { visit.wait(any_pause(edit rng)) }
       }
       :rock => {
-        if ticks_rocked == 30 * ticks_per_second { return :out_of_time }
-        if visit.hand is not :rocking(_) { visit.hand = :rocking(Rock { toward: :bird }) }
+        if ticks_rocked == way.seconds * ticks_per_second { return :out_of_time }
+        if way == :by_hand {
+          // The water has stopped once it has run at under a millilitre a second, for a second.
+          if still_ticks < ticks_per_second {
+            still_ticks = if visit.jar.stream.abs() < 1000 { still_ticks + 1 } else { 0 }
+          }
+
+          words = wording.words_for(call, step)
+          visit.hand = :pressing([side_to_hold(words, still_ticks == ticks_per_second)])
+        } else if visit.hand is not :rocking(_) {
+          visit.hand = :rocking(Rock { toward: :bird })
+        }
+
         ticks_rocked += 1
       }
     }
 
     visit.wait(1)
   }
+}
+
+// A step to rock may say to wait for the water at one side, before it says which way to hold the jar.
+pub fn side_to_hold(words: Str, has_water_stopped: Bool) -> Side {
+  first = Side.all.first_where(side => words.contains("to the {side.name} until the water stops"))
+  if first is some(side) and not has_water_stopped { return side }
+  Side.all.first_where(side => words.contains("toward the {side.name}"))
+    else panic("the step doesn't say which way to hold the jar")
 }
 
 pub fn any_design(edit rng: Rng) -> Design {

@@ -1,4 +1,5 @@
 import test_tabs { BrowserTab, becomes_true, css, open_tab, wait }
+import /test/visitor
 import ./page { QuietSpeaker, cues_during, drawn_tilt }
 import ./speaker { Speaker }
 import ./synth { Cue }
@@ -410,13 +411,6 @@ test "a narrow tube that's rocked for half a minute sighs, and doesn't chirp" {
 // Where a slider is put within its mark.
 type Aim = low | middle | high
 
-// The arrow to hold for a step to rock, which may say to wait for the water at one side first.
-fn arrow_for(words: Str, has_water_stopped: Bool) -> Str {
-  is_spout_first = words.contains("to the spout until the water stops") and not has_water_stopped
-  expect is_spout_first or words.contains("toward the bird")
-  if is_spout_first { "left" } else { "right" }
-}
-
 test "on a 9 mm tube, the bubbles are found by hand within a minute and one pouring back" {
   set_time_limit(120s)
   tab = open_page()
@@ -441,7 +435,9 @@ test "on a 9 mm tube, the bubbles are found by hand within a minute and one pour
       continue
     }
 
-    (arrow, figures) = (arrow_for(step(tab), has_water_stopped), tab.texts(css(".sum dd")))
+    side = visitor.side_to_hold(step(tab), has_water_stopped)
+    arrow = if side == :spout { "left" } else { "right" }
+    figures = tab.texts(css(".sum dd"))
     tab.key_down(arrow)
     wait(1s)
     tab.key_up(arrow)

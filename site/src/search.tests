@@ -12,6 +12,19 @@ test "whoever follows the advice finds the call, whatever the jar has been throu
   }
 }
 
+// Only the bubbles are promised by hand, but no call's steps may undo each other.
+test "rocking by hand as the words say never leads round in a circle, and finds the bubbles" {
+  set_time_limit(120s)
+  (call, bore) = (each(Call.all), each(6..=24))
+  var rng = random.new(100 * Int(call) + bore)
+  for seed in 0..(if call == :bubbles { 8 } else { 2 }) {
+    design = Design { ..visitor.any_design(edit rng), bore }
+    outcome = visitor.follow_advice(call, design, seed, way: :by_hand)
+    if call != :bubbles and outcome == :out_of_time { continue }
+    expect (design, seed, outcome) == (design, seed, :found)
+  }
+}
+
 test "a leaking jar's step changes just once, when its spare water has gone" {
   var jar = Jar(Design { fill: 800, bore: 19, cavity: 3 })
   var search = Search(:bubbles, jar, false)
