@@ -126,6 +126,9 @@ choice of move:
   stand the jar level first, since one that's left tipped toward the bird can leak it all again.
 - **Whoever follows the advice finds the call,** from any jar and any state of its water. That takes
   at most one move of each slider, one pouring back, and then 30 seconds of "Rock it for me".
+- **"Bubbles" is found by hand too,** by doing what each step says with full tilts. That takes at
+  most one pouring back and a minute of rocking. Its step says to let the jar stand level, and then
+  to hold it toward the bird, since a tip to the spout would spill it.
 - **A jar that only hisses says why.** Outside a search, once the visitor's own jar has hissed for
   two seconds in all without having sung, the page says that the air is too slow. It counts from
   half a second after the jar was last shaped. The words go at the jar's own next note, or at a

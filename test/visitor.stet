@@ -67,8 +67,8 @@ pub fn follow_advice(call: Call, design: Design, seed: Int, way: Way = :button) 
             still_ticks = if visit.jar.stream.abs() < 1000 { still_ticks + 1 } else { 0 }
           }
 
-          words = wording.words_for(call, step)
-          visit.hand = :pressing([side_to_hold(words, still_ticks == ticks_per_second)])
+          held = side_to_hold(wording.words_for(call, step), still_ticks == ticks_per_second)
+          visit.hand = if held is some(side) { :pressing([side]) } else { :away }
         } else if visit.hand is not :rocking(_) {
           visit.hand = :rocking(Rock { toward: :bird })
         }
@@ -81,12 +81,11 @@ pub fn follow_advice(call: Call, design: Design, seed: Int, way: Way = :button) 
   }
 }
 
-// A step to rock may say to wait for the water at one side, before it says which way to hold the jar.
-pub fn side_to_hold(words: Str, has_water_stopped: Bool) -> Side {
-  first = Side.all.first_where(side => words.contains("to the {side.name} until the water stops"))
-  if first is some(side) and not has_water_stopped { return side }
-  Side.all.first_where(side => words.contains("toward the {side.name}"))
-    else panic("the step doesn't say which way to hold the jar")
+// A step to rock says where to wait for the water, and then which way to hold the jar. None is level.
+pub fn side_to_hold(words: Str, has_water_stopped: Bool) -> Side? {
+  (first, some(second)) = words.cut_text("until the water stops")
+    else panic("the step doesn't say how to rock the jar")
+  Side.all.first_where(side => (if has_water_stopped { second } else { first }).contains(side.name))
 }
 
 pub fn any_design(edit rng: Rng) -> Design {

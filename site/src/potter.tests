@@ -1,5 +1,6 @@
 import test_tabs { BrowserTab, becomes_true, css, open_tab, wait }
 import /test/visitor
+import ./hand { Side }
 import ./page { QuietSpeaker, cues_during, drawn_tilt }
 import ./speaker { Speaker }
 import ./synth { Cue }
@@ -114,6 +115,16 @@ fn rock_until_found(tab: BrowserTab, title: Str, limit: Duration = 30s) {
   expect step(tab) == "" and found(tab).has(title) and tab.is_visible(praise(title))
 }
 
+// Holds a side's arrow, or none, and returns how many ticks had a note meanwhile.
+fn hold_arrow(tab: BrowserTab, side: Side?, time: Duration) -> Int {
+  arrow = if side == :spout { "left" } else { "right" }
+  tab.focus("Start again")
+  if side is not none { tab.key_down(arrow) }
+  cues = cues_during(time)
+  if side is not none { tab.key_up(arrow) }
+  cues.count(cue => cue.voice.is_note())
+}
+
 test "the opening jar only has to be rocked for its chirps, which then stay found" {
   tab = open_page()
   search_for(tab, "Run of chirps")
@@ -150,11 +161,10 @@ test "from the opening jar, rocking by hand as the step says finds each call too
   title = each(titles)
   search_for(tab, title)
   _ = follow_to_rocking(tab)
-  first_tilt = if step(tab).contains("Tip it to the bird until") { 35 } else { -35 }
-  tab.type("Tilt", "{first_tilt}")
-  wait(6s)
-  tab.type("Tilt", "{-first_tilt}")
-  expect becomes_true(10s, () => tab.is_visible(praise(title)))
+  words = step(tab)
+  _ = hold_arrow(tab, visitor.side_to_hold(words, false), 6s)
+  _ = hold_arrow(tab, visitor.side_to_hold(words, true), 10s)
+  expect tab.is_visible(praise(title))
 }
 
 test "a search on a borrowed jar brings back the visitor's own, fresh and still" {
@@ -377,23 +387,15 @@ test "a tall screen spreads the jar across its width, and fills the rest with th
   expect 1750.0 < tab.bounding_box(css("main")).height <= 1920.0
 }
 
-fn notes_while_holding(tab: BrowserTab, arrow: Str, time: Duration) -> Int {
-  tab.key_down(arrow)
-  cues = cues_during(time)
-  tab.key_up(arrow)
-  cues.count(cue => cue.voice.is_note())
-}
-
 test "one smooth note isn't a run of chirps, and doesn't end a search for them" {
   tab = open_page()
   tab.type("Tube", "9")
-  tab.click(css("h1"))
   is_searching = each(false, true)
   if is_searching { search_for(tab, "Run of chirps") }
-  expect notes_while_holding(tab, "left", 10s) == 0
+  expect hold_arrow(tab, :spout, 10s) == 0
 
   // There are 240 ticks to a second.
-  expect (F64(notes_while_holding(tab, "right", 4s)) / 240.0).is_near(2.4, 0.1)
+  expect (F64(hold_arrow(tab, :bird, 4s)) / 240.0).is_near(2.4, 0.1)
   expect found(tab) == ["Drawn breath"] and tab.texts(css(".score")) == ["1 of 6 found"]
   expect tab.texts(css("#roll .name")) == ["Drawn breath"]
   expect step(tab).starts_with("Make the tube wider.") == is_searching
@@ -423,7 +425,6 @@ test "on a 9 mm tube, the bubbles are found by hand within a minute and one pour
   }
 
   expect becomes_true(20s, () => tab.texts(css(".total dd")) == tab.texts(css(".reading"))[..1])
-  tab.click(css("h1"))
   deadline = Clock.now() + 1m
   var pours = 0, has_water_stopped = false
   while step(tab) != "" and Clock.now() < deadline {
@@ -431,16 +432,12 @@ test "on a 9 mm tube, the bubbles are found by hand within a minute and one pour
       tab.click("Pour the spill back")
       pours += 1
       has_water_stopped = false
-      expect becomes_true(10s, () => tab.texts(css(".in-spill dd")) == ["0"])
+      _ = becomes_true(10s, () => tab.texts(css(".in-spill dd")) == ["0"])
       continue
     }
 
-    side = visitor.side_to_hold(step(tab), has_water_stopped)
-    arrow = if side == :spout { "left" } else { "right" }
     figures = tab.texts(css(".sum dd"))
-    tab.key_down(arrow)
-    wait(1s)
-    tab.key_up(arrow)
+    _ = hold_arrow(tab, visitor.side_to_hold(step(tab), has_water_stopped), 1s)
     if tab.texts(css(".sum dd")) == figures { has_water_stopped = true }
   }
 

@@ -65,8 +65,14 @@ pub table label(slider: Slider) -> Str {
   :second => "Second whistle"
 }
 
-// The water has to start at the far end, or there's too little of it left to run.
+// The water has to start at the far end, or there's too little of it left to run. But a jar that's
+// full enough to bubble would spill from its spout, so it only stands level, to end any last flood.
 fn way_to_rock(call: Call) -> Text {
-  (first, second) = if call == :breath { ("bird", "spout") } else { ("spout", "bird") }
-  "Tip it to the {first} until the water stops, then hold it toward the {second}."
+  (first, second) = match call {
+    :bubbles => ("Let it stand level", "bird")
+    :breath => ("Tip it to the bird", "spout")
+    else => ("Tip it to the spout", "bird")
+  }
+
+  "{first} until the water stops, then hold it toward the {second}."
 }
