@@ -1,0 +1,70 @@
+import test_tabs { BrowserTab, css, open_blank_tab, wait }
+import ./page { QuietSpeaker, drawn_tilt }
+import ./speaker { Speaker }
+
+with test_tabs, Speaker = QuietSpeaker {}
+
+const sliders = ["Tilt", "Water", "Tube", "Whistle cavity", "Second whistle"]
+
+fn open_phone() -> BrowserTab {
+  tab = open_blank_tab()
+  tab.add_touch_screen()
+  tab.resize(390, 844)
+  tab.visit("/")
+  tab.set_frame_rate(10)
+  tab
+}
+
+// Scrolls until the target is just under the potter's box.
+fn bring_up(tab: BrowserTab, target: Str) {
+  tab.scroll_by(css(".potter"), 0.0, tab.bounding_box(target).y - 500.0)
+}
+
+fn is_bubbles_playing_untouched(tab: BrowserTab) -> Bool {
+  tab.texts(css(".reading")) == ["1,000 ml", "18 mm wide", "6 ml, near 980 Hz", "plugged"]
+    and tab.texts(css("[aria-pressed=true] strong")) == ["Bubbles"]
+    and tab.texts(css(".score")) == ["0 of 6 found"]
+}
+
+test "a swipe up from each slider scrolls the page, and leaves a borrowed jar playing" {
+  set_time_limit(120s)
+  tab = open_phone()
+  tab.click(css("li strong", text: "Bubbles"))
+  always(
+    () => is_bubbles_playing_untouched(tab),
+    () => for slider in sliders {
+      bring_up(tab, slider)
+      track = tab.bounding_box(slider)
+      tab.finger_down(slider, 0.55 * track.width, 10.0)
+      tab.finger_move(slider, 0.55 * track.width, -80.0)
+      tab.finger_up()
+      expect tab.bounding_box(slider).y < track.y - 50.0
+      wait(1s)
+    },
+  )
+
+  expect tab.texts(css(".heard strong")).has("Bubbles")
+}
+
+test "a tap sets a slider, and a sideways drag moves one before the finger lifts" {
+  set_time_limit(120s)
+  tab = open_phone()
+  bring_up(tab, "Tilt")
+  width = tab.bounding_box("Tube").width
+  tab.finger_down("Whistle cavity", width - 3.0, 10.0)
+  tab.finger_up()
+  expect tab.texts(css(".reading"))[2] == "14 ml, near 641 Hz"
+
+  tab.finger_down("Tube", 0.71 * width, 10.0)
+  tab.finger_move("Tube", 2.0, 10.0)
+  expect tab.texts(css(".reading"))[1] == "6 mm wide" and tab.value("Tube") == "6"
+  tab.finger_up()
+
+  tilt_width = tab.bounding_box("Tilt").width
+  tab.finger_down("Tilt", tilt_width / 2.0, 10.0)
+  tab.finger_move("Tilt", tilt_width - 2.0, 10.0)
+  wait(2s)
+  expect drawn_tilt(tab) == 35.0
+  tab.finger_up()
+  expect sliders.map(slider => tab.value(slider)) == ["35", "450", "6", "14", "0"]
+}
