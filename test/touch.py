@@ -10,6 +10,7 @@ from chromium import BREAKAGES, NOTICE, REFUSABLE, SOUND, TILT
 WORDS = "document.body.innerText.includes('Tap for sound')"
 MUTED = "document.querySelector('.rocker').innerText.includes('Unmute')"
 RUNNING = "window.ear?.context.state == 'running'"
+WATER = "[aria-label=Water]"
 
 # The synthesizer doesn't load until `letLoad` is called, as on a slow network.
 SLOW_SYNTH = """
@@ -128,6 +129,52 @@ def no_tap_is_asked_for_in_vain(tab, breakage):
     expect_truth(tab, f"after {breakage}", NOTICE)
 
 
+def swipe_up_the_margin(tab, seconds):
+    """Returns where the finger ends, still down. The browser takes its speed from the times."""
+    start = time.time()
+    for step in range(8):
+        place = {"x": 8, "y": 800 - 12 * step, "id": 0}
+        kind = "touchMove" if step else "touchStart"
+        touch = {"type": kind, "touchPoints": [place], "timestamp": start + seconds * step / 8}
+        tab.call("Input.dispatchTouchEvent", **touch)
+    return place, start + seconds
+
+
+def open_with_tall_slider(tab):
+    """The slider is made tall enough to hit while the page is moving, and the page long."""
+    open_on_phone(tab)
+    tab.evaluate(f"document.querySelector('{WATER}').style.height = '9000px'")
+    time.sleep(0.3)
+
+
+def expect_water(tab, reading, when):
+    time.sleep(0.3)
+    if (shown := tab.evaluate("document.querySelector('.reading').innerText")) != reading:
+        sys.exit(f"{when}, Water reads {shown}")
+    print(f"ok: {when}, Water reads {shown}")
+
+
+def a_touch_that_stops_a_scroll_is_no_tap(tab):
+    open_with_tall_slider(tab)
+    _, end = swipe_up_the_margin(tab, 0.02)
+    tab.call("Input.dispatchTouchEvent", type="touchEnd", touchPoints=[], timestamp=end)
+    tab.wait_for("the page to coast", "scrollY > 150")
+    for reading, when in [("450 ml", "once it's stopped"), ("1,200 ml", "after a second tap")]:
+        tab.finger("touchStart", {"x": 372, "y": 780})
+        tab.finger("touchEnd")
+        expect_water(tab, reading, when)
+
+
+def a_finger_that_joins_a_scroll_moves_nothing(tab):
+    open_with_tall_slider(tab)
+    first, _ = swipe_up_the_margin(tab, 0.02)
+    tab.wait_for("the page to scroll", "scrollY > 0")
+    tab.finger("touchStart", first, {"x": 372, "y": 780, "id": 1})
+    tab.finger("touchMove", first, {"x": 300, "y": 780, "id": 1})
+    tab.finger("touchEnd")
+    expect_water(tab, "450 ml", "after a second finger joined a scroll")
+
+
 if __name__ == "__main__":
     places = ["h1", ".stage", "[type=range]", "li button", "button:disabled"]
     screens = [(390, 844), (320, 568), (844, 390), (1180, 820)]
@@ -137,5 +184,7 @@ if __name__ == "__main__":
         *(partial(no_tap_is_asked_for_in_vain, breakage=breakage) for breakage in BREAKAGES),
         first_drag_by_finger,
         first_drag_by_mouse,
+        a_touch_that_stops_a_scroll_is_no_tap,
+        a_finger_that_joins_a_scroll_moves_nothing,
         *(partial(words_are_clear_of_the_jar, screen=screen) for screen in screens),
     )

@@ -1,5 +1,7 @@
+import random
 import test_tabs { BrowserTab, css, open_blank_tab, wait }
 import ./page { QuietSpeaker, drawn_tilt }
+import ./point { Point }
 import ./speaker { Speaker }
 
 with test_tabs, Speaker = QuietSpeaker {}
@@ -68,3 +70,31 @@ test "a tap sets a slider, and a sideways drag moves one before the finger lifts
   tab.finger_up()
   expect sliders.map(slider => tab.value(slider)) == ["35", "450", "6", "14", "0"]
 }
+
+// A steep swipe is sure to scroll, and a flat one to slide. The browser decides those in between.
+test "a swipe at any angle, from any slider, either scrolls the page or moves that slider" {
+  set_time_limit(120s)
+  tab = open_phone()
+  slider = each(sliders)
+  var rng = random.new(slider.size)
+  for angle in [0, 15, 35, 44, 45, 46, 60, 90, 120, 135, 150, 180, 215, 225, 270, 315, 340] {
+    tab.click(css("li strong", text: "Bubbles"))
+    bring_up(tab, slider)
+    track = tab.bounding_box(slider)
+    from = Point { x: track.width * (0.25 + 0.2 * rng.float()), y: 4.0 + 12.0 * rng.float() }
+    to = from + Point.toward(F64(angle), 60.0)
+    tab.finger_down(slider, from.x, from.y)
+    expect is_bubbles_playing_untouched(tab) and settings(tab) == ["1000", "18", "6", "0"]
+    tab.finger_move(slider, to.x, to.y)
+    is_untouched = is_bubbles_playing_untouched(tab)
+    tab.finger_up()
+    has_scrolled = tab.bounding_box(slider) != track
+    expect (angle, is_untouched, is_bubbles_playing_untouched(tab))
+      == (angle, has_scrolled, has_scrolled)
+    if has_scrolled { expect settings(tab) == ["1000", "18", "6", "0"] }
+    if angle % 90 == 0 { expect has_scrolled == (angle % 180 == 0) }
+    tab.click("Start again")
+  }
+}
+
+fn settings(tab: BrowserTab) -> List<Text> { sliders[1..].map(slider => tab.value(slider)) }
