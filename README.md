@@ -139,6 +139,12 @@ choice of move:
   phone, the sliders come straight after the rocking controls, and starting a search scrolls them
   all into view below the jar. On a tall screen, the jar has the whole width.
 
+## On a phone
+
+- **A touch that scrolls the page moves no slider,** even for a moment, so it takes over no borrowed
+  jar and stops no rocking. Nor does one that only stops a coasting page. A tap sets a slider as the
+  finger lifts, and a sideways drag moves it while the finger is down.
+
 ## Trying the whistle
 
 - **A press blows one puff, half a second long,** by mouse, finger or key, on a still jar or a

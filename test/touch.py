@@ -175,6 +175,14 @@ def a_finger_that_joins_a_scroll_moves_nothing(tab):
     expect_water(tab, "450 ml", "after a second finger joined a scroll")
 
 
+def a_tap_just_beside_a_slider_sets_it(tab):
+    open_on_phone(tab)
+    time.sleep(0.3)
+    tab.finger("touchStart", {**tab.place(WATER, 0.995, 1.1), "radiusX": 14, "radiusY": 14})
+    tab.finger("touchEnd")
+    expect_water(tab, "1,200 ml", "after a tap just below its track")
+
+
 if __name__ == "__main__":
     places = ["h1", ".stage", "[type=range]", "li button", "button:disabled"]
     screens = [(390, 844), (320, 568), (844, 390), (1180, 820)]
@@ -186,5 +194,6 @@ if __name__ == "__main__":
         first_drag_by_mouse,
         a_touch_that_stops_a_scroll_is_no_tap,
         a_finger_that_joins_a_scroll_moves_nothing,
+        a_tap_just_beside_a_slider_sets_it,
         *(partial(words_are_clear_of_the_jar, screen=screen) for screen in screens),
     )

@@ -81,10 +81,11 @@ pub fn follow_advice(call: Call, design: Design, seed: Int, way: Way = :button) 
   }
 }
 
-// A step to rock says where to wait for the water, and then which way to hold the jar. None is level.
+// A step to rock says where to wait for the water, and then which way to hold the jar. None is
+// level.
 pub fn side_to_hold(words: Str, has_water_stopped: Bool) -> Side? {
-  (first, some(second)) = words.cut_text("until the water stops")
-    else panic("the step doesn't say how to rock the jar")
+  (first, some(second)) =
+    words.cut_text("until the water stops") else panic("the step doesn't say how to rock the jar")
   Side.all.first_where(side => (if has_water_stopped { second } else { first }).contains(side.name))
 }
 

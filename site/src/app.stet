@@ -51,6 +51,8 @@ task wake_speaker_at_gestures {
 view Page() {
   <main
     class="dark"
+    // Unless the whole page listens, a tap just beside a slider would look like a stop to a scroll.
+    on.touchstart={}
     on.pointerup={leave_slider()}
     on.keydown={press_key(event)}
     on.keyup={if side_of(event.key) is some(side) { exhibit.release(side) }}

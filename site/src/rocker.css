@@ -3,7 +3,7 @@
 .rocker > .primary { min-width: 9.75rem }
 
 .tilt { display: flex; flex: 1 1 11rem; align-items: center; gap: 0.6rem; color: var(--faded); font-size: 0.85rem }
-.tilt input { flex: 1; min-width: 0 }
+.tilt :global(input) { flex: 1; min-width: 0 }
 
 @media (max-width: 36rem) {
   .rocker > .primary { flex: 1 }

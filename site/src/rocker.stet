@@ -1,8 +1,11 @@
 // The controls under the picture, for rocking the jar without dragging it.
 import icons { Icon }
 import ./exhibit
+import ./range { Range }
 import ./shape { greatest_tilt }
 import ./speaker
+
+const full_tilt = greatest_tilt.to_int_clamped()
 
 pub view Rocker() {
   live is_rocking = exhibit.hand is :rocking(_)
@@ -19,13 +22,12 @@ pub view Rocker() {
     </button>
     <div class="tilt">
       <span aria-hidden="true">"Spout"</span>
-      <input
-        type="range"
-        aria-label="Tilt"
-        aria-valuetext={describe_tilt(@aim)}
-        min={-greatest_tilt}
-        max={greatest_tilt}
-        value={@aim}
+      <Range
+        label="Tilt"
+        reading={describe_tilt(@aim)}
+        min={-full_tilt}
+        max={full_tilt}
+        amount={@aim}
         on.input={exhibit.prop_at(value)}
       />
       <span aria-hidden="true">"Bird"</span>

@@ -5,7 +5,7 @@ header { display: flex; align-items: center; justify-content: space-between; gap
 button { margin-block: -0.4rem -0.2rem }
 
 .slider { display: grid; grid-template-columns: auto 1fr; align-items: baseline; font-size: 0.9rem }
-.slider input { position: relative; grid-area: 2 / 1 / 3 / 3 }
+.slider :global(input) { position: relative; grid-area: 2 / 1 / 3 / 3 }
 .slider.asked > span { color: var(--foam) }
 
 /* The rail lies under the slider, along the line that the middle of its thumb follows. */

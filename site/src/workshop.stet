@@ -1,6 +1,7 @@
 // The sliders that reshape the jar.
 import ./exhibit
 import ./jar { Design, SecondCavity }
+import ./range { Range }
 import ./whistle { Cavity }
 import ./zones { Span }
 
@@ -101,14 +102,13 @@ view Slider(
         ></div>
       </div>
     }
-    <input
-      type="range"
-      aria-label={label}
-      aria-valuetext={reading}
+    <Range
+      label={label}
+      reading={reading}
       min={min}
       max={max}
       step={step}
-      value={amount}
+      amount={amount}
       on.input={on.input(value)}
     />
   </div>

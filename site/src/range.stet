@@ -1,0 +1,63 @@
+// The browser's own slider, except that a touch which scrolls the page leaves it alone.
+import browser
+import ./finger { Finger, Landing }
+import ./point { Point }
+
+pub view Range(
+  label: Str,
+  reading: Str,
+  amount: Int,
+  min: Int,
+  max: Int,
+  step: Int = 1,
+  on.input: Int,
+) {
+  var finger = Finger.away
+  var has_pointer = false
+
+  // A finger that joins another's scroll gets no pointer events. A lone one that lands on a
+  // coasting page does, but can't be canceled.
+  fn land(touch: TouchEvent) {
+    if touch.target_touches.size > 1 { return }
+    is_braking = touch.touches.size == 1 and not touch.cancelable
+    @finger = if @has_pointer {
+      :undecided(Landing { at: place_of(touch), is_braking })
+    } else {
+      :scrolling
+    }
+  }
+
+  fn lift(touch: TouchEvent) {
+    if touch.target_touches.is_empty() and @finger.lift() is some(setting) { on.input(setting) }
+  }
+
+  <input
+    type="range"
+    aria-label={label}
+    aria-valuetext={reading}
+    min={min}
+    max={max}
+    step={step}
+    value={amount}
+    on.input={if @finger.allows(value) { on.input(value) }}
+    on.pointerdown={@has_pointer = true}
+    on.pointerup={@has_pointer = false}
+    on.pointercancel={
+      @has_pointer = false
+      @finger.cancel()
+    }
+    on.touchstart={land(touch_of(event.handle))}
+    on.touchmove={@finger.move(place_of(touch_of(event.handle)))}
+    on.touchend={lift(touch_of(event.handle))}
+    on.touchcancel={@finger = :away}
+  />
+}
+
+fn touch_of(handle: EventHandle) -> TouchEvent {
+  browser.event_of(handle)?.as<TouchEvent>() else panic("it isn't a touch")
+}
+
+fn place_of(touch: TouchEvent) -> Point {
+  first = touch.target_touches[0]
+  Point { x: first.client_x, y: first.client_y }
+}
