@@ -1,5 +1,5 @@
 // Helpers for the tests that open the page.
-import test_tabs { BrowserTab, css, wait }
+import test_tabs { BrowserTab, css, open_blank_tab, wait }
 import ./speaker { Speaker }
 import ./synth { Cue }
 
@@ -9,6 +9,15 @@ pub data QuietSpeaker {}
 pub QuietSpeaker is Speaker {
   fn wake(self) {}
   fn play(self, _cues: [Cue]) {}
+}
+
+pub fn open_phone(width: Int, height: Int) -> BrowserTab {
+  tab = open_blank_tab()
+  tab.add_touch_screen()
+  tab.resize(width, height)
+  tab.visit("/")
+  tab.set_frame_rate(10)
+  tab
 }
 
 // What the page plays during a wait.

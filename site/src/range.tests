@@ -1,21 +1,12 @@
 import random
-import test_tabs { BrowserTab, css, open_blank_tab, wait }
-import ./page { QuietSpeaker, drawn_tilt }
+import test_tabs { BrowserTab, css, wait }
+import ./page { QuietSpeaker, drawn_tilt, open_phone }
 import ./point { Point }
 import ./speaker { Speaker }
 
 with test_tabs, Speaker = QuietSpeaker {}
 
 const sliders = ["Tilt", "Water", "Tube", "Whistle cavity", "Second whistle"]
-
-fn open_phone() -> BrowserTab {
-  tab = open_blank_tab()
-  tab.add_touch_screen()
-  tab.resize(390, 844)
-  tab.visit("/")
-  tab.set_frame_rate(10)
-  tab
-}
 
 // Scrolls until the target is just under the potter's box.
 fn bring_up(tab: BrowserTab, target: Str) {
@@ -30,7 +21,7 @@ fn is_bubbles_playing_untouched(tab: BrowserTab) -> Bool {
 
 test "a swipe up from each slider scrolls the page, and leaves a borrowed jar playing" {
   set_time_limit(120s)
-  tab = open_phone()
+  tab = open_phone(390, 844)
   tab.click(css("li strong", text: "Bubbles"))
   always(
     () => is_bubbles_playing_untouched(tab),
@@ -50,7 +41,7 @@ test "a swipe up from each slider scrolls the page, and leaves a borrowed jar pl
 
 test "a tap sets a slider, and a sideways drag moves one before the finger lifts" {
   set_time_limit(120s)
-  tab = open_phone()
+  tab = open_phone(390, 844)
   bring_up(tab, "Tilt")
   width = tab.bounding_box("Tube").width
   tab.finger_down("Whistle cavity", width - 3.0, 10.0)
@@ -74,7 +65,7 @@ test "a tap sets a slider, and a sideways drag moves one before the finger lifts
 // A steep swipe is sure to scroll, and a flat one to slide. The browser decides those in between.
 test "a swipe at any angle, from any slider, either scrolls the page or moves that slider" {
   set_time_limit(120s)
-  tab = open_phone()
+  tab = open_phone(390, 844)
   expect tab.count(css("[type=range]")) == sliders.size
   slider = each(sliders)
   var rng = random.new(slider.size)
@@ -105,7 +96,7 @@ test "a swipe at any angle, from any slider, either scrolls the page or moves th
 
 test "a touch that turns a corner goes on as it began" {
   set_time_limit(120s)
-  tab = open_phone()
+  tab = open_phone(390, 844)
   bring_up(tab, "Water")
   track = tab.bounding_box("Water")
   is_up_first = each(true, false)
@@ -128,7 +119,7 @@ test "a touch that turns a corner goes on as it began" {
 
 test "a second finger taps a slider while the first keeps hold of the jar" {
   set_time_limit(120s)
-  tab = open_phone()
+  tab = open_phone(390, 844)
   tab.finger_down(css(".stage"), -100.0, -100.0)
   tab.finger_move(css(".stage"), -128.2, -59.8)
   tab.finger_down("Tube", 3.0, 10.0, finger: 2)

@@ -1,0 +1,59 @@
+// What has to be in view at once on an upright phone.
+import test_tabs { BrowserTab, becomes_true, css, wait }
+import ./page { QuietSpeaker, open_phone }
+import ./speaker { Speaker }
+
+with test_tabs, Speaker = QuietSpeaker {}
+
+const spout_is_full = "The spout is full. Tip the jar toward the bird to make room."
+const too_slow = "The air is too slow to sing. Try a steeper tip, a wider tube or a larger cavity."
+
+// Whether the whole of something in the jar's case is on the screen.
+fn is_in_case_and_view(tab: BrowserTab, selector: Str, height: Int) -> Bool {
+  tab.count(css(".case {selector}")) > 0
+    and tab.bounding_boxes(css(".case {selector}"))
+      .all(box => { box.y >= -0.5 and box.y + box.height <= F64(height) })
+}
+
+// Whether the whole of a control is on the screen, and not under the jar's case.
+fn is_in_view(tab: BrowserTab, target: Str, height: Int) -> Bool {
+  (box, case) = (tab.bounding_box(target), tab.bounding_box(css(".case")))
+  box.y >= max(case.y + case.height, 0.0) and box.y + box.height <= F64(height) + 0.5
+}
+
+// Whether the message can be read whole, in the case or out of it, and lies over nothing else.
+fn shows_message(tab: BrowserTab, height: Int) -> Bool {
+  others = tab.bounding_boxes(css(".stage, .potter, .caption label"))
+  tab.bounding_boxes(css("p", text: spout_is_full)).any(box => {
+    is_whole = box.width > 100.0 and box.y >= 0.0 and box.y + box.height <= F64(height)
+    is_whole and not others.any(other => other.overlaps(box))
+  })
+}
+
+fn scroll_to_foot(tab: BrowserTab, target: Str, height: Int) {
+  box = tab.bounding_box(target)
+  tab.scroll_by(css(".potter"), 0.0, (box.y + box.height - F64(height)).ceil())
+}
+
+fn stall_a_pour(tab: BrowserTab) {
+  tab.type("Tilt", "-35")
+  wait(8s)
+  tab.type("Water", "1200")
+  wait(6s)
+}
+
+test "a stalled pour's reason is in view with the Water slider, and nothing contradicts it" {
+  set_time_limit(120s)
+  (width, height) = each((390, 844), (360, 640))
+  tab = open_phone(width, height)
+  is_searching = each(false, true)
+  if is_searching { tab.click("Help me find it: Bubbles") }
+  scroll_to_foot(tab, "Water", height)
+  stall_a_pour(tab)
+  expect tab.texts(css(".total dd")) == ["771 ml"] and is_in_view(tab, "Water", height)
+  expect shows_message(tab, height) and not tab.is_visible(too_slow)
+  expect is_in_case_and_view(tab, ".step", height) == is_searching
+  tab.type("Tilt", "0")
+  expect becomes_true(8s, () => not tab.is_visible(spout_is_full))
+  expect tab.texts(css(".total dd")) == ["1,200 ml"]
+}
