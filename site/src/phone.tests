@@ -57,3 +57,32 @@ test "a stalled pour's reason is in view with the Water slider, and nothing cont
   expect becomes_true(8s, () => not tab.is_visible(spout_is_full))
   expect tab.texts(css(".total dd")) == ["1,200 ml"]
 }
+
+// From the smallest that's promised, through folding phones, to the widest page of one column.
+const screens = [
+  (360, 640), (375, 667), (390, 664), (390, 844), (430, 932), (576, 640), (600, 960), (673, 841),
+  (896, 900),
+]
+
+test "on any upright screen, however it's scrolled, the message shows with the controls that pour" {
+  set_time_limit(120s)
+  (width, height) = each(screens)
+  tab = open_phone(width, height)
+  parts = css("main, button, input, .stage, .potter")
+  before = tab.bounding_boxes(parts)
+  stall_a_pour(tab)
+  tab.scroll_by(css(".potter"), 0.0, -9000.0)
+  expect tab.bounding_boxes(parts) == before and not tab.is_visible(too_slow)
+
+  var places = 0
+  for _ in 0..20 {
+    if ["Water", "Pour the spill back"].any(control => is_in_view(tab, control, height)) {
+      expect shows_message(tab, height)
+      places += 1
+    }
+
+    tab.scroll_by(css("main"), 0.0, 40.0)
+  }
+
+  expect places >= 2
+}

@@ -35,6 +35,19 @@ test "the words go at the next note, which a steeper tip brings" {
   expect not tab.is_visible(too_slow)
 }
 
+test "the words about slow air give way to a stalled pour's, and come back after it" {
+  tab = open_page()
+  tab.type("Tube", "6")
+  tab.type("Water", "1200")
+  expect becomes_true(3s, () => tab.has_text(css(".holdup"), "The spout is full"))
+  always(
+    () => tab.is_visible(too_slow) != tab.has_text(css(".holdup"), "The spout is full"),
+    () => wait(16s),
+  )
+
+  expect tab.is_visible(too_slow)
+}
+
 test "a minute of rocking the opening jar never says that the air is too slow" {
   set_time_limit(120s)
   tab = open_tab("/")
