@@ -132,7 +132,7 @@ choice of move:
 - **A jar that only hisses says why.** Outside a search, once the visitor's own jar has hissed for
   two seconds in all without having sung, the page says that the air is too slow. It counts from
   half a second after the jar was last shaped. The words go at the jar's own next note, or at a
-  reshaping or a search.
+  reshaping or a search. On any screen, they're hidden while the page says that the spout is full.
 - **"Start again"** brings back the opening jar, level and still, unmuted and in cutaway, with no
   spill, waiting pour, puff, message, mark, search or trace.
 - **The potter's words have a box of their own under the jar,** so they never move a control. On a
@@ -144,6 +144,12 @@ choice of move:
 - **A touch that scrolls the page moves no slider,** even for a moment, so it takes over no borrowed
   jar and stops no rocking. Nor does one that only stops a coasting page. A tap sets a slider as the
   finger lifts, and a sideways drag moves it while the finger is down.
+- **The jar and the potter's words stay in view** while the controls scroll under them. This rule
+  and those below cover upright phones of 360 by 640 and larger, up to 896 px wide, where the page
+  stops being one column.
+- **The reason for a stalled pour shows just under the jar,** in place of "Drag the jar to rock it".
+  So it's whole and in view whenever the Water slider or "Pour the spill back" is. It moves no
+  control, and hides no control or step.
 
 ## Trying the whistle
 
@@ -169,9 +175,9 @@ choice of move:
 - **A playing call refills itself.** While a call's button shows it as playing, the page pours the
   spill back between floods. That ends as soon as the call stops, however it's stopped. The button
   also shows the visitor's own jar as playing, if it's shaped like the call's and rocking itself.
-- **A pour that's held up says why,** under the water's figures: the spout is full, and tipping
-  toward the bird makes room. The message stays for the rest of that pour, even once the water runs
-  freely, so that it can't flicker and a screen reader is told once.
+- **A pour that's held up says why,** under the water's figures, or on a phone under the jar: the
+  spout is full, and tipping toward the bird makes room. The message stays for the rest of that
+  pour, even once the water runs freely, so that it can't flicker and a screen reader is told once.
 - **A narrowed tube** may take a second to drain, and may keep 0.01 ml too much.
 - **A first drag on a touch screen is silent,** because the browser allows sound only once a finger
   has lifted. So on a device with a touch screen, the picture says "Tap for sound" whenever sound

@@ -1,4 +1,9 @@
-:global(html) { --potter-height: 4.25rem }
+:global(html) {
+  --potter-height: 4.25rem;
+
+  /* The picture is as large as it can be while the controls under it stay on the screen. */
+  --jar-width: max(30rem, (100dvh - 19.75rem - var(--potter-height)) * 1.49);
+}
 
 main {
   --room-for-jar: 60vh;
@@ -21,11 +26,11 @@ header { grid-area: header; display: flex; flex-wrap: wrap; align-items: center;
 h1 { margin: 0; font-size: 2.1rem; font-weight: 500; letter-spacing: 0; line-height: 1.15 }
 header p { flex-basis: 100%; margin: 0.25rem 0 0; color: var(--faded); font-size: 0.92rem }
 
-/* The picture is as large as it can be while the controls under it stay on the screen. */
-.case { position: relative; grid-area: case; justify-self: center; width: min(100%, max(30rem, (100dvh - 19.75rem - var(--potter-height)) * 1.49)) }
+.case { position: relative; grid-area: case; justify-self: center; width: min(100%, var(--jar-width)) }
 .caption { display: flex; align-items: center; justify-content: space-between; padding-inline: 2% }
 .case > :global(.potter) { margin-top: 0.25rem }
 .caption > * { margin: 0; color: var(--faded); font-size: 0.85rem; font-weight: 400 }
+.stall { display: none }
 
 /* The jar can't swing into this corner. The words shrink with the picture, so as to stay in it. */
 .tap-for-sound {
@@ -79,11 +84,29 @@ header p { flex-basis: 100%; margin: 0.25rem 0 0; color: var(--faded); font-size
   .calls { grid-row: span 2 }
 }
 
-/* On a phone, the jar stays in view while the controls scroll under it. */
-@media (max-width: 36rem) and (min-height: 40rem) {
-  :global(html) { scroll-padding-top: calc(67vw + 2.75rem + var(--potter-height)) }
+/* On an upright phone, the jar stays in view while the controls scroll under it. The case's clear
+   borders carry its background out to the screen's edges. */
+@media (max-width: 56rem) and (min-height: 40rem) and (orientation: portrait) {
+  :global(html) { scroll-padding-top: calc(0.67 * min(100vw, var(--jar-width)) + 3.25rem + var(--potter-height)) }
   main { --room-for-jar: 0px }
-  .case { position: sticky; top: 0; z-index: 1; width: calc(100% + 2rem); padding-bottom: 0.4rem; background: var(--night) }
-  .caption { padding-inline: 1rem }
+
+  .case {
+    position: sticky;
+    top: 0;
+    z-index: 1;
+    box-sizing: border-box;
+    width: calc(100% + 2rem);
+    padding-bottom: 0.4rem;
+    border-inline: max(0px, (100vw - var(--jar-width)) / 2) solid transparent;
+    background: var(--night);
+  }
+
   .case > :global(.potter) { margin-inline: 0.5rem }
+
+  /* The reason for a stalled pour takes the hint's place, where its two lines are kept free. */
+  .caption { gap: 0.5rem; height: 2rem; padding-inline: 1rem }
+  .caption > label { flex: none }
+  .caption > .stall { display: block; color: var(--gold); font-size: 0.8rem; line-height: 1.2 }
+  .stall + .hint { display: none }
+  .panel :global(.holdup) { position: absolute; width: 1px; height: 1px; min-height: 0; overflow: hidden; clip-path: inset(50%); white-space: nowrap }
 }

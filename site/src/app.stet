@@ -85,7 +85,11 @@ view Case() {
       <p class="tap-for-sound">"Tap for sound"</p>
     }
     <div class="caption">
-      <p>
+      // This copy is for the eye. A screen reader is told by the one under the water's figures.
+      if exhibit.jug.says_spout_is_full() {
+        <p class="stall" aria-hidden="true">{ledger.stall_words}</p>
+      }
+      <p class="hint">
         "Drag the jar to rock it"
         <span class="wide-only">", or hold " <kbd>"←"</kbd> " or " <kbd>"→"</kbd></span>
       </p>

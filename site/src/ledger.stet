@@ -1,6 +1,8 @@
 // Where every millilitre is.
 import ./exhibit
 
+pub const stall_words = "The spout is full. Tip the jar toward the bird to make room."
+
 pub view Ledger() {
   live tally = exhibit.jar.water.tally()
   live poured = exhibit.jar.water.poured
@@ -31,9 +33,7 @@ pub view Ledger() {
       <div class="total"><dt>"Poured in"</dt><dd>"{@poured.with_commas()} ml"</dd></div>
     </dl>
     <p class="holdup" aria-live="polite">
-      if exhibit.jug.says_spout_is_full() {
-        "The spout is full. Tip the jar toward the bird to make room."
-      }
+      if exhibit.jug.says_spout_is_full() { {stall_words} }
     </p>
   </section>
 }

@@ -6,7 +6,9 @@ import ./wording
 pub view Potter() {
   live call = exhibit.search?.call
   live step = exhibit.search?.step
-  live is_too_slow = exhibit.hiss_watch.says_air_is_too_slow()
+
+  // A steeper tip is the opposite of what a stalled pour needs.
+  live is_too_slow = exhibit.hiss_watch.says_air_is_too_slow() and not exhibit.jug.says_spout_is_full()
 
   <div class="potter" class.searching={@call is not none}>
     <div class="words" aria-live="polite">
