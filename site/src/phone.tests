@@ -86,3 +86,43 @@ test "on any upright screen, however it's scrolled, the message shows with the c
 
   expect places >= 2
 }
+
+// The jar and the step are in view, and so is the one control that's marked for it.
+fn expect_step_in_view(tab: BrowserTab, height: Int, control: Str) {
+  wait(300ms)
+  asked = css(".asked")
+  expect tab.has_text(css(".step"), control) and tab.has_text(asked, control)
+  expect is_in_case_and_view(tab, ".stage", height) and is_in_case_and_view(tab, ".step", height)
+  expect (control, is_in_view(tab, asked, height)) == (control, true)
+}
+
+fn spill_a_full_jar(tab: BrowserTab) {
+  tab.type("Water", "1200")
+  tab.type("Tube", "24")
+  tab.type("Whistle cavity", "14")
+  tab.type("Second whistle", "6")
+  tab.type("Tilt", "35")
+  wait(1m)
+}
+
+test "on a short phone, each step brings its control into view, but not from under a finger" {
+  set_time_limit(120s)
+  (width, height) = each((390, 664), (375, 667), (360, 640))
+  tab = open_phone(width, height)
+  tab.tap("Help me find it: Duet")
+  expect_step_in_view(tab, height, "Second whistle")
+  expect is_in_view(tab, css(".mark"), height)
+
+  track = tab.bounding_box("Second whistle")
+  tab.finger_down("Second whistle", 8.0, 10.0)
+  tab.finger_move("Second whistle", track.width / 2.0, 10.0)
+  wait(1s)
+  expect tab.value("Second whistle") == "3" and tab.bounding_box("Second whistle") == track
+  tab.finger_up()
+  expect_step_in_view(tab, height, "Rock it for me")
+
+  tab.click("Start again")
+  spill_a_full_jar(tab)
+  tab.tap("Help me find it: Bubbles")
+  expect_step_in_view(tab, height, "Pour the spill back")
+}
