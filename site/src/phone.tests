@@ -126,3 +126,77 @@ test "on a short phone, each step brings its control into view, but not from und
   tab.tap("Help me find it: Bubbles")
   expect_step_in_view(tab, height, "Pour the spill back")
 }
+
+test "on any upright screen, every kind of step shows with its control, wherever the page was" {
+  set_time_limit(120s)
+  (width, height) = each(screens)
+  tab = open_phone(width, height)
+  tab.type("Water", "0")
+  tab.type("Tube", "6")
+  tab.type("Whistle cavity", "14")
+  tab.tap("Help me find it: Run of chirps")
+  for (slider, setting) in [("Water", "450"), ("Tube", "20"), ("Whistle cavity", "2")] {
+    expect_step_in_view(tab, height, slider)
+    tab.type(slider, setting)
+  }
+
+  expect_step_in_view(tab, height, "Rock it for me")
+  tab.tap("Help me find it: Duet")
+  expect_step_in_view(tab, height, "Second whistle")
+
+  // This step comes by itself as the jar spills, while the visitor is looking somewhere else.
+  tab.type("Water", "1100")
+  tab.type("Tube", "9")
+  wait(6s)
+  tab.tap("Help me find it: Bubbles")
+  tab.type("Tilt", "-35")
+  tab.scroll_by(css(".potter"), 0.0, if width % 2 == 0 { -9000.0 } else { 9000.0 })
+  expect becomes_true(20s, () => tab.has_text(css(".step"), "Pour the spill back"))
+  expect_step_in_view(tab, height, "Pour the spill back")
+  tab.tap("Pour the spill back")
+  expect_step_in_view(tab, height, "Rock it for me")
+
+  // A step that stays the same leaves the visitor free to scroll away.
+  tab.scroll_by(css(".potter"), 0.0, 9000.0)
+  place = tab.bounding_box("Tilt")
+  tab.tap(css(".step"))
+  wait(1s)
+  expect tab.bounding_box("Tilt") == place
+}
+
+type Holder = mouse | key | two_fingers
+
+test "a new step waits for whatever is holding a slider" {
+  set_time_limit(120s)
+  tab = open_phone(360, 640)
+  tab.tap("Help me find it: Duet")
+  expect_step_in_view(tab, 640, "Second whistle")
+  track = tab.bounding_box("Second whistle")
+  holder = each(Holder.all)
+  match holder {
+    :mouse => {
+      tab.point_at("Second whistle", 100.0, 10.0)
+      tab.pointer_down()
+    }
+    :key => {
+      tab.focus("Second whistle")
+      tab.key_down("right")
+    }
+    :two_fingers => {
+      tab.finger_down("Second whistle", 8.0, 10.0)
+      tab.finger_move("Second whistle", 100.0, 10.0)
+      tab.finger_down(css(".stage"), 0.0, 0.0, finger: 2)
+      tab.finger_up(finger: 2)
+    }
+  }
+
+  wait(1s)
+  expect tab.has_text(css(".step"), "Rock it!") and tab.bounding_box("Second whistle") == track
+  match holder {
+    :mouse => tab.pointer_up()
+    :key => tab.key_up("right")
+    :two_fingers => tab.finger_up()
+  }
+
+  expect_step_in_view(tab, 640, "Rock it for me")
+}
