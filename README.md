@@ -136,8 +136,8 @@ choice of move:
 - **"Start again"** brings back the opening jar, level and still, unmuted and in cutaway, with no
   spill, waiting pour, puff, message, mark, search or trace.
 - **The potter's words have a box of their own under the jar,** so they never move a control. On a
-  phone, the sliders come straight after the rocking controls, and starting a search scrolls them
-  all into view below the jar. On a tall screen, the jar has the whole width.
+  phone, the sliders come straight after the rocking controls. On a tall screen, the jar has the
+  whole width.
 
 ## On a phone
 
@@ -150,6 +150,11 @@ choice of move:
 - **The reason for a stalled pour shows just under the jar,** in place of "Drag the jar to rock it".
   So it's whole and in view whenever the Water slider or "Pour the spill back" is. It moves no
   control, and hides no control or step.
+- **Each step shows together with the jar and the control that it names,** which is the marked
+  slider, "Pour the spill back" or "Rock it for me". The page scrolls there by itself as a search
+  starts, and whenever its step changes. In between, the visitor may scroll where they like.
+- **Advice never moves a control that's being held.** That scroll waits until every finger, the
+  mouse's button and any key on a slider have been let go.
 
 ## Trying the whistle
 

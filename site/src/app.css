@@ -85,9 +85,9 @@ header p { flex-basis: 100%; margin: 0.25rem 0 0; color: var(--faded); font-size
 }
 
 /* On an upright phone, the jar stays in view while the controls scroll under it. The case's clear
-   borders carry its background out to the screen's edges. */
+   borders carry its background out to the screen's edges. usher.stet has the same query. */
 @media (max-width: 56rem) and (min-height: 40rem) and (orientation: portrait) {
-  :global(html) { scroll-padding-top: calc(0.67 * min(100vw, var(--jar-width)) + 3.25rem + var(--potter-height)) }
+  :global(html) { scroll-padding-block: calc(0.67 * min(100vw, var(--jar-width)) + 3.25rem + var(--potter-height)) 0.5rem }
   main { --room-for-jar: 0px }
 
   .case {

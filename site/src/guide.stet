@@ -4,6 +4,7 @@ import icons { Icon }
 import ./exhibit
 import ./listener { Call }
 import ./recipes
+import ./usher
 
 pub view Guide() {
   <section>
@@ -55,9 +56,7 @@ view Entry(call: Call) {
   </li>
 }
 
-// On a small screen, every control that a step can name comes into view now, so that no later step
-// has to scroll one from under a finger.
 fn ask_for_help(call: Call) {
   exhibit.start_search(call)
-  Window.scroll_into_view("rocker")
+  usher.show_first_step()
 }

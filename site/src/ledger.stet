@@ -11,6 +11,7 @@ pub view Ledger() {
     <header>
       <h2>"Where the water is"</h2>
       <button
+        id="pour-back"
         class="small"
         class.asked={exhibit.search?.step == :pour}
         disabled={@tally.spill == 0 or exhibit.jug.is_returning_spill}

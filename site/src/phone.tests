@@ -158,10 +158,11 @@ test "on any upright screen, every kind of step shows with its control, wherever
 
   // A step that stays the same leaves the visitor free to scroll away.
   tab.scroll_by(css(".potter"), 0.0, 9000.0)
+  tab.finger_down(css(".score"), 5.0, 5.0)
   place = tab.bounding_box("Tilt")
-  tab.tap(css(".step"))
+  tab.finger_up()
   wait(1s)
-  expect tab.bounding_box("Tilt") == place
+  expect tab.bounding_box("Tilt") == place and not is_in_view(tab, "Rock it for me", height)
 }
 
 type Holder = mouse | key | two_fingers
@@ -185,7 +186,7 @@ test "a new step waits for whatever is holding a slider" {
     :two_fingers => {
       tab.finger_down("Second whistle", 8.0, 10.0)
       tab.finger_move("Second whistle", 100.0, 10.0)
-      tab.finger_down(css(".stage"), 0.0, 0.0, finger: 2)
+      tab.finger_down(css(".reading", text: "19 mm wide"), 5.0, 5.0, finger: 2)
       tab.finger_up(finger: 2)
     }
   }

@@ -3,15 +3,11 @@ import ./exhibit
 import ./jar { Design, SecondCavity }
 import ./range { Range }
 import ./whistle { Cavity }
-import ./zones { Span }
+import ./wording
+import ./zones
 
 pub view Workshop() {
   live design = exhibit.jar.design
-  live move = exhibit.search?.move()
-
-  fn mark_on(slider: zones.Slider) -> Span? {
-    if @move?.slider == slider { @move?.mark } else { none }
-  }
 
   <section>
     <header>
@@ -19,42 +15,38 @@ pub view Workshop() {
       <PuffButton/>
     </header>
     <Slider
-      label="Water"
+      slider={:water}
       reading="{@design.fill.with_commas()} ml"
       amount={@design.fill}
       min={0}
       max={1200}
       step={10}
-      mark={mark_on(:water)}
       on.input={exhibit.redesign(Design { ..@design, fill: value })}
     />
     <Slider
-      label="Tube"
+      slider={:tube}
       reading="{@design.bore} mm wide"
       amount={@design.bore}
       min={6}
       max={24}
-      mark={mark_on(:tube)}
       on.input={exhibit.redesign(Design { ..@design, bore: value })}
     />
     <Slider
-      label="Whistle cavity"
+      slider={:cavity}
       reading={describe_cavity(@design.cavity)}
       amount={@design.cavity}
       min={1}
       max={14}
-      mark={mark_on(:cavity)}
       on.input={exhibit.redesign(Design { ..@design, cavity: value })}
     />
     <Slider
-      label="Second whistle"
+      slider={:second}
       reading={
         if @design.second_cavity is some(cavity) { describe_cavity(cavity) } else { "plugged" }
       }
       amount={@design.second_cavity else 0}
       min={0}
       max={6}
-      mark={mark_on(:second)}
       on.input={exhibit.redesign(Design { ..@design, second_cavity: SecondCavity.of(value) })}
     />
   </section>
@@ -78,19 +70,21 @@ fn describe_cavity(cavity: Cavity) -> Text {
 }
 
 view Slider(
-  label: Str,
+  slider: zones.Slider,
   reading: Str,
   amount: Int,
   min: Int,
   max: Int,
   step: Int = 1,
-  mark: Span?,
   on.input: Int,
 ) {
-  <div class="slider" class.asked={mark is not none}>
-    <span aria-hidden="true">{label}</span>
+  live move = exhibit.search?.move()
+  live mark = if @move?.slider == slider { @move?.mark } else { none }
+
+  <div id="slider-{slider.name}" class="slider" class.asked={@mark is not none}>
+    <span aria-hidden="true">{wording.label(slider)}</span>
     <span class="reading" aria-hidden="true">{reading}</span>
-    if mark is some(span) {
+    if @mark is some(span) {
       // It reaches a little past its ends, but never so far that a press on it picks another notch.
       length = F64(max - min)
       reach = (0.4 * F64(step)).clamp(0.0, 0.02 * length)
@@ -103,7 +97,7 @@ view Slider(
       </div>
     }
     <Range
-      label={label}
+      label={wording.label(slider)}
       reading={reading}
       min={min}
       max={max}
