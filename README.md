@@ -154,7 +154,8 @@ choice of move:
   slider, "Pour the spill back" or "Rock it for me". The page scrolls there by itself as a search
   starts, and whenever its step changes. In between, the visitor may scroll where they like.
 - **Advice never moves a control that's being held.** That scroll waits until every finger, the
-  mouse's button and any key on a slider have been let go.
+  mouse's button and any key on a slider have been let go. It doesn't wait for a hold on a jar
+  that's already at the top of the screen, which it leaves where it is.
 
 ## Trying the whistle
 

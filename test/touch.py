@@ -183,6 +183,20 @@ def a_tap_just_beside_a_slider_sets_it(tab):
     expect_water(tab, "1,200 ml", "after a tap just below its track")
 
 
+def a_step_shows_while_the_jar_is_held(tab):
+    open_on_phone(tab, screen=(360, 640))
+    tab.evaluate("document.querySelector('[aria-label$=Duet]').click()")
+    tab.wait_for("the search to scroll", "scrollY > 0")
+    jar = tab.place(".stage", 0.5, 0.5)
+    drag_toward_bird(tab)
+    tab.slide("Second whistle", 3)
+    top = "document.querySelector('.primary').getBoundingClientRect().top"
+    foot = "document.querySelector('.case').getBoundingClientRect().bottom"
+    tab.wait_for("the button to come out from under the jar", f"{top} > {foot}")
+    if tab.place(".stage", 0.5, 0.5) != jar:
+        sys.exit("the jar moved under a finger")
+
+
 if __name__ == "__main__":
     places = ["h1", ".stage", "[type=range]", "li button", "button:disabled"]
     screens = [(390, 844), (320, 568), (844, 390), (1180, 820)]
@@ -195,5 +209,6 @@ if __name__ == "__main__":
         a_touch_that_stops_a_scroll_is_no_tap,
         a_finger_that_joins_a_scroll_moves_nothing,
         a_tap_just_beside_a_slider_sets_it,
+        a_step_shows_while_the_jar_is_held,
         *(partial(words_are_clear_of_the_jar, screen=screen) for screen in screens),
     )

@@ -8,7 +8,8 @@ pub view Potter() {
   live step = exhibit.search?.step
 
   // A steeper tip is the opposite of what a stalled pour needs.
-  live is_too_slow = exhibit.hiss_watch.says_air_is_too_slow() and not exhibit.jug.says_spout_is_full()
+  live is_too_slow =
+    exhibit.hiss_watch.says_air_is_too_slow() and not exhibit.jug.says_spout_is_full()
 
   <div class="potter" class.searching={@call is not none}>
     <div class="words" aria-live="polite">

@@ -1,5 +1,6 @@
 // Scrolls a phone's page to the control that a search's step names, but never from under a hand.
 import browser
+import page
 import ./exhibit
 import ./search { Step }
 
@@ -47,12 +48,14 @@ fn control_for(step: Step) -> Text {
 
 task watch_hands {
   window.on_pointerdown(event => {
+    // No scroll to a control moves a jar that has already reached the top of the screen.
+    if is_within(event, ".stage") and page.rect(".case") is some(case) and case.y <= 0.0 { return }
     @pointers.push(event.pointer_id)
     @must_keep_still = true
   })
 
   window.on_keydown(event => {
-    if event.target?.as<Element>()?.matches("[type=range]") == true {
+    if is_within(event, "[type=range]") {
       @is_key_on_slider = true
       @must_keep_still = true
     }
@@ -68,6 +71,10 @@ task watch_hands {
     @pointers.clear()
     @is_key_on_slider = false
   }
+}
+
+fn is_within(event: Event, selector: Str) -> Bool {
+  event.target?.as<Element>()?.closest(selector) is not none
 }
 
 task let_go {
