@@ -12,7 +12,7 @@ pub type Finger = away | undecided(Landing) | sliding | scrolling
 
 // A move that's exactly diagonal might scroll, so it doesn't slide.
 pub fn Finger.move(edit self, to: Point) {
-  claim if old self is not :undecided(_) { identical(self, old self) }
+  claim identical(self, old self) or old self is :undecided(_) and self is :sliding
   claim if old self is :undecided(landing) and self is :sliding {
     (to.x - landing.at.x).abs() > (to.y - landing.at.y).abs()
   }
