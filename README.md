@@ -21,8 +21,8 @@ needs https or localhost.
     stet test --scripts     # runs the tests, some of them in Chromium
     stet release            # writes the site to site/dist
 
-After a change to the physics, the listener or the rocking hand, check the advice, which takes about
-five minutes: `stet build slow/survey.stet && tmp/survey`.
+After a change to the physics, the listener, the rocking hand or the words for rocking, check the
+advice, which takes about six minutes: `stet build slow/survey.stet && tmp/survey`.
 
 ## The rules that it keeps
 
@@ -104,6 +104,15 @@ choice of move:
 - Every setting that's marked is on a way into a zone that takes the fewest moves. So a visitor who
   moves only the slider that's asked for, to anywhere in its mark, is never asked for one twice.
 - A mark on Water spans at least 100 ml.
+
+**Notes shorter than a twentieth of a second never count as chirps.** It's proved that a note adds
+to a run only in its twelfth unbroken tick, and that the run is named just as its fourth chirp
+counts. That a pause or a flood ends a run is only tested.
+
+**Scrolling the page never changes the jar, its sliders or whose it is.** It's proved that a slider
+takes no setting while its finger is undecided or scrolling, that only a move that's more sideways
+than upright starts a drag, and that a finger which scrolled or stopped a scroll sets nothing as it
+lifts. Telling those apart from the browser's events, and putting the thumb back, are only tested.
 
 ## Finding the calls
 
@@ -197,9 +206,13 @@ choice of move:
 These are only tested:
 
 - **That following the advice finds the call in time.** The zones were measured by simulation.
-  slow/survey.stet follows 275,880 searches, from every setting of Water and Tube, with random
-  whistles, tilts, spills and pauses, and all keep to the limits. The tests follow 900, and try
-  every zone's corners. Rocking by hand usually works too, but only "Rock it for me" is promised.
+  slow/survey.stet follows 321,860 searches, from every setting of Water and Tube, with random
+  whistles, tilts, spills and pauses, and all keep to the limits. Of those, 45,980 seek "Bubbles" by
+  hand, as the step's words say. The tests follow 1,242, and try every zone's corners. By hand, the
+  other five calls usually work too, but for them only "Rock it for me" is promised.
+- **That a tube of 10 mm or less makes no run of chirps** under "Rock it for me", on 200 drawn jars.
+- **What's in view on a phone,** on nine upright screens from 360 by 640 to 896 by 900, and **what a
+  touch does to a slider,** at 17 angles. Both use Chromium's emulated touch screen.
 - **When the spill is asked for, and that a step holds still** while the water sloshes or its slider
   is on its way. test/announce.py watches that each step changes the live region once.
 - **The potter's words and marks, "Start again", and the layouts.** Of the complaint that the air is
@@ -242,6 +255,22 @@ time wherever they aren't proved. The sound has been measured, but nobody has ye
 The physics is a sketch. It has gravity, inertia, springy air and a Helmholtz resonator, but the
 gulps and the thresholds are tuned by hand, and aren't measured from a real jar.
 
+## Known limits
+
+These are from REVIEWS.md.
+
+- A first puff is traced in silence if the sound takes over a second to load, and is late if it
+  takes nearly that long.
+- A second finger can't call off a puff by sliding away, or press Mute or "Start again".
+- On a phone, a double tap on "Help me find it" can move a slider that the first tap brought under
+  the finger. With a mouse, a double click starts the search and gives it up.
+- On a phone that's held sideways, or is smaller than 360 by 640, a step's control or the reason for
+  a stalled pour may be off the screen.
+- At 1280 by 800, a touch screen scrolls by 17 px.
+- A screen reader is told "Found" again for as long as the jar rocks, even on a borrowed jar.
+- In a light high-contrast theme, the names of the jar's parts can't be read, and the water's bar
+  is gone.
+
 ## The code
 
 All of it is in site/src.
@@ -256,6 +285,7 @@ All of it is in site/src.
 | The page's state and its loop | exhibit |
 | The picture | stage, clay, cutaway, paintwork, labels, currents, specks and spray |
 | The controls and instruments | app, rocker, workshop, guide, potter, ledger, gauge and sonogram |
+| Touching a slider, and scrolling to a step | finger, range and usher |
 
 The page uses Stet's look and icons. It leaves out widgets/shortcuts, which runs a command for each
 press, because the arrow keys here act for as long as they're held. It leaves out widgets/toasts,
