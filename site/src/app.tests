@@ -1,5 +1,7 @@
 import test_tabs { BrowserTab, becomes_true, css, open_tab, wait }
-import ./page { QuietSpeaker, cues_during, drawn_tilt, number_in }
+import ./page {
+  QuietSpeaker, cues_during, drawn_tilt, found, number_in, press_call, score, search_for,
+}
 
 with test_tabs, Speaker = QuietSpeaker {}
 
@@ -67,7 +69,7 @@ fn drawn_whistle_depth(tab: BrowserTab) -> F64 {
 test "in every frame, the whistle is flooded just when the sloshing water is drawn over it" {
   tab = open_tab("/")
   tab.set_frame_rate(25)
-  tab.click(css("li strong", text: "Bubbles"))
+  press_call(tab, "Bubbles")
   var under = 0, singing = 0
   for frame in 0..100 {
     if frame % 6 == 0 {
@@ -107,7 +109,7 @@ test "the jar can be closed up, and still sings" {
 fn expect_opening_page(tab: BrowserTab, opening_screen: Str) {
   expect drawn_tilt(tab) == 0.0 and tab.screen() == opening_screen
   expect tab.texts(css(".sum dd")) == ["215", "20", "215", "0", "450 ml"]
-  expect tab.texts(css(".score")) == ["0 of 6 found"] and tab.is_checked("Cutaway")
+  expect score(tab) == "0 of 6 found" and tab.is_checked("Cutaway")
   expect tab.count(css(".heard, .found, .mark, #roll *, .pour, .drop, .ripple, .paintwork.shown"))
     == 0
 }
@@ -127,13 +129,13 @@ test "Start again brings back the opening page at once, and it stays still and s
   opening_screen = tab.screen()
   tab.type("Tilt", "-35")
   wait(8s)
-  expect tab.texts(css(".found strong")) == ["Drawn breath"]
+  expect found(tab) == ["Drawn breath"]
   tab.type("Water", "1200")
   wait(2s)
   expect tab.has_text(css(".holdup"), "The spout is full")
   tab.click("Mute")
   tab.click("Cutaway")
-  tab.click("Help me find it: Duet")
+  search_for(tab, "Duet")
   expect_fresh_start(tab, opening_screen)
 }
 
@@ -141,12 +143,12 @@ test "Start again ends a call in the middle of its flood, and the jar is the nex
   tab = open_tab("/")
   tab.set_frame_rate(12)
   opening_screen = tab.screen()
-  tab.click(css("li strong", text: "Bubbles"))
+  press_call(tab, "Bubbles")
   expect becomes_true(8s, () => tab.count(css(".heard")) == 1 and tab.count(css(".drop")) > 0)
   expect_fresh_start(tab, opening_screen)
   tab.click("Rock it for me")
   wait(2s)
-  expect tab.texts(css(".found strong")) == ["Run of chirps"]
+  expect found(tab) == ["Run of chirps"]
 }
 
 test "the page fits a small phone, and a laptop shows all of it at once" {

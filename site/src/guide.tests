@@ -1,25 +1,20 @@
-import test_tabs { BrowserTab, becomes_true, css, open_tab, role, wait }
-import ./page { QuietSpeaker, drawn_tilt }
+import test_tabs { becomes_true, css, open_tab, role, wait }
+import ./page { QuietSpeaker, drawn_tilt, found, heard, playing, press_call, readings, score }
 import ./speaker { Speaker }
 
 with test_tabs, Speaker = QuietSpeaker {}
 
-fn choose(tab: BrowserTab, title: Str) { tab.click(css("li strong", text: title)) }
-fn playing(tab: BrowserTab) -> List<Text> { tab.texts(css("[aria-pressed=true] strong")) }
-fn heard(tab: BrowserTab) -> List<Text> { tab.texts(css(".heard strong")) }
-fn found(tab: BrowserTab) -> List<Text> { tab.texts(css(".found strong")) }
-
 test "choosing a call reshapes the jar and rocks it, and it's marked as heard but doesn't score" {
   tab = open_tab("/")
   tab.set_frame_rate(12)
-  expect tab.texts(css(".score")) == ["0 of 6 found"]
-  choose(tab, "Long sigh")
-  expect tab.texts(css(".reading")) == ["560 ml", "9 mm wide", "12 ml, near 693 Hz", "plugged"]
+  expect score(tab) == "0 of 6 found"
+  press_call(tab, "Long sigh")
+  expect readings(tab) == ["560 ml", "9 mm wide", "12 ml, near 693 Hz", "plugged"]
   expect playing(tab) == ["Long sigh"] and tab.is_visible("Stop rocking")
   wait(2s)
   expect heard(tab) == []
   wait(2s)
-  expect heard(tab) == ["Long sigh"] and tab.texts(css(".score")) == ["0 of 6 found"]
+  expect heard(tab) == ["Long sigh"] and score(tab) == "0 of 6 found"
   expect tab.texts(role(:status)) == ["Heard: Long sigh"]
 }
 
@@ -33,7 +28,7 @@ test "a call that's made by hand is found, and counts once" {
   }
 
   expect found(tab) == ["Run of chirps", "Drawn breath"] and heard(tab) == []
-  expect tab.texts(css(".score")) == ["2 of 6 found"]
+  expect score(tab) == "2 of 6 found"
   expect tab.texts(role(:status)) == ["Found: Run of chirps"]
 }
 
@@ -41,19 +36,19 @@ test "a call counts while the page is muted" {
   tab = open_tab("/")
   tab.set_frame_rate(12)
   tab.click("Mute")
-  choose(tab, "Long sigh")
+  press_call(tab, "Long sigh")
   wait(4s)
   expect heard(tab) == ["Long sigh"] and tab.is_visible("Unmute")
 }
 
 test "choosing a call again stops it, and reshaping the jar makes it the visitor's own" {
   tab = open_tab("/")
-  choose(tab, "Warble")
+  press_call(tab, "Warble")
   wait(500ms)
-  choose(tab, "Warble")
+  press_call(tab, "Warble")
   wait(1500ms)
   expect playing(tab) == [] and drawn_tilt(tab).abs() < 0.1
-  choose(tab, "Warble")
+  press_call(tab, "Warble")
   tab.type("Tube", "20")
   expect playing(tab) == [] and tab.is_visible("Stop rocking")
 }
@@ -61,9 +56,9 @@ test "choosing a call again stops it, and reshaping the jar makes it the visitor
 test "another call starts with fresh water and an empty basin" {
   tab = open_tab("/")
   tab.set_frame_rate(12)
-  choose(tab, "Bubbles")
+  press_call(tab, "Bubbles")
   expect becomes_true(8s, () => tab.is_enabled("Pour the spill back"))
-  choose(tab, "Duet")
+  press_call(tab, "Duet")
   expect tab.texts(css(".sum dd")) == ["267", "5", "268", "0", "540 ml"]
 }
 
@@ -72,7 +67,7 @@ test "a found call stays found when it's played, and a heard one can be found la
   tab.set_frame_rate(12)
   tab.click("Rock it for me")
   wait(2s)
-  choose(tab, "Run of chirps")
+  press_call(tab, "Run of chirps")
   wait(5s)
   expect found(tab) == ["Run of chirps"] and heard(tab) == ["Drawn breath"]
   expect tab.texts(css(".tick")) == ["found", "heard"]
@@ -84,8 +79,8 @@ test "a found call stays found when it's played, and a heard one can be found la
 test "a jar stays borrowed after its call stops, however it's then rocked" {
   tab = open_tab("/")
   tab.set_frame_rate(12)
-  choose(tab, "Run of chirps")
-  choose(tab, "Run of chirps")
+  press_call(tab, "Run of chirps")
+  press_call(tab, "Run of chirps")
   match each("button", "key", "slider") {
     "button" => tab.click("Rock it for me")
     "key" => tab.key_down("right")
@@ -99,13 +94,13 @@ test "a jar stays borrowed after its call stops, however it's then rocked" {
 test "a sigh that a borrowed jar began is found only after three seconds on the visitor's own" {
   tab = open_tab("/")
   tab.set_frame_rate(20)
-  choose(tab, "Long sigh")
+  press_call(tab, "Long sigh")
   wait(2500ms)
   tab.type("Second whistle", "1")
   always(() => tab.count(css("#whistle.singing")) == 1 and found(tab) == [], () => wait(2900ms))
   expect heard(tab) == []
   wait(200ms)
-  expect found(tab) == ["Long sigh"] and tab.texts(css(".score")) == ["1 of 6 found"]
+  expect found(tab) == ["Long sigh"] and score(tab) == "1 of 6 found"
 }
 
 test "reshaping the visitor's own jar doesn't interrupt a call" {

@@ -1,22 +1,12 @@
 import test_tabs { BrowserTab, becomes_true, css, open_tab, wait }
-import ./page { QuietSpeaker, number_in }
+import ./page {
+  QuietSpeaker, adds_up, figures, number_in, open_page, playing, press_call, spout_is_full,
+}
 import ./speaker { Speaker }
 
 with test_tabs, Speaker = QuietSpeaker {}
 
-// The spout, the tube, the bird, the spill and the total, as they're shown.
-fn figures(tab: BrowserTab) -> List<Int> {
-  tab.texts(css(".sum dd")).map(text => {
-    text.replace(" ml", "").replace(",", "").to_int() else panic("{text} isn't a number")
-  })
-}
-
-fn adds_up(tab: BrowserTab) -> Bool {
-  shown = figures(tab)
-  shown[..4].sum() == shown[4]
-}
-
-fn spill_a_full_jar() -> BrowserTab {
+fn open_with_a_spill() -> BrowserTab {
   tab = open_tab("/")
   tab.set_frame_rate(12)
   tab.type("Water", "1200")
@@ -61,7 +51,7 @@ test "the figures add up in every frame, while the jar is filled, rocked, spille
 
 test "a spill is drawn in the basin, and can be poured back" {
   set_time_limit(120s)
-  tab = spill_a_full_jar()
+  tab = open_with_a_spill()
   spilled = figures(tab)[3]
   expect 100 < spilled < 200
   expect number_in(tab, "#spill", "height").is_near(F64(spilled) / 35.0, 0.02)
@@ -73,7 +63,7 @@ test "a spill is drawn in the basin, and can be poured back" {
 }
 
 test "turning the water down takes the spill first" {
-  tab = spill_a_full_jar()
+  tab = open_with_a_spill()
   spilled = figures(tab)[3]
   tab.type("Water", "1150")
   wait(1s)
@@ -81,7 +71,7 @@ test "turning the water down takes the spill first" {
 }
 
 test "pouring back stops when the basin is empty, so a second spill stays there" {
-  tab = spill_a_full_jar()
+  tab = open_with_a_spill()
   tab.click("Pour the spill back")
   wait(3s)
   tab.type("Tilt", "-35")
@@ -106,13 +96,10 @@ test "the bar is shared out as the figures are" {
   expect figures(tab)[2] > figures(tab)[0] + 50
 }
 
-fn choose(tab: BrowserTab, title: Str) { tab.click(css("li strong", text: title)) }
-
 test "Bubbles makes its call in each of 20 minutes, with the same 1,000 ml" {
   set_time_limit(5m)
-  tab = open_tab("/")
-  tab.set_frame_rate(10)
-  choose(tab, "Bubbles")
+  tab = open_page()
+  press_call(tab, "Bubbles")
   for minute in 1..=20 {
     var has_called = false
     for part in 0..12 {
@@ -138,12 +125,11 @@ fn spills_during(tab: BrowserTab, seconds: Int) -> List<Int> {
 
 test "however a call stops playing, its spill then stays in the basin" {
   set_time_limit(120s)
-  tab = open_tab("/")
-  tab.set_frame_rate(10)
-  choose(tab, "Bubbles")
+  tab = open_page()
+  press_call(tab, "Bubbles")
   expect becomes_true(8s, () => figures(tab)[3] > 0)
   match each("its button", "Stop rocking", "Tilt", "Whistle cavity") {
-    "its button" => choose(tab, "Bubbles")
+    "its button" => press_call(tab, "Bubbles")
     "Stop rocking" => tab.click("Stop rocking")
     "Tilt" => tab.type("Tilt", "0")
     else => tab.type("Whistle cavity", "7")
@@ -158,18 +144,15 @@ test "however a call stops playing, its spill then stays in the basin" {
 }
 
 test "a jar that's shaped and rocked into a call by hand refills itself too" {
-  tab = open_tab("/")
-  tab.set_frame_rate(10)
+  tab = open_page()
   tab.type("Water", "1000")
   tab.type("Tube", "18")
   tab.type("Whistle cavity", "6")
   tab.click("Rock it for me")
-  expect tab.texts(css("[aria-pressed=true] strong")) == ["Bubbles"]
+  expect playing(tab) == ["Bubbles"]
   expect becomes_true(20s, () => figures(tab)[3] > 0)
   expect becomes_true(10s, () => figures(tab)[3] == 0)
 }
-
-const spout_is_full = "The spout is full. Tip the jar toward the bird to make room."
 
 test "a pour that's held up says why, from the slider or from the basin" {
   tab = open_tab("/")
@@ -244,9 +227,8 @@ type Ending = level | to_bird | rocking | less_water | call
 
 test "however a pour is asked for and ends, its stall is explained once, and only while it lasts" {
   set_time_limit(5m)
-  tab = open_tab("/")
-  tab.set_frame_rate(10)
-  choose(tab, "Bubbles")
+  tab = open_page()
+  press_call(tab, "Bubbles")
   tab.type("Water", "1100")
   wait(2s)
   tab.type("Tilt", "-35")
@@ -261,7 +243,7 @@ test "however a pour is asked for and ends, its stall is explained once, and onl
     :to_bird => tab.type("Tilt", "35")
     :rocking => tab.click("Rock it for me")
     :less_water => tab.type("Water", "800")
-    :call => choose(tab, "Bubbles")
+    :call => press_call(tab, "Bubbles")
   }
 
   glances.append(glances_during(tab, 5))
@@ -270,8 +252,7 @@ test "however a pour is asked for and ends, its stall is explained once, and onl
 }
 
 test "the message comes once and goes once while water creeps in through a narrow tube" {
-  tab = open_tab("/")
-  tab.set_frame_rate(10)
+  tab = open_page()
   tab.type("Tube", "6")
   tab.type("Water", "1200")
   glances = glances_during(tab, 18)
@@ -285,9 +266,8 @@ test "the message comes once and goes once while water creeps in through a narro
 }
 
 test "a playing call's own pouring never shows the message, though it meets a full spout" {
-  tab = open_tab("/")
-  tab.set_frame_rate(10)
-  choose(tab, "Bubbles")
+  tab = open_page()
+  press_call(tab, "Bubbles")
   tab.type("Tilt", "35")
   wait(4s)
   tab.type("Tilt", "-35")
@@ -304,8 +284,7 @@ test "a playing call's own pouring never shows the message, though it meets a fu
 }
 
 test "the message doesn't blink while the slider is nudged up against a full spout" {
-  tab = open_tab("/")
-  tab.set_frame_rate(10)
+  tab = open_page()
   tab.type("Tube", "6")
   tab.type("Water", "1000")
   expect becomes_true(8s, () => figures(tab)[4] == 1000)
@@ -321,8 +300,7 @@ test "the message doesn't blink while the slider is nudged up against a full spo
 
 test "the message is under the figures, is read out, and moves nothing" {
   set_time_limit(120s)
-  tab = open_tab("/")
-  tab.set_frame_rate(10)
+  tab = open_page()
   tab.resize(each(320, 390, 1000, 1280), 800)
   tab.type("Tube", "6")
   before = tab.bounding_boxes(css("main, button, input"))

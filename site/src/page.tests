@@ -1,7 +1,19 @@
-// Helpers for the tests that open the page.
-import test_tabs { BrowserTab, css, open_blank_tab, wait }
+// Helpers for the tests that open the page. Its words are spelled out here, and not taken from the
+// code, so that a change to them fails a test.
+import test_tabs { BrowserTab, css, open_blank_tab, open_tab, wait }
 import ./speaker { Speaker }
 import ./synth { Cue }
+
+pub const titles = ["Long sigh", "Warble", "Run of chirps", "Duet", "Drawn breath", "Bubbles"]
+pub const shaping_sliders = ["Water", "Tube", "Whistle cavity", "Second whistle"]
+pub const sliders = ["Tilt", "Water", "Tube", "Whistle cavity", "Second whistle"]
+
+pub const spout_is_full = "The spout is full. Tip the jar toward the bird to make room."
+
+pub const too_slow =
+  "The air is too slow to sing. Try a steeper tip, a wider tube or a larger cavity."
+
+pub fn praise(title: Str) -> Text { "Well done! You found “{title}” on your own jar." }
 
 // This plays nothing, and a test reads back its calls.
 pub data QuietSpeaker {}
@@ -11,6 +23,13 @@ pub QuietSpeaker is Speaker {
   fn play(self, _cues: [Cue]) {}
 }
 
+// Ten frames a second is the fewest at which the jar keeps time, and so the quickest to test.
+pub fn open_page() -> BrowserTab {
+  tab = open_tab("/")
+  tab.set_frame_rate(10)
+  tab
+}
+
 pub fn open_phone(width: Int, height: Int) -> BrowserTab {
   tab = open_blank_tab()
   tab.add_touch_screen()
@@ -18,6 +37,34 @@ pub fn open_phone(width: Int, height: Int) -> BrowserTab {
   tab.visit("/")
   tab.set_frame_rate(10)
   tab
+}
+
+// Presses a call's button, which plays it, or stops it if it's playing.
+pub fn press_call(tab: BrowserTab, title: Str) { tab.click(css("li strong", text: title)) }
+
+pub fn search_for(tab: BrowserTab, title: Str) { tab.click("Help me find it: {title}") }
+
+pub fn shape_jar(tab: BrowserTab, settings: [Int]) {
+  for i, slider in shaping_sliders { tab.type(slider, "{settings[i]}") }
+}
+
+pub fn playing(tab: BrowserTab) -> List<Text> { tab.texts(css("[aria-pressed=true] strong")) }
+pub fn heard(tab: BrowserTab) -> List<Text> { tab.texts(css(".heard strong")) }
+pub fn found(tab: BrowserTab) -> List<Text> { tab.texts(css(".found strong")) }
+pub fn score(tab: BrowserTab) -> Text { tab.texts(css(".score")).join("") }
+pub fn step(tab: BrowserTab) -> Text { tab.texts(css(".step")).join("") }
+pub fn readings(tab: BrowserTab) -> List<Text> { tab.texts(css(".reading")) }
+
+// The spout, the tube, the bird, the spill and the total, as they're shown.
+pub fn figures(tab: BrowserTab) -> List<Int> {
+  tab.texts(css(".sum dd")).map(text => {
+    text.replace(" ml", "").replace(",", "").to_int() else panic("{text} isn't a number")
+  })
+}
+
+pub fn adds_up(tab: BrowserTab) -> Bool {
+  shown = figures(tab)
+  shown[..4].sum() == shown[4]
 }
 
 // What the page plays during a wait.
@@ -36,4 +83,23 @@ pub fn number_in(tab: BrowserTab, selector: Str, attribute: Str) -> F64 {
 pub fn drawn_tilt(tab: BrowserTab) -> F64 {
   transform = tab.attribute(css("#jar"), "transform") else panic("the jar has no transform")
   transform.replace("rotate(", "").replace(")", "").to_float() else panic("it isn't a rotation")
+}
+
+// A strip across the screen, in pixels from its top.
+pub data Strip { top: F64, bottom: F64 }
+
+// Whether the target is on the page, and the whole of every match is within the strip.
+pub fn is_within(tab: BrowserTab, target: Str, strip: Strip) -> Bool {
+  tab.count(target) > 0
+    and tab.bounding_boxes(target)
+      .all(box => strip.top <= box.y and box.y + box.height <= strip.bottom)
+}
+
+// A page scrolls by whole pixels, so an edge that it scrolls to may be half of one out.
+pub fn on_screen(height: Int) -> Strip { Strip { top: -0.5, bottom: F64(height) } }
+
+// The part of the screen where a control isn't covered by the jar's case.
+pub fn below_case(tab: BrowserTab, height: Int) -> Strip {
+  case = tab.bounding_box(css(".case"))
+  Strip { top: max(case.y + case.height, 0.0), bottom: F64(height) + 0.5 }
 }

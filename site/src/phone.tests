@@ -1,25 +1,12 @@
 // What has to be in view at once on an upright phone.
 import test_tabs { BrowserTab, becomes_true, css, wait }
-import ./page { QuietSpeaker, open_phone }
+import ./page {
+  QuietSpeaker, below_case, is_within, on_screen, open_phone, search_for, shape_jar, spout_is_full,
+  too_slow,
+}
 import ./speaker { Speaker }
 
 with test_tabs, Speaker = QuietSpeaker {}
-
-const spout_is_full = "The spout is full. Tip the jar toward the bird to make room."
-const too_slow = "The air is too slow to sing. Try a steeper tip, a wider tube or a larger cavity."
-
-// Whether the whole of something in the jar's case is on the screen.
-fn is_in_case_and_view(tab: BrowserTab, selector: Str, height: Int) -> Bool {
-  tab.count(css(".case {selector}")) > 0
-    and tab.bounding_boxes(css(".case {selector}"))
-      .all(box => { box.y >= -0.5 and box.y + box.height <= F64(height) })
-}
-
-// Whether the whole of a control is on the screen, and not under the jar's case.
-fn is_in_view(tab: BrowserTab, target: Str, height: Int) -> Bool {
-  (box, case) = (tab.bounding_box(target), tab.bounding_box(css(".case")))
-  box.y >= max(case.y + case.height, 0.0) and box.y + box.height <= F64(height) + 0.5
-}
 
 // Whether the message can be read whole, in the case or out of it, and lies over nothing else.
 fn shows_message(tab: BrowserTab, height: Int) -> Bool {
@@ -47,12 +34,13 @@ test "a stalled pour's reason is in view with the Water slider, and nothing cont
   (width, height) = each((390, 844), (360, 640))
   tab = open_phone(width, height)
   is_searching = each(false, true)
-  if is_searching { tab.click("Help me find it: Bubbles") }
+  if is_searching { search_for(tab, "Bubbles") }
   scroll_to_foot(tab, "Water", height)
   stall_a_pour(tab)
-  expect tab.texts(css(".total dd")) == ["771 ml"] and is_in_view(tab, "Water", height)
+  expect tab.texts(css(".total dd")) == ["771 ml"]
+    and is_within(tab, "Water", below_case(tab, height))
   expect shows_message(tab, height) and not tab.is_visible(too_slow)
-  expect is_in_case_and_view(tab, ".step", height) == is_searching
+  expect is_within(tab, css(".case .step"), on_screen(height)) == is_searching
   tab.type("Tilt", "0")
   expect becomes_true(8s, () => not tab.is_visible(spout_is_full))
   expect tab.texts(css(".total dd")) == ["1,200 ml"]
@@ -76,7 +64,9 @@ test "on any upright screen, however it's scrolled, the message shows with the c
 
   var places = 0
   for _ in 0..20 {
-    if ["Water", "Pour the spill back"].any(control => is_in_view(tab, control, height)) {
+    if ["Water", "Pour the spill back"].any(
+      control => is_within(tab, control, below_case(tab, height))
+    ) {
       expect shows_message(tab, height)
       places += 1
     }
@@ -91,18 +81,11 @@ test "on any upright screen, however it's scrolled, the message shows with the c
 fn expect_step_in_view(tab: BrowserTab, height: Int, control: Str) {
   wait(300ms)
   asked = css(".asked")
+  expect tab.count(asked) == 1
   expect tab.has_text(css(".step"), control) and tab.has_text(asked, control)
-  expect is_in_case_and_view(tab, ".stage", height) and is_in_case_and_view(tab, ".step", height)
-  expect (control, is_in_view(tab, asked, height)) == (control, true)
-}
-
-fn spill_a_full_jar(tab: BrowserTab) {
-  tab.type("Water", "1200")
-  tab.type("Tube", "24")
-  tab.type("Whistle cavity", "14")
-  tab.type("Second whistle", "6")
-  tab.type("Tilt", "35")
-  wait(1m)
+  expect is_within(tab, css(".case .stage"), on_screen(height))
+  expect is_within(tab, css(".case .step"), on_screen(height))
+  expect (control, is_within(tab, asked, below_case(tab, height))) == (control, true)
 }
 
 test "on a short phone, each step brings its control into view, but not from under a finger" {
@@ -111,7 +94,7 @@ test "on a short phone, each step brings its control into view, but not from und
   tab = open_phone(width, height)
   tab.tap("Help me find it: Duet")
   expect_step_in_view(tab, height, "Second whistle")
-  expect is_in_view(tab, css(".mark"), height)
+  expect is_within(tab, css(".mark"), below_case(tab, height))
 
   track = tab.bounding_box("Second whistle")
   tab.finger_down("Second whistle", 8.0, 10.0)
@@ -122,7 +105,9 @@ test "on a short phone, each step brings its control into view, but not from und
   expect_step_in_view(tab, height, "Rock it for me")
 
   tab.click("Start again")
-  spill_a_full_jar(tab)
+  shape_jar(tab, [1200, 24, 14, 6])
+  tab.type("Tilt", "35")
+  wait(1m)
   tab.tap("Help me find it: Bubbles")
   expect_step_in_view(tab, height, "Pour the spill back")
 }
@@ -162,7 +147,8 @@ test "on any upright screen, every kind of step shows with its control, wherever
   place = tab.bounding_box("Tilt")
   tab.finger_up()
   wait(1s)
-  expect tab.bounding_box("Tilt") == place and not is_in_view(tab, "Rock it for me", height)
+  expect tab.bounding_box("Tilt") == place
+    and not is_within(tab, "Rock it for me", below_case(tab, height))
 }
 
 type Holder = mouse | key | two_fingers

@@ -1,13 +1,14 @@
 import test_tabs { BrowserTab, becomes_true, css, open_tab, wait }
 import /test/visitor
 import ./hand { Side }
-import ./page { QuietSpeaker, cues_during, drawn_tilt }
+import ./page {
+  QuietSpeaker, Strip, adds_up, cues_during, drawn_tilt, figures, found, heard, is_within,
+  open_page, praise, press_call, readings, score, search_for, shape_jar, step, titles, too_slow,
+}
 import ./speaker { Speaker }
 import ./synth { Cue }
 
 with test_tabs, Speaker = QuietSpeaker {}
-
-const too_slow = "The air is too slow to sing. Try a steeper tip, a wider tube or a larger cavity."
 
 test "a jar that only hisses says why, until it's reshaped" {
   tab = open_tab("/")
@@ -50,50 +51,24 @@ test "the words about slow air give way to a stalled pour's, and come back after
 
 test "a minute of rocking the opening jar never says that the air is too slow" {
   set_time_limit(120s)
-  tab = open_tab("/")
-  tab.set_frame_rate(10)
+  tab = open_page()
   tab.click("Rock it for me")
   always(() => not tab.is_visible(too_slow), () => wait(60s))
 }
 
 test "a borrowed jar may hiss all it likes, and a fresh start has no complaint" {
-  tab = open_tab("/")
-  tab.set_frame_rate(10)
+  tab = open_page()
   tab.type("Tube", "7")
   tab.type("Tilt", "35")
   expect becomes_true(3s, () => tab.is_visible(too_slow))
-  tab.click(each(css("li strong", text: "Drawn breath"), css("button", text: "Start again")))
+  if each(true, false) { press_call(tab, "Drawn breath") } else { tab.click("Start again") }
   always(() => not tab.is_visible(too_slow), () => wait(20s))
 }
 
-const titles = ["Long sigh", "Warble", "Run of chirps", "Duet", "Drawn breath", "Bubbles"]
-
-fn open_page() -> BrowserTab {
-  tab = open_tab("/")
-  tab.set_frame_rate(10)
-  tab
-}
-
-fn search_for(tab: BrowserTab, title: Str) { tab.click("Help me find it: {title}") }
-fn play(tab: BrowserTab, title: Str) { tab.click(css("li strong", text: title)) }
-fn found(tab: BrowserTab) -> List<Text> { tab.texts(css(".found strong")) }
-fn step(tab: BrowserTab) -> Text { tab.texts(css(".step")).join("") }
 fn marked(tab: BrowserTab) -> List<Text> { tab.texts(css(".slider:has(.mark) > :first-child")) }
-fn praise(title: Str) -> Text { "Well done! You found “{title}” on your own jar." }
-
-fn shape(tab: BrowserTab, settings: [Int]) {
-  for i, slider in ["Water", "Tube", "Whistle cavity", "Second whistle"] {
-    tab.type(slider, "{settings[i]}")
-  }
-}
 
 fn numbers_in(text: Str) -> List<Int> {
   text.replace(",", "").split(' ').list().filter_map(word => word.to_int())
-}
-
-fn adds_up(tab: BrowserTab) -> Bool {
-  shown = numbers_in(tab.texts(css(".sum dd")).join(" "))
-  shown[..4].sum() == shown[4]
 }
 
 // Does as the page says, and returns the controls that it named before it said to rock.
@@ -144,10 +119,10 @@ test "the opening jar only has to be rocked for its chirps, which then stay foun
   expect follow_to_rocking(tab) == [] and tab.texts(css("button.asked")) == ["Rock it for me"]
   start = Clock.now()
   rock_until_found(tab, "Run of chirps", limit: 2s)
-  expect tab.texts(css(".score")) == ["1 of 6 found"]
+  expect score(tab) == "1 of 6 found"
   wait(start + 5s - Clock.now())
   expect found(tab) == ["Run of chirps", "Drawn breath"]
-  play(tab, "Run of chirps")
+  press_call(tab, "Run of chirps")
   wait(3s)
   expect found(tab) == ["Run of chirps", "Drawn breath"] and tab.count(css(".heard, .praise")) == 0
 }
@@ -155,7 +130,7 @@ test "the opening jar only has to be rocked for its chirps, which then stay foun
 test "from the opening jar, each other call needs one slider at most, at either end of its mark" {
   set_time_limit(120s)
   tab = open_page()
-  (title, sliders) = each(
+  (title, moved) = each(
     ("Drawn breath", ""),
     ("Warble", "Tube"),
     ("Duet", "Second whistle"),
@@ -164,7 +139,7 @@ test "from the opening jar, each other call needs one slider at most, at either 
   )
 
   search_for(tab, title)
-  expect follow_to_rocking(tab, is_high_end: each(false, true)).join(", ") == sliders
+  expect follow_to_rocking(tab, is_high_end: each(false, true)).join(", ") == moved
   rock_until_found(tab, title)
 }
 
@@ -184,21 +159,21 @@ test "a search on a borrowed jar brings back the visitor's own, fresh and still"
   tab = open_page()
   tab.type("Tube", "22")
   tab.type("Whistle cavity", "5")
-  play(tab, "Warble")
+  press_call(tab, "Warble")
   wait(3s)
-  play(tab, "Duet")
+  press_call(tab, "Duet")
   wait(5s)
   if each(true, false) {
-    play(tab, "Duet")
+    press_call(tab, "Duet")
     tab.type("Tilt", "35")
     wait(3s)
   }
 
   // The duet's note is long enough to be a sigh too.
-  expect tab.texts(css(".heard strong")) == ["Long sigh", "Warble", "Duet"]
-  expect tab.texts(css(".score")) == ["0 of 6 found"]
+  expect heard(tab) == ["Long sigh", "Warble", "Duet"]
+  expect score(tab) == "0 of 6 found"
   search_for(tab, "Bubbles")
-  expect tab.texts(css(".reading")) == ["450 ml", "22 mm wide", "5 ml, near 1,073 Hz", "plugged"]
+  expect readings(tab) == ["450 ml", "22 mm wide", "5 ml, near 1,073 Hz", "plugged"]
   expect cues_during(3s).all(cue => cue.voice is :silent)
   expect tab.texts(css(".sum dd"))[3..] == ["0", "450 ml"]
   expect drawn_tilt(tab) == 0.0 and tab.is_visible("Rock it for me")
@@ -207,7 +182,7 @@ test "a search on a borrowed jar brings back the visitor's own, fresh and still"
 test "a jar that's shaped just like a call's is the visitor's own, muted or not" {
   tab = open_page()
   tab.click("Mute")
-  shape(tab, [480, 13, 7, 0])
+  shape_jar(tab, [480, 13, 7, 0])
   search_for(tab, "Warble")
   expect follow_to_rocking(tab) == []
   rock_until_found(tab, "Warble")
@@ -216,10 +191,10 @@ test "a jar that's shaped just like a call's is the visitor's own, muted or not"
 test "the bubbles are found from a jar that has spilled, and is tipped with its spout full" {
   set_time_limit(120s)
   tab = open_page()
-  shape(tab, [1200, 24, 14, 6])
+  shape_jar(tab, [1200, 24, 14, 6])
   tab.type("Tilt", "35")
   wait(60s)
-  expect numbers_in(tab.texts(css(".in-spill dd"))[0])[0] > 400
+  expect figures(tab)[3] > 400
   tab.type("Tilt", "-35")
   wait(each(100ms, 8s))
   search_for(tab, "Bubbles")
@@ -231,7 +206,7 @@ test "the bubbles are found from a jar that has spilled, and is tipped with its 
 test "each call is found from a dry jar with the narrowest tube and the smallest cavity" {
   set_time_limit(120s)
   tab = open_page()
-  shape(tab, [0, 6, 1, 0])
+  shape_jar(tab, [0, 6, 1, 0])
   wait(3s)
   title = each(titles)
   search_for(tab, title)
@@ -259,7 +234,7 @@ test "a search runs alone, and ends unpraised at Give up, a play button or Start
   search_for(tab, "Duet")
   expect tab.texts(css(".potter h2")) == ["Finding Duet"] and marked(tab) == ["Second whistle"]
   match each("Give up", "Give up: Duet", "Start again", "play") {
-    "play" => play(tab, "Duet")
+    "play" => press_call(tab, "Duet")
     button => tab.click(button)
   }
 
@@ -309,12 +284,6 @@ test "a search takes the place of the complaint that the air is too slow" {
   expect becomes_true(400ms, () => tab.is_visible(too_slow))
 }
 
-// Whether all of something is on the screen, below the point `top`.
-fn is_on_screen(tab: BrowserTab, selector: Str, top: F64, bottom: F64) -> Bool {
-  boxes = tab.bounding_boxes(css(selector))
-  not boxes.is_empty() and boxes.all(box => top <= box.y and box.y + box.height <= bottom)
-}
-
 const named_controls = ".rocker .primary, .slider input, section button.small"
 
 test "on a phone, a search shows the jar, the step and every control that a step can name" {
@@ -326,8 +295,8 @@ test "on a phone, a search shows the jar, the step and every control that a step
     search_for(tab, title)
     for _ in 0..2 {
       case = tab.bounding_box(css(".case"))
-      expect is_on_screen(tab, ".stage, .step", 0.0, case.y + case.height)
-      expect is_on_screen(tab, named_controls, case.y + case.height, 844.0)
+      expect is_within(tab, css(".stage, .step"), Strip { top: 0.0, bottom: case.y + case.height })
+      expect is_within(tab, css(named_controls), Strip { top: case.y + case.height, bottom: 844.0 })
       _ = follow_to_rocking(tab)
     }
   }
@@ -336,7 +305,7 @@ test "on a phone, a search shows the jar, the step and every control that a step
 // The potter's words are inside their box, and every control is where it was.
 fn expect_steady_layout(tab: BrowserTab, places: [(F64, F64)]) {
   box = tab.bounding_box(css(".potter"))
-  expect is_on_screen(tab, ".potter p", box.y, box.y + box.height)
+  expect is_within(tab, css(".potter p"), Strip { top: box.y, bottom: box.y + box.height })
   expect control_places(tab) == places
 }
 
@@ -356,13 +325,13 @@ test "no step, mark or message moves a control, or outgrows its box" {
   page_height = tab.bounding_box(css("main")).height
 
   // The last of these steps is to rock, and no step has more words.
-  shape(tab, [450, 19, 1, 6])
+  shape_jar(tab, [450, 19, 1, 6])
   for title in ["Warble", "Run of chirps", "Drawn breath"] {
     search_for(tab, title)
     expect_steady_layout(tab, places)
   }
 
-  shape(tab, [450, 7, 1, 0])
+  shape_jar(tab, [450, 7, 1, 0])
   tab.type("Tilt", "-35")
   wait(2s)
   tab.type("Tilt", "35")
@@ -396,7 +365,11 @@ test "a tall screen spreads the jar across its width, and fills the rest with th
   tab.resize(1080, 1920)
   stage = tab.bounding_box(css(".stage"))
   expect stage.width > 1000.0 and not tab.overflows_horizontally(css("html"))
-  expect is_on_screen(tab, "{named_controls}, li button", stage.y + stage.height, 1920.0)
+  expect is_within(tab, css("{named_controls}, li button"), Strip {
+    top: stage.y + stage.height,
+    bottom: 1920.0,
+  })
+
   expect 1750.0 < tab.bounding_box(css("main")).height <= 1920.0
 }
 
@@ -409,14 +382,14 @@ test "one smooth note isn't a run of chirps, and doesn't end a search for them" 
 
   // There are 240 ticks to a second.
   expect (F64(hold_arrow(tab, :bird, 4s)) / 240.0).is_near(2.4, 0.1)
-  expect found(tab) == ["Drawn breath"] and tab.texts(css(".score")) == ["1 of 6 found"]
+  expect found(tab) == ["Drawn breath"] and score(tab) == "1 of 6 found"
   expect tab.texts(css("#roll .name")) == ["Drawn breath"]
   expect step(tab).starts_with("Make the tube wider.") == is_searching
 }
 
 test "a narrow tube that's rocked for half a minute sighs, and doesn't chirp" {
   tab = open_page()
-  shape(tab, each([680, 10, 4, 0], [680, 7, 11, 0]))
+  shape_jar(tab, each([680, 10, 4, 0], [680, 7, 11, 0]))
   wait(15s)
   tab.click("Rock it for me")
   wait(30s)
@@ -437,7 +410,7 @@ test "on a 9 mm tube, the bubbles are found by hand within a minute and one pour
     tab.type(slider, "{ends[0] + (ends[1] - ends[0]) * Int(aim) / 2}")
   }
 
-  expect becomes_true(20s, () => tab.texts(css(".total dd")) == tab.texts(css(".reading"))[..1])
+  expect becomes_true(20s, () => tab.texts(css(".total dd")) == readings(tab)[..1])
   deadline = Clock.now() + 1m
   var pours = 0, has_water_stopped = false
   while step(tab) != "" and Clock.now() < deadline {
@@ -449,9 +422,9 @@ test "on a 9 mm tube, the bubbles are found by hand within a minute and one pour
       continue
     }
 
-    figures = tab.texts(css(".sum dd"))
+    before = figures(tab)
     _ = hold_arrow(tab, visitor.side_to_hold(step(tab), has_water_stopped), 1s)
-    if tab.texts(css(".sum dd")) == figures { has_water_stopped = true }
+    if figures(tab) == before { has_water_stopped = true }
   }
 
   expect pours <= 1 and tab.is_visible(praise("Bubbles"))

@@ -1,6 +1,9 @@
-import test_tabs { BrowserTab, becomes_true, css, open_blank_tab, open_tab, wait }
+import test_tabs { BrowserTab, becomes_true, css, open_tab, wait }
 import ./jar { Design }
-import ./page { QuietSpeaker, cues_during, drawn_tilt, number_in }
+import ./page {
+  QuietSpeaker, cues_during, drawn_tilt, heard, number_in, open_page, open_phone, playing,
+  press_call, score, search_for, too_slow,
+}
 import ./speaker { Speaker }
 import ./synth { Cue }
 import ./whistle { Voice }
@@ -8,7 +11,6 @@ import ./whistle { Voice }
 with test_tabs, Speaker = QuietSpeaker {}
 
 const button = "Try the whistle"
-const too_slow = "The air is too slow to sing. Try a steeper tip, a wider tube or a larger cavity."
 
 fn sings(voice: Voice, low: F64, high: F64) -> Bool {
   voice is :whistling(pitch, loudness) and low <= pitch <= high and loudness > 0.5
@@ -33,7 +35,7 @@ fn traced(tab: BrowserTab, ink: Str) -> Int {
 }
 
 fn is_unmarked(tab: BrowserTab) -> Bool {
-  tab.texts(css(".score")) == ["0 of 6 found"] and tab.count(css(".heard, .found, .name")) == 0
+  score(tab) == "0 of 6 found" and tab.count(css(".heard, .found, .name")) == 0
 }
 
 test "every pair of whistles sings within a tenth of what its sliders show, wet or dry" {
@@ -126,7 +128,7 @@ test "both whistles sing, and no run of puffs is a call, on the visitor's jar or
   expect is_unmarked(tab) and traced(tab, "second") > 0
 
   // This lends the duet's jar, and lets go of it before it has moved.
-  for _ in 0..2 { tab.click(css("li strong", text: "Duet")) }
+  for _ in 0..2 { press_call(tab, "Duet") }
   for _ in 0..8 {
     tab.click(button)
     expect cues_during(550ms).count(cue => cue.second_voice.is_note()) == 120
@@ -143,8 +145,7 @@ test "a press during a puff does nothing" {
 }
 
 test "holding the mouse on the button gives one puff" {
-  tab = open_tab("/")
-  tab.set_frame_rate(10)
+  tab = open_page()
   tab.point_at(button, 20.0, 10.0)
   tab.pointer_down()
   held = cues_during(3s)
@@ -153,8 +154,7 @@ test "holding the mouse on the button gives one puff" {
 }
 
 test "holding a key on the button gives one puff" {
-  tab = open_tab("/")
-  tab.set_frame_rate(10)
+  tab = open_page()
   tab.focus(button)
   if each(false, true) { tab.key_down("shift") }
   key = each("enter", "space")
@@ -169,16 +169,8 @@ test "holding a key on the button gives one puff" {
   expect is_one_puff(held + cues_during(1s))
 }
 
-fn open_touch_screen() -> BrowserTab {
-  tab = open_blank_tab()
-  tab.add_touch_screen()
-  tab.visit("/")
-  tab.set_frame_rate(10)
-  tab
-}
-
 test "a finger gives one puff, however long it stays" {
-  tab = open_touch_screen()
+  tab = open_phone(1280, 800)
   tab.finger_down(button, 20.0, 10.0)
   held = cues_during(each(0s, 3s))
   tab.finger_up()
@@ -186,8 +178,7 @@ test "a finger gives one puff, however long it stays" {
 }
 
 test "a finger that scrolls from the button gives no puff" {
-  tab = open_touch_screen()
-  tab.resize(390, 844)
+  tab = open_phone(390, 844)
   tab.finger_down(button, 20.0, 10.0)
   tab.finger_move(button, 20.0, -100.0)
   tab.finger_up()
@@ -195,7 +186,7 @@ test "a finger that scrolls from the button gives no puff" {
 }
 
 test "a second finger gives a puff while the first keeps hold of the jar" {
-  tab = open_touch_screen()
+  tab = open_phone(1280, 800)
   tab.finger_down(css(".stage"), -100.0, -100.0)
   tab.finger_move(css(".stage"), -128.2, -59.8)
   wait(1s)
@@ -243,15 +234,15 @@ test "a puff neither keeps off the words about slow air, nor clears them" {
 test "a search keeps its step, and a playing call goes on to be heard" {
   tab = open_tab("/")
   tab.set_frame_rate(12)
-  tab.click("Help me find it: Duet")
+  search_for(tab, "Duet")
   expect is_one_puff(blow(tab))
   expect tab.has_text(css(".step"), "Set Second whistle between 1 and 6 ml.")
-  tab.click(css("li strong", text: "Long sigh"))
+  press_call(tab, "Long sigh")
   wait(1s)
   tab.click(button)
-  expect becomes_true(30s, () => tab.texts(css(".heard strong")) == ["Long sigh"])
-  expect tab.texts(css("[aria-pressed=true] strong")) == ["Long sigh"]
-  expect tab.texts(css(".score")) == ["0 of 6 found"]
+  expect becomes_true(30s, () => heard(tab) == ["Long sigh"])
+  expect playing(tab) == ["Long sigh"]
+  expect score(tab) == "0 of 6 found"
 }
 
 test "a muted puff is only traced, and Start again cuts one off" {
@@ -269,7 +260,7 @@ test "a muted puff is only traced, and Start again cuts one off" {
 
 test "a puff sings while the jar is drawing breath" {
   tab = open_tab("/")
-  tab.click(css("li strong", text: "Drawn breath"))
+  press_call(tab, "Drawn breath")
   expect cues_during(1s).last()?.voice is some(:inhaling(_))
   tab.click(button)
   start = cues_during(250ms)
@@ -296,9 +287,9 @@ test "a flooded whistle only bubbles for a puff" {
 
 // All that the page says, and where the jar stands, every 0.4 seconds. It's rocked from a
 // fresh start, and the button is pressed at the moments in `presses`.
-fn history(tab: BrowserTab, sliders: [(Str, Int)], presses: [Bool]) -> List<(Text, F64)> {
+fn history(tab: BrowserTab, settings: [(Str, Int)], presses: [Bool]) -> List<(Text, F64)> {
   tab.click("Start again")
-  for (slider, amount) in sliders { tab.type(slider, "{amount}") }
+  for (slider, amount) in settings { tab.type(slider, "{amount}") }
   tab.click("Rock it for me")
   var seen = List<(Text, F64)>()
   for i in 0..24 {
@@ -312,15 +303,14 @@ fn history(tab: BrowserTab, sliders: [(Str, Int)], presses: [Bool]) -> List<(Tex
 
 test "puffs change nothing about a rocked jar's water, tilt, calls or messages" {
   set_time_limit(120s)
-  tab = open_tab("/")
-  tab.set_frame_rate(10)
+  tab = open_page()
   wait(1s)
-  sliders: List<(Str, Int)> = each(
+  settings: List<(Str, Int)> = each(
     [("Tube", 19)],
     [("Tube", 7)],
     [("Tube", 11), ("Whistle cavity", 12), ("Second whistle", 1)],
     [("Water", 1000)],
   )
 
-  expect history(tab, sliders, [true, true, true, false, false]) == history(tab, sliders, [false])
+  expect history(tab, settings, [true, true, true, false, false]) == history(tab, settings, [false])
 }

@@ -1,12 +1,13 @@
 import random
 import test_tabs { BrowserTab, css, wait }
-import ./page { QuietSpeaker, drawn_tilt, open_phone }
+import ./page {
+  QuietSpeaker, drawn_tilt, heard, open_phone, playing, press_call, readings, score,
+  shaping_sliders, sliders,
+}
 import ./point { Point }
 import ./speaker { Speaker }
 
 with test_tabs, Speaker = QuietSpeaker {}
-
-const sliders = ["Tilt", "Water", "Tube", "Whistle cavity", "Second whistle"]
 
 // Scrolls until the target is just under the potter's box.
 fn bring_up(tab: BrowserTab, target: Str) {
@@ -14,15 +15,15 @@ fn bring_up(tab: BrowserTab, target: Str) {
 }
 
 fn is_bubbles_playing_untouched(tab: BrowserTab) -> Bool {
-  tab.texts(css(".reading")) == ["1,000 ml", "18 mm wide", "6 ml, near 980 Hz", "plugged"]
-    and tab.texts(css("[aria-pressed=true] strong")) == ["Bubbles"]
-    and tab.texts(css(".score")) == ["0 of 6 found"]
+  readings(tab) == ["1,000 ml", "18 mm wide", "6 ml, near 980 Hz", "plugged"]
+    and playing(tab) == ["Bubbles"]
+    and score(tab) == "0 of 6 found"
 }
 
 test "a swipe up from each slider scrolls the page, and leaves a borrowed jar playing" {
   set_time_limit(120s)
   tab = open_phone(390, 844)
-  tab.click(css("li strong", text: "Bubbles"))
+  press_call(tab, "Bubbles")
   always(
     () => is_bubbles_playing_untouched(tab),
     () => for slider in sliders {
@@ -36,7 +37,7 @@ test "a swipe up from each slider scrolls the page, and leaves a borrowed jar pl
     },
   )
 
-  expect tab.texts(css(".heard strong")).has("Bubbles")
+  expect heard(tab).has("Bubbles")
 }
 
 test "a tap sets a slider, and a sideways drag moves one before the finger lifts" {
@@ -46,11 +47,11 @@ test "a tap sets a slider, and a sideways drag moves one before the finger lifts
   width = tab.bounding_box("Tube").width
   tab.finger_down("Whistle cavity", width - 3.0, 10.0)
   tab.finger_up()
-  expect tab.texts(css(".reading"))[2] == "14 ml, near 641 Hz"
+  expect readings(tab)[2] == "14 ml, near 641 Hz"
 
   tab.finger_down("Tube", 0.71 * width, 10.0)
   tab.finger_move("Tube", 2.0, 10.0)
-  expect tab.texts(css(".reading"))[1] == "6 mm wide" and tab.value("Tube") == "6"
+  expect readings(tab)[1] == "6 mm wide" and tab.value("Tube") == "6"
   tab.finger_up()
 
   tilt_width = tab.bounding_box("Tilt").width
@@ -70,7 +71,7 @@ test "a swipe at any angle, from any slider, either scrolls the page or moves th
   slider = each(sliders)
   var rng = random.new(slider.size)
   for angle in [0, 15, 35, 44, 45, 46, 60, 90, 120, 135, 150, 180, 215, 225, 270, 315, 340] {
-    tab.click(css("li strong", text: "Bubbles"))
+    press_call(tab, "Bubbles")
     bring_up(tab, slider)
     track = tab.bounding_box(slider)
     from = Point { x: track.width * (0.25 + 0.2 * rng.float()), y: 4.0 + 12.0 * rng.float() }
@@ -114,7 +115,7 @@ test "a touch that turns a corner goes on as it began" {
 
   // The keys have the slider again, once the finger has gone.
   tab.press_in("Water", "home")
-  expect tab.texts(css(".reading"))[0] == "0 ml"
+  expect readings(tab)[0] == "0 ml"
 }
 
 test "a second finger taps a slider while the first keeps hold of the jar" {
@@ -128,4 +129,4 @@ test "a second finger taps a slider while the first keeps hold of the jar" {
   expect tab.value("Tube") == "6" and drawn_tilt(tab).round() == -20.0
 }
 
-fn settings(tab: BrowserTab) -> List<Text> { sliders[1..].map(slider => tab.value(slider)) }
+fn settings(tab: BrowserTab) -> List<Text> { shaping_sliders.map(slider => tab.value(slider)) }

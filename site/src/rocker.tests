@@ -1,5 +1,5 @@
 import test_tabs { BrowserTab, css, open_blank_tab, open_tab, wait }
-import ./page { QuietSpeaker, drawn_tilt }
+import ./page { QuietSpeaker, drawn_tilt, press_call, sliders }
 import ./speaker { Speaker }
 
 with test_tabs, Speaker = QuietSpeaker {}
@@ -119,13 +119,11 @@ test "an arrow that's rocking the jar doesn't run away with a slider that the mo
   expect settled_tilt(tab) == 35.0
 }
 
-const sliders = ["Tilt", "Water", "Tube", "Whistle cavity", "Second whistle"]
-
 test "a held arrow stays with whichever had it first, the jar or a slider" {
   set_time_limit(120s)
   tab = open_tab("/")
   tab.set_frame_rate(4)
-  tab.click(css("li strong", text: "Duet"))
+  press_call(tab, "Duet")
   (slider, arrow, is_on_slider) = (each(sliders), each("left", "right"), each(true, false))
   if is_on_slider { tab.focus(slider) }
   tab.key_down(arrow)

@@ -1,5 +1,5 @@
 import test_tabs { BrowserTab, css, open_tab, wait }
-import ./page { QuietSpeaker, number_in }
+import ./page { QuietSpeaker, number_in, press_call }
 import ./speaker { Speaker }
 
 with test_tabs, Speaker = QuietSpeaker {}
@@ -14,18 +14,18 @@ fn bars(tab: BrowserTab, ink: Str, sheet: Int = 2) -> List<(F64, F64)> {
   })
 }
 
-fn play(title: Str) -> BrowserTab {
+fn open_and_play(title: Str) -> BrowserTab {
   tab = open_tab("/")
   tab.set_frame_rate(12)
   expect tab.is_visible("Rock the jar, and its song is traced here.")
-  tab.click(css("li strong", text: title))
+  press_call(tab, title)
   wait(3600ms)
   expect not tab.is_visible("Rock the jar, and its song is traced here.")
   tab
 }
 
 test "a sigh is one unbroken line, just above the rule for 600 Hz, and is named" {
-  tab = play("Long sigh")
+  tab = open_and_play("Long sigh")
 
   // The rule is at 72, and the cavity's own 693 Hz would be at 67.
   line = bars(tab, "first")
@@ -35,26 +35,26 @@ test "a sigh is one unbroken line, just above the rule for 600 Hz, and is named"
 }
 
 test "a duet's smaller whistle is drawn above the first" {
-  tab = play("Duet")
+  tab = open_and_play("Duet")
   expect bars(tab, "second")[40].1 < bars(tab, "first")[40].0
 }
 
 test "a drawn breath hangs below the line for air, with no note above it" {
-  tab = play("Drawn breath")
+  tab = open_and_play("Drawn breath")
   breath = bars(tab, "air")
   expect breath.size == 80 and breath.all(((top, bottom)) => top == 91.0 and bottom > 95.0)
   expect bars(tab, "first").is_empty()
 }
 
 test "a flooded whistle is traced as dots, with no note" {
-  tab = play("Bubbles")
+  tab = open_and_play("Bubbles")
   dots = bars(tab, "bubbles", sheet: 3)
   expect dots.size == 20 and dots.all(((top, bottom)) => top == bottom)
   expect bars(tab, "first", sheet: 3).is_empty()
 }
 
 test "the paper rolls to the left at 80 units a second" {
-  tab = play("Long sigh")
+  tab = open_and_play("Long sigh")
   start = rolled(tab)
   wait(1s)
   expect start < 0 and rolled(tab) == start - 80
@@ -69,7 +69,7 @@ fn shift_of(tab: BrowserTab, selector: Str) -> Int {
 
 // Chromium can't place anything beyond 2^25 units, which the paper passes in five days of song.
 test "the roll is never moved by more than the paper that's kept" {
-  tab = play("Long sigh")
+  tab = open_and_play("Long sigh")
   tab.set_frame_rate(10)
   wait(15s)
   expect tab.count(css("#roll > g")) == 11 and -880 <= rolled(tab) <= -800
@@ -77,7 +77,7 @@ test "the roll is never moved by more than the paper that's kept" {
 
 test "however long the song, all that scrolls is in its place, by numbers that stay small" {
   set_time_limit(120s)
-  tab = play(each("Long sigh", "Run of chirps"))
+  tab = open_and_play(each("Long sigh", "Run of chirps"))
   tab.set_frame_rate(10)
   for _ in 0..10 {
     wait(2300ms)

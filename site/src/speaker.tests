@@ -1,5 +1,5 @@
 import test_tabs { becomes_true, css, open_tab, wait }
-import ./page { QuietSpeaker, cues_during }
+import ./page { QuietSpeaker, cues_during, press_call }
 
 with test_tabs, Speaker = QuietSpeaker {}
 
@@ -33,7 +33,7 @@ test "tipping toward the bird plays notes, and tipping back plays a breath and a
 
 test "both whistles play notes until they're shown flooded, and then only bubbles" {
   tab = open_tab("/")
-  tab.click(css("li strong", text: "Bubbles"))
+  press_call(tab, "Bubbles")
   tab.type("Second whistle", "6")
   expect cues_during(500ms).any(cue => is_note(cue) and cue.second_voice is :whistling(_, _))
   expect becomes_true(3s, () => tab.count(css(".whistles.flooded")) == 1)

@@ -1,16 +1,16 @@
 import test_tabs { css, open_tab, wait }
-import ./page { QuietSpeaker, cues_during, number_in }
+import ./page { QuietSpeaker, cues_during, number_in, press_call, readings }
 import ./speaker { Speaker }
 
 with test_tabs, Speaker = QuietSpeaker {}
 
 test "each slider changes its own reading and its own part of the drawing" {
   tab = open_tab("/")
-  expect tab.texts(css(".reading")) == ["450 ml", "19 mm wide", "3 ml, near 1,386 Hz", "plugged"]
+  expect readings(tab) == ["450 ml", "19 mm wide", "3 ml, near 1,386 Hz", "plugged"]
   tab.type("Water", "1000")
   tab.type("Tube", "12")
   tab.type("Whistle cavity", "9")
-  expect tab.texts(css(".reading")) == ["1,000 ml", "12 mm wide", "9 ml, near 800 Hz", "plugged"]
+  expect readings(tab) == ["1,000 ml", "12 mm wide", "9 ml, near 800 Hz", "plugged"]
   expect number_in(tab, "#tube-hollow rect", "height") == 12.0
 
   // A ball of 9 ml has a radius of 12.9 mm.
@@ -32,7 +32,7 @@ test "water is poured in a little at a time, and a change of mind turns it aroun
 test "the second whistle is drawn and heard only while it's unplugged" {
   tab = open_tab("/")
   tab.type("Second whistle", "4")
-  expect tab.texts(css(".reading"))[3] == "4 ml, near 1,200 Hz"
+  expect readings(tab)[3] == "4 ml, near 1,200 Hz"
   expect number_in(tab, "#second-whistle", "r") == 9.85
   tab.click("Rock it for me")
   expect cues_during(1s).any(cue => cue.second_voice is :whistling(_, _))
@@ -43,7 +43,7 @@ test "the second whistle is drawn and heard only while it's unplugged" {
 
 test "only the whistle that's singing glows" {
   tab = open_tab("/")
-  tab.click(css("li strong", text: "Long sigh"))
+  press_call(tab, "Long sigh")
   tab.type("Second whistle", "1")
   wait(1s)
   expect tab.count(css("#whistle.singing")) == 1 and tab.count(css("#second-whistle.singing")) == 0
