@@ -1,14 +1,13 @@
 // A visitor who plays with a jar at random, and then follows a search's advice to the letter.
 import random { Rng }
 import /site/src/air { ticks_per_second }
-import /site/src/hand { Hand, Rock, Side }
+import /site/src/hand { Rock, Side }
 import /site/src/jar { Design, Jar, SecondCavity }
-import /site/src/jug { Jug }
-import /site/src/listener { Call, Listener }
+import /site/src/listener { Call }
 import /site/src/search { Search }
-import /site/src/synth
 import /site/src/wording
 import /site/src/zones { Slider }
+import ./rig { Rig }
 
 // The visitor presses "Rock it for me", or does what the step's words say with the arrow keys.
 pub table Way | seconds: Int {
@@ -19,23 +18,18 @@ pub table Way | seconds: Int {
 // The limits are one move of each slider, one pouring back, and the way's seconds of rocking.
 pub type Outcome = found | moved_twice | poured_twice | nothing_to_pour | out_of_time
 
-type Visit {
-  jar: Jar,
-  jug: Jug = Jug(),
-  hand: Hand = :away,
-  listener: Listener = Listener(),
-  search: Search? = none,
-}
+type Visit { rig: Rig, search: Search? = none }
 
 // The seed decides what the jar has been through before it's given this design, where each slider
 // is put within its mark, and how long the visitor takes over each step.
 pub fn follow_advice(call: Call, design: Design, seed: Int, way: Way = :button) -> Outcome {
   var rng = random.new(seed)
-  var visit = Visit { jar: Jar(if rng.chance(0.5) { design } else { any_design(edit rng) }) }
+  first_design = if rng.chance(0.5) { design } else { any_design(edit rng) }
+  var visit = Visit { rig: Rig { jar: Jar(first_design) } }
   visit.fiddle(edit rng)
-  visit.jar.redesign(design)
+  visit.rig.jar.redesign(design)
   visit.fiddle(edit rng)
-  visit.search = Search(call, visit.jar, visit.jug.is_returning_spill)
+  visit.search = Search(call, visit.rig.jar, visit.rig.jug.is_returning_spill)
 
   var moved = List<Slider>(), has_poured = false, ticks_rocked = 0, still_ticks = 0
   loop {
@@ -48,14 +42,14 @@ pub fn follow_advice(call: Call, design: Design, seed: Int, way: Way = :button) 
         notch = if move.slider == :water { 10 } else { 1 }
         within = move.mark.low + notch * rng.below((move.mark.high - move.mark.low) / notch + 1)
         to = [move.mark.low, move.mark.high, within][rng.below(3)]
-        visit.jar.redesign(moved_to(visit.jar.design, move.slider, to))
+        visit.rig.jar.redesign(moved_to(visit.rig.jar.design, move.slider, to))
       }
       :pour => {
         if has_poured { return :poured_twice }
-        if visit.jar.water.tally().spill == 0 { return :nothing_to_pour }
+        if visit.rig.jar.water.tally().spill == 0 { return :nothing_to_pour }
         has_poured = true
-        if way == :by_hand or visit.hand is :propping(_) { visit.hand = :propping(0.0) }
-        visit.jug.ask_for_spill()
+        if way == :by_hand or visit.rig.hand is :propping(_) { visit.rig.hand = :propping(0.0) }
+        visit.rig.jug.ask_for_spill()
         still_ticks = 0
         if way == :by_hand { visit.wait(any_pause(edit rng)) }
       }
@@ -64,13 +58,13 @@ pub fn follow_advice(call: Call, design: Design, seed: Int, way: Way = :button) 
         if way == :by_hand {
           // The water has stopped once it has run at under a millilitre a second, for a second.
           if still_ticks < ticks_per_second {
-            still_ticks = if visit.jar.stream.abs() < 1000 { still_ticks + 1 } else { 0 }
+            still_ticks = if visit.rig.jar.stream.abs() < 1000 { still_ticks + 1 } else { 0 }
           }
 
           held = side_to_hold(wording.words_for(call, step), still_ticks == ticks_per_second)
-          visit.hand = if held is some(side) { :pressing([side]) } else { :away }
-        } else if visit.hand is not :rocking(_) {
-          visit.hand = :rocking(Rock { toward: :bird })
+          visit.rig.hand = if held is some(side) { :pressing([side]) } else { :away }
+        } else if visit.rig.hand is not :rocking(_) {
+          visit.rig.hand = :rocking(Rock { toward: :bird })
         }
 
         ticks_rocked += 1
@@ -112,7 +106,7 @@ fn any_pause(edit rng: Rng) -> Int {
 }
 
 fn Visit.fiddle(edit self, edit rng: Rng) {
-  @hand = match rng.below(6) {
+  @rig.hand = match rng.below(6) {
     0 => :away
     1 | 2 => :propping(35.0)
     3 => :propping(-35.0)
@@ -120,17 +114,14 @@ fn Visit.fiddle(edit self, edit rng: Rng) {
     else => :rocking(Rock { toward: :bird })
   }
 
-  if rng.chance(0.1) { @jug.ask_for_spill() }
+  if rng.chance(0.1) { @rig.jug.ask_for_spill() }
   @wait(any_pause(edit rng))
 }
 
 fn Visit.wait(edit self, ticks: Int) {
   for _ in 0..ticks {
-    @jug.tick(edit @jar, false)
-    @hand.tick(@jar.outflow)
-    @jar.tick(@hand.aim())
-    calls = @listener.hear(synth.cue_for(@jar, @jar.water))
-    if edit @search is some(search) { search.follow(@jar, @jug.is_returning_spill) }
+    calls = @rig.tick()
+    if edit @search is some(search) { search.follow(@rig.jar, @rig.jug.is_returning_spill) }
     if @search is some(search) and calls.has(search.call) {
       @search = none
       return

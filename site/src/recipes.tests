@@ -1,8 +1,6 @@
+import /test/rig { Rig }
 import ./air { ticks_per_second }
-import ./hand { Hand }
 import ./jar { Jar }
-import ./listener { Listener }
-import ./synth
 
 // The calls that a recipe makes in ten seconds, if the jar was at this tilt when it was chosen.
 fn calls_from(call: Call, tilt: F64) -> List<Call> {
@@ -10,13 +8,8 @@ fn calls_from(call: Call, tilt: F64) -> List<Call> {
   for _ in 0..ticks_per_second { jar.tick(tilt) }
   jar.start_over(design_for(call))
 
-  var hand = Hand.rocking(first_rock(call)), listener = Listener(), calls = List<Call>()
-  for _ in 0..10 * ticks_per_second {
-    hand.tick(jar.outflow)
-    jar.tick(hand.aim())
-    calls.append(listener.hear(synth.cue_for(jar, jar.water)))
-  }
-
+  var rig = Rig { jar, hand: :rocking(first_rock(call)) }, calls = List<Call>()
+  for _ in 0..10 * ticks_per_second { calls.append(rig.tick()) }
   calls
 }
 

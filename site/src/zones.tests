@@ -1,19 +1,16 @@
 import random
+import /test/rig { Rig }
 import ./air { ticks_per_second }
-import ./hand { Hand, Rock }
+import ./hand { Rock }
 import ./jar { Jar, SecondCavity }
-import ./listener { Listener }
 import ./recipes
-import ./synth
 
 // Whether "Rock it for me" makes the call in time, once the jar has been held at this tilt.
 fn makes(call: Call, design: Design, tilt: F64) -> Bool {
-  var jar = Jar(design), hand = Hand.rocking(Rock { toward: :bird }), listener = Listener()
-  for _ in 0..3 * ticks_per_second { jar.tick(tilt) }
+  var rig = Rig { jar: Jar(design), hand: :rocking(Rock { toward: :bird }) }
+  for _ in 0..3 * ticks_per_second { rig.jar.tick(tilt) }
   for _ in 0..30 * ticks_per_second {
-    hand.tick(jar.outflow)
-    jar.tick(hand.aim())
-    if listener.hear(synth.cue_for(jar, jar.water)).has(call) { return true }
+    if rig.tick().has(call) { return true }
   }
 
   false
