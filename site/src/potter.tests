@@ -1,10 +1,7 @@
 import test_tabs { BrowserTab, becomes_true, css, open_tab, wait }
 import /test/visitor
 import ./hand { Side }
-import ./page {
-  QuietSpeaker, Strip, adds_up, cues_during, drawn_tilt, figures, found, heard, is_within,
-  open_page, praise, press_call, readings, score, search_for, shape_jar, step, titles, too_slow,
-}
+import ./page { QuietSpeaker, Strip, adds_up, cues_during, drawn_tilt, figures, found, heard, is_within, open_page, praise, press_call, readings, score, search_for, shape_jar, step, titles, too_slow }
 import ./speaker { Speaker }
 import ./synth { Cue }
 
