@@ -1,5 +1,7 @@
 import test_tabs { BrowserTab, becomes_true, css, open_tab, wait }
-import ./page { QuietSpeaker, cues_during, drawn_tilt, found, number_in, press_call, score, search_for }
+import ./page {
+  QuietSpeaker, cues_during, drawn_tilt, found, number_in, press_call, score, search_for,
+}
 
 with test_tabs, Speaker = QuietSpeaker {}
 

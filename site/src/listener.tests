@@ -1,3 +1,10 @@
+// What counts as each call: first in made-up songs, and then on real jars and on the page.
+import random
+import test_tabs { css, wait }
+import /test/rig { makes_call }
+import ./jar { Design }
+import ./page { QuietSpeaker, found, hold_arrow, open_page, score, search_for, shape_jar, step }
+import ./speaker { Speaker }
 import ./whistle { Voice }
 
 fn held(voice: Voice, ticks: Int) -> List<Cue> { List.filled(ticks, Cue { voice }) }
@@ -78,4 +85,39 @@ test "a splutter isn't yet bubbles" {
 
 test "notes that are broken up by a flood aren't chirps" {
   expect calls_in(repeated(note(900.0, 20) + held(:bubbling(0.5), 20), 8)) == [:bubbles]
+}
+
+test "a tube that's too narrow to gulp makes no run of chirps" {
+  set_time_limit(120s)
+  bore = each(6..=10)
+  var rng = random.new(bore)
+  for _ in 0..40 {
+    design = Design { fill: 10 * rng.below(121), bore, cavity: 1 + rng.below(14) }
+    expect (design, makes_call(:chirps, design, 0.0)) == (design, false)
+  }
+}
+
+test "one smooth note isn't a run of chirps, and doesn't end a search for them"
+    with test_tabs, Speaker = QuietSpeaker {} {
+  tab = open_page()
+  tab.type("Tube", "9")
+  is_searching = each(false, true)
+  if is_searching { search_for(tab, "Run of chirps") }
+  expect hold_arrow(tab, :spout, 10s) == 0
+
+  // There are 240 ticks to a second.
+  expect (F64(hold_arrow(tab, :bird, 4s)) / 240.0).is_near(2.4, 0.1)
+  expect found(tab) == ["Drawn breath"] and score(tab) == "1 of 6 found"
+  expect tab.texts(css("#roll .name")) == ["Drawn breath"]
+  expect step(tab).starts_with("Make the tube wider.") == is_searching
+}
+
+test "a narrow tube that's rocked for half a minute sighs, and doesn't chirp"
+    with test_tabs, Speaker = QuietSpeaker {} {
+  tab = open_page()
+  shape_jar(tab, each([680, 10, 4, 0], [680, 7, 11, 0]))
+  wait(15s)
+  tab.click("Rock it for me")
+  wait(30s)
+  expect found(tab).has("Long sigh") and not found(tab).has("Run of chirps")
 }

@@ -1,6 +1,7 @@
 // Helpers for the tests that open the page. Its words are spelled out here, and not taken from the
 // code, so that a change to them fails a test.
 import test_tabs { BrowserTab, css, open_blank_tab, open_tab, wait }
+import ./hand { Side }
 import ./speaker { Speaker }
 import ./synth { Cue }
 
@@ -83,6 +84,44 @@ pub fn number_in(tab: BrowserTab, selector: Str, attribute: Str) -> F64 {
 pub fn drawn_tilt(tab: BrowserTab) -> F64 {
   transform = tab.attribute(css("#jar"), "transform") else panic("the jar has no transform")
   transform.replace("rotate(", "").replace(")", "").to_float() else panic("it isn't a rotation")
+}
+
+// The sliders that have a mark on them.
+pub fn marked(tab: BrowserTab) -> List<Text> { tab.texts(css(".slider:has(.mark) > :first-child")) }
+
+pub fn numbers_in(text: Str) -> List<Int> {
+  text.replace(",", "").split(' ').list().filter_map(word => word.to_int())
+}
+
+// Does as the page says, and returns the controls that it named before it said to rock.
+pub fn follow_to_rocking(tab: BrowserTab, is_high_end: Bool = false) -> List<Text> {
+  var used = List<Text>()
+  while not step(tab).starts_with("Rock it!") {
+    control = marked(tab).first() else "Pour the spill back"
+    expect step(tab).contains(control) and not used.has(control)
+    used.push(control)
+    if control == "Pour the spill back" {
+      tab.click(control)
+    } else {
+      ends = numbers_in(step(tab))
+      tab.type(control, "{ends[if is_high_end { ends.size - 1 } else { 0 }]}")
+    }
+
+    wait(100ms)
+  }
+
+  expect marked(tab) == []
+  used
+}
+
+// Holds a side's arrow, or none, and returns how many ticks had a note meanwhile.
+pub fn hold_arrow(tab: BrowserTab, side: Side?, time: Duration) -> Int {
+  arrow = if side == :spout { "left" } else { "right" }
+  tab.focus("Start again")
+  if side is not none { tab.key_down(arrow) }
+  cues = cues_during(time)
+  if side is not none { tab.key_up(arrow) }
+  cues.count(cue => cue.voice.is_note())
 }
 
 // A strip across the screen, in pixels from its top.

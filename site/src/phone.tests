@@ -1,6 +1,9 @@
 // What has to be in view at once on an upright phone.
 import test_tabs { BrowserTab, becomes_true, css, wait }
-import ./page { QuietSpeaker, below_case, is_within, on_screen, open_phone, search_for, shape_jar, spout_is_full, too_slow }
+import ./page {
+  QuietSpeaker, below_case, is_within, on_screen, open_phone, search_for, shape_jar, spout_is_full,
+  too_slow,
+}
 import ./speaker { Speaker }
 
 with test_tabs, Speaker = QuietSpeaker {}

@@ -1,93 +1,15 @@
-import test_tabs { BrowserTab, becomes_true, css, open_tab, wait }
+// Searches on the page: the potter's steps, where they lead, and how a search begins and ends.
+import test_tabs { BrowserTab, becomes_true, css, wait }
 import /test/visitor
-import ./hand { Side }
-import ./page { QuietSpeaker, Strip, adds_up, cues_during, drawn_tilt, figures, found, heard, is_within, open_page, praise, press_call, readings, score, search_for, shape_jar, step, titles, too_slow }
+import ./page {
+  QuietSpeaker, Strip, adds_up, cues_during, drawn_tilt, figures, follow_to_rocking, found, heard,
+  hold_arrow, is_within, marked, numbers_in, open_page, praise, press_call, readings, score,
+  search_for, shape_jar, step, titles, too_slow,
+}
 import ./speaker { Speaker }
 import ./synth { Cue }
 
 with test_tabs, Speaker = QuietSpeaker {}
-
-test "a jar that only hisses says why, until it's reshaped" {
-  tab = open_tab("/")
-  tab.set_frame_rate(20)
-  tab.type("Tube", "7")
-  tab.type("Tilt", "35")
-  wait(2400ms)
-  expect not tab.is_visible(too_slow)
-  wait(500ms)
-  expect tab.is_visible(too_slow)
-  tab.type("Tube", "19")
-  expect not tab.is_visible(too_slow)
-  expect becomes_true(1s, () => tab.count(css("#whistle.singing")) == 1)
-}
-
-test "the words go at the next note, which a steeper tip brings" {
-  tab = open_tab("/")
-  tab.set_frame_rate(20)
-  tab.type("Tube", "10")
-  tab.type("Whistle cavity", "12")
-  tab.type("Tilt", "6")
-  expect becomes_true(3s, () => tab.is_visible(too_slow))
-  tab.type("Tilt", "35")
-  expect becomes_true(1s, () => tab.count(css("#whistle.singing")) == 1)
-  expect not tab.is_visible(too_slow)
-}
-
-test "the words about slow air give way to a stalled pour's, and come back after it" {
-  tab = open_page()
-  tab.type("Tube", "6")
-  tab.type("Water", "1200")
-  expect becomes_true(3s, () => tab.has_text(css(".holdup"), "The spout is full"))
-  always(
-    () => tab.is_visible(too_slow) != tab.has_text(css(".holdup"), "The spout is full"),
-    () => wait(16s),
-  )
-
-  expect tab.is_visible(too_slow)
-}
-
-test "a minute of rocking the opening jar never says that the air is too slow" {
-  set_time_limit(120s)
-  tab = open_page()
-  tab.click("Rock it for me")
-  always(() => not tab.is_visible(too_slow), () => wait(60s))
-}
-
-test "a borrowed jar may hiss all it likes, and a fresh start has no complaint" {
-  tab = open_page()
-  tab.type("Tube", "7")
-  tab.type("Tilt", "35")
-  expect becomes_true(3s, () => tab.is_visible(too_slow))
-  if each(true, false) { press_call(tab, "Drawn breath") } else { tab.click("Start again") }
-  always(() => not tab.is_visible(too_slow), () => wait(20s))
-}
-
-fn marked(tab: BrowserTab) -> List<Text> { tab.texts(css(".slider:has(.mark) > :first-child")) }
-
-fn numbers_in(text: Str) -> List<Int> {
-  text.replace(",", "").split(' ').list().filter_map(word => word.to_int())
-}
-
-// Does as the page says, and returns the controls that it named before it said to rock.
-fn follow_to_rocking(tab: BrowserTab, is_high_end: Bool = false) -> List<Text> {
-  var used = List<Text>()
-  while not step(tab).starts_with("Rock it!") {
-    control = marked(tab).first() else "Pour the spill back"
-    expect step(tab).contains(control) and not used.has(control)
-    used.push(control)
-    if control == "Pour the spill back" {
-      tab.click(control)
-    } else {
-      ends = numbers_in(step(tab))
-      tab.type(control, "{ends[if is_high_end { ends.size - 1 } else { 0 }]}")
-    }
-
-    wait(100ms)
-  }
-
-  expect marked(tab) == []
-  used
-}
 
 fn rock_until_found(tab: BrowserTab, title: Str, limit: Duration = 30s) {
   rocking_step = step(tab)
@@ -98,16 +20,6 @@ fn rock_until_found(tab: BrowserTab, title: Str, limit: Duration = 30s) {
   })
 
   expect step(tab) == "" and found(tab).has(title) and tab.is_visible(praise(title))
-}
-
-// Holds a side's arrow, or none, and returns how many ticks had a note meanwhile.
-fn hold_arrow(tab: BrowserTab, side: Side?, time: Duration) -> Int {
-  arrow = if side == :spout { "left" } else { "right" }
-  tab.focus("Start again")
-  if side is not none { tab.key_down(arrow) }
-  cues = cues_during(time)
-  if side is not none { tab.key_up(arrow) }
-  cues.count(cue => cue.voice.is_note())
 }
 
 test "the opening jar only has to be rocked for its chirps, which then stay found" {
@@ -268,19 +180,6 @@ test "searching the visitor's own jar changes nothing that it does" {
   expect sound_of_a_spill(tab, titles)[..1400] == sound_of_a_spill(tab, [])[..1400]
 }
 
-test "a search takes the place of the complaint that the air is too slow" {
-  tab = open_page()
-  tab.type("Tube", "7")
-  tab.type("Tilt", "35")
-  expect becomes_true(3s, () => tab.is_visible(too_slow))
-  search_for(tab, "Warble")
-  always(() => not tab.is_visible(too_slow), () => wait(3s))
-  tab.click("Give up")
-  wait(1800ms)
-  expect not tab.is_visible(too_slow)
-  expect becomes_true(400ms, () => tab.is_visible(too_slow))
-}
-
 const named_controls = ".rocker .primary, .slider input, section button.small"
 
 test "on a phone, a search shows the jar, the step and every control that a step can name" {
@@ -338,24 +237,6 @@ test "no step, mark or message moves a control, or outgrows its box" {
   expect tab.bounding_box(css("main")).height == page_height
 }
 
-test "a press on either end of a mark sets its slider to that end" {
-  set_time_limit(120s)
-  tab = open_page()
-  tab.resize(each(390, 1280), 844)
-  for (title, slider) in [("Bubbles", "Water"), ("Warble", "Tube"), ("Duet", "Second whistle")] {
-    for end in 0..2 {
-      tab.click("Start again")
-      search_for(tab, title)
-      (mark, track) = (tab.bounding_box(css(".mark")), tab.bounding_box(slider))
-      wanted = numbers_in(step(tab))[end]
-      tab.point_at(slider, mark.x - track.x + 1.0 + F64(end) * (mark.width - 2.0), 8.0)
-      tab.pointer_down()
-      expect tab.value(slider) == "{wanted}" and tab.bounding_box(slider) == track
-      tab.pointer_up()
-    }
-  }
-}
-
 test "a tall screen spreads the jar across its width, and fills the rest with the controls" {
   set_time_limit(120s)
   tab = open_page()
@@ -368,29 +249,6 @@ test "a tall screen spreads the jar across its width, and fills the rest with th
   })
 
   expect 1750.0 < tab.bounding_box(css("main")).height <= 1920.0
-}
-
-test "one smooth note isn't a run of chirps, and doesn't end a search for them" {
-  tab = open_page()
-  tab.type("Tube", "9")
-  is_searching = each(false, true)
-  if is_searching { search_for(tab, "Run of chirps") }
-  expect hold_arrow(tab, :spout, 10s) == 0
-
-  // There are 240 ticks to a second.
-  expect (F64(hold_arrow(tab, :bird, 4s)) / 240.0).is_near(2.4, 0.1)
-  expect found(tab) == ["Drawn breath"] and score(tab) == "1 of 6 found"
-  expect tab.texts(css("#roll .name")) == ["Drawn breath"]
-  expect step(tab).starts_with("Make the tube wider.") == is_searching
-}
-
-test "a narrow tube that's rocked for half a minute sighs, and doesn't chirp" {
-  tab = open_page()
-  shape_jar(tab, each([680, 10, 4, 0], [680, 7, 11, 0]))
-  wait(15s)
-  tab.click("Rock it for me")
-  wait(30s)
-  expect found(tab).has("Long sigh") and not found(tab).has("Run of chirps")
 }
 
 // Where a slider is put within its mark.

@@ -1,6 +1,9 @@
 import test_tabs { BrowserTab, becomes_true, css, open_tab, wait }
 import ./jar { Design }
-import ./page { QuietSpeaker, cues_during, drawn_tilt, heard, number_in, open_page, open_phone, playing, press_call, score, search_for, too_slow }
+import ./page {
+  QuietSpeaker, cues_during, drawn_tilt, heard, number_in, open_page, open_phone, playing,
+  press_call, score, search_for, too_slow,
+}
 import ./speaker { Speaker }
 import ./synth { Cue }
 import ./whistle { Voice }

@@ -1,6 +1,9 @@
 import random
 import test_tabs { BrowserTab, css, wait }
-import ./page { QuietSpeaker, drawn_tilt, heard, open_phone, playing, press_call, readings, score, shaping_sliders, sliders }
+import ./page {
+  QuietSpeaker, drawn_tilt, heard, open_phone, playing, press_call, readings, score,
+  shaping_sliders, sliders,
+}
 import ./point { Point }
 import ./speaker { Speaker }
 

@@ -1,5 +1,8 @@
 import test_tabs { css, open_tab, wait }
-import ./page { QuietSpeaker, cues_during, number_in, press_call, readings }
+import ./page {
+  QuietSpeaker, cues_during, number_in, numbers_in, open_page, press_call, readings, search_for,
+  step,
+}
 import ./speaker { Speaker }
 
 with test_tabs, Speaker = QuietSpeaker {}
@@ -47,4 +50,22 @@ test "only the whistle that's singing glows" {
   tab.type("Second whistle", "1")
   wait(1s)
   expect tab.count(css("#whistle.singing")) == 1 and tab.count(css("#second-whistle.singing")) == 0
+}
+
+test "a press on either end of a mark sets its slider to that end" {
+  set_time_limit(120s)
+  tab = open_page()
+  tab.resize(each(390, 1280), 844)
+  for (title, slider) in [("Bubbles", "Water"), ("Warble", "Tube"), ("Duet", "Second whistle")] {
+    for end in 0..2 {
+      tab.click("Start again")
+      search_for(tab, title)
+      (mark, track) = (tab.bounding_box(css(".mark")), tab.bounding_box(slider))
+      wanted = numbers_in(step(tab))[end]
+      tab.point_at(slider, mark.x - track.x + 1.0 + F64(end) * (mark.width - 2.0), 8.0)
+      tab.pointer_down()
+      expect tab.value(slider) == "{wanted}" and tab.bounding_box(slider) == track
+      tab.pointer_up()
+    }
+  }
 }

@@ -1,20 +1,7 @@
-import random
-import /test/rig { Rig }
+import /test/rig { makes_call }
 import ./air { ticks_per_second }
-import ./hand { Rock }
 import ./jar { Jar, SecondCavity }
 import ./recipes
-
-// Whether "Rock it for me" makes the call in time, once the jar has been held at this tilt.
-fn makes(call: Call, design: Design, tilt: F64) -> Bool {
-  var rig = Rig { jar: Jar(design), hand: :rocking(Rock { toward: :bird }) }
-  for _ in 0..3 * ticks_per_second { rig.jar.tick(tilt) }
-  for _ in 0..30 * ticks_per_second {
-    if rig.tick().has(call) { return true }
-  }
-
-  false
-}
 
 test "every corner of every zone makes its call, even with its spare water gone" {
   set_time_limit(120s)
@@ -25,20 +12,10 @@ test "every corner of every zone makes its call, even with its spare water gone"
       for cavity in [zone.cavity.low, zone.cavity.high] {
         for second in [zone.second.low, zone.second.high] {
           design = Design { fill, bore, cavity, second_cavity: SecondCavity.of(second) }
-          expect (design, makes(call, design, -35.0)) == (design, true)
+          expect (design, makes_call(call, design, -35.0)) == (design, true)
         }
       }
     }
-  }
-}
-
-test "a tube that's too narrow to gulp makes no run of chirps" {
-  set_time_limit(120s)
-  bore = each(6..=10)
-  var rng = random.new(bore)
-  for _ in 0..40 {
-    design = Design { fill: 10 * rng.below(121), bore, cavity: 1 + rng.below(14) }
-    expect (design, makes(:chirps, design, 0.0)) == (design, false)
   }
 }
 
