@@ -1,3 +1,4 @@
+// Playing a call, whose jar it is, and which calls are then marked as heard or found.
 import test_tabs { becomes_true, css, open_tab, role, wait }
 import ./page { QuietSpeaker, drawn_tilt, found, heard, playing, press_call, readings, score }
 import ./speaker { Speaker }

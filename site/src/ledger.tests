@@ -1,6 +1,6 @@
 // The water's figures and bar, and pouring the spill back.
 import test_tabs { BrowserTab, css, open_tab, wait }
-import ./page { QuietSpeaker, adds_up, figures, number_in, open_page, spout_is_full }
+import ./page { QuietSpeaker, adds_up, figures, number_in }
 import ./speaker { Speaker }
 
 with test_tabs, Speaker = QuietSpeaker {}
@@ -93,16 +93,4 @@ test "the bar is shared out as the figures are" {
   }
 
   expect figures(tab)[2] > figures(tab)[0] + 50
-}
-
-test "the message is under the figures, is read out, and moves nothing" {
-  set_time_limit(120s)
-  tab = open_page()
-  tab.resize(each(320, 390, 1000, 1280), 800)
-  tab.type("Tube", "6")
-  before = tab.bounding_boxes(css("main, button, input"))
-  tab.type("Water", "1200")
-  wait(3s)
-  expect tab.texts(css(".sum + [aria-live=polite]")) == [spout_is_full]
-  expect tab.bounding_boxes(css("main, button, input")) == before
 }

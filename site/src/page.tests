@@ -14,6 +14,15 @@ pub const spout_is_full = "The spout is full. Tip the jar toward the bird to mak
 pub const too_slow =
   "The air is too slow to sing. Try a steeper tip, a wider tube or a larger cavity."
 
+// From the smallest that's promised, through folding phones, to the widest page of one column.
+pub const upright_screens = [
+  (360, 640), (375, 667), (390, 664), (390, 844), (430, 932), (576, 640), (600, 960), (673, 841),
+  (896, 900),
+]
+
+// Selects every control that a step can name.
+pub const named_controls = ".rocker .primary, .slider input, section button.small"
+
 pub fn praise(title: Str) -> Text { "Well done! You found “{title}” on your own jar." }
 
 // This plays nothing, and a test reads back its calls.

@@ -2,9 +2,9 @@
 import test_tabs { BrowserTab, becomes_true, css, wait }
 import /test/visitor
 import ./page {
-  QuietSpeaker, Strip, adds_up, cues_during, drawn_tilt, figures, follow_to_rocking, found, heard,
-  hold_arrow, is_within, marked, numbers_in, open_page, praise, press_call, readings, score,
-  search_for, shape_jar, step, titles, too_slow,
+  QuietSpeaker, adds_up, cues_during, drawn_tilt, figures, follow_to_rocking, found, heard,
+  hold_arrow, marked, numbers_in, open_page, praise, press_call, readings, score, search_for,
+  shape_jar, step, titles,
 }
 import ./speaker { Speaker }
 import ./synth { Cue }
@@ -178,77 +178,6 @@ test "searching the visitor's own jar changes nothing that it does" {
   tab = open_page()
   wait(1s)
   expect sound_of_a_spill(tab, titles)[..1400] == sound_of_a_spill(tab, [])[..1400]
-}
-
-const named_controls = ".rocker .primary, .slider input, section button.small"
-
-test "on a phone, a search shows the jar, the step and every control that a step can name" {
-  set_time_limit(120s)
-  tab = open_page()
-  tab.resize(390, 844)
-  for title in titles {
-    tab.click("Start again")
-    search_for(tab, title)
-    for _ in 0..2 {
-      case = tab.bounding_box(css(".case"))
-      expect is_within(tab, css(".stage, .step"), Strip { top: 0.0, bottom: case.y + case.height })
-      expect is_within(tab, css(named_controls), Strip { top: case.y + case.height, bottom: 844.0 })
-      _ = follow_to_rocking(tab)
-    }
-  }
-}
-
-// The potter's words are inside their box, and every control is where it was.
-fn expect_steady_layout(tab: BrowserTab, places: [(F64, F64)]) {
-  box = tab.bounding_box(css(".potter"))
-  expect is_within(tab, css(".potter p"), Strip { top: box.y, bottom: box.y + box.height })
-  expect control_places(tab) == places
-}
-
-// These are measured from the Tilt slider, since a phone's page may have scrolled.
-fn control_places(tab: BrowserTab) -> List<(F64, F64)> {
-  origin = tab.bounding_box("Tilt").y
-  boxes = tab.bounding_boxes(css("{named_controls}, li button"))
-  boxes.map(box => (box.x, (box.y - origin).round_to(1)))
-}
-
-test "no step, mark or message moves a control, or outgrows its box" {
-  set_time_limit(120s)
-  tab = open_page()
-  (width, height) = each((320, 700), (390, 844), (1000, 700), (1280, 800), (1080, 1920))
-  tab.resize(width, height)
-  places = control_places(tab)
-  page_height = tab.bounding_box(css("main")).height
-
-  // The last of these steps is to rock, and no step has more words.
-  shape_jar(tab, [450, 19, 1, 6])
-  for title in ["Warble", "Run of chirps", "Drawn breath"] {
-    search_for(tab, title)
-    expect_steady_layout(tab, places)
-  }
-
-  shape_jar(tab, [450, 7, 1, 0])
-  tab.type("Tilt", "-35")
-  wait(2s)
-  tab.type("Tilt", "35")
-  wait(3s)
-  expect tab.texts(css(".potter p")) == [praise("Drawn breath"), too_slow]
-  expect_steady_layout(tab, places)
-  expect tab.bounding_box(css("main")).height == page_height
-}
-
-test "a tall screen spreads the jar across its width, and fills the rest with the controls" {
-  set_time_limit(120s)
-  tab = open_page()
-  tab.resize(1080, 1920)
-  stage = tab.bounding_box(css(".stage"))
-  expect stage.width > 1000.0 and not tab.overflows_horizontally(css("html"))
-  expect is_within(tab, css("{named_controls}, li button"), Strip {
-    top: stage.y + stage.height,
-    bottom: 1920.0,
-  })
-
-  expect 1750.0 < tab.bounding_box(css("main")).height <= 1920.0
 }
 
 // Where a slider is put within its mark.

@@ -1,3 +1,4 @@
+// What a finger does to a slider. test/touch.py has the touches that need a coasting page.
 import random
 import test_tabs { BrowserTab, css, wait }
 import ./page {

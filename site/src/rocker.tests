@@ -1,3 +1,4 @@
+// Every way to rock the jar: a drag, the arrow keys, the Tilt slider and "Rock it for me".
 import test_tabs { BrowserTab, css, open_blank_tab, open_tab, wait }
 import ./page { QuietSpeaker, drawn_tilt, press_call, sliders }
 import ./speaker { Speaker }

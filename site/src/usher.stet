@@ -49,13 +49,13 @@ fn control_for(step: Step) -> Text {
 task watch_hands {
   window.on_pointerdown(event => {
     // No scroll to a control moves a jar that has already reached the top of the screen.
-    if is_within(event, ".stage") and page.rect(".case") is some(case) and case.y <= 0.0 { return }
+    if is_from(event, ".stage") and page.rect(".case") is some(case) and case.y <= 0.0 { return }
     @pointers.push(event.pointer_id)
     @must_keep_still = true
   })
 
   window.on_keydown(event => {
-    if is_within(event, "[type=range]") {
+    if is_from(event, "[type=range]") {
       @is_key_on_slider = true
       @must_keep_still = true
     }
@@ -73,7 +73,7 @@ task watch_hands {
   }
 }
 
-fn is_within(event: Event, selector: Str) -> Bool {
+fn is_from(event: Event, selector: Str) -> Bool {
   event.target?.as<Element>()?.closest(selector) is not none
 }
 

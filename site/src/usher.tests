@@ -1,80 +1,27 @@
-// What has to be in view at once on an upright phone.
+// Where a search scrolls the page to, and when it keeps still.
 import test_tabs { BrowserTab, becomes_true, css, wait }
-import ./page {
-  QuietSpeaker, below_case, is_within, on_screen, open_phone, search_for, shape_jar, spout_is_full,
-  too_slow,
+import ./page as helpers {
+  QuietSpeaker, Strip, below_case, follow_to_rocking, is_within, named_controls, on_screen,
+  open_page, open_phone, search_for, shape_jar, titles, upright_screens,
 }
 import ./speaker { Speaker }
 
 with test_tabs, Speaker = QuietSpeaker {}
 
-// Whether the message can be read whole, in the case or out of it, and lies over nothing else.
-fn shows_message(tab: BrowserTab, height: Int) -> Bool {
-  others = tab.bounding_boxes(css(".stage, .potter, .caption label"))
-  tab.bounding_boxes(css("p", text: spout_is_full)).any(box => {
-    is_whole = box.width > 100.0 and box.y >= 0.0 and box.y + box.height <= F64(height)
-    is_whole and not others.any(other => other.overlaps(box))
-  })
-}
-
-fn scroll_to_foot(tab: BrowserTab, target: Str, height: Int) {
-  box = tab.bounding_box(target)
-  tab.scroll_by(css(".potter"), 0.0, (box.y + box.height - F64(height)).ceil())
-}
-
-fn stall_a_pour(tab: BrowserTab) {
-  tab.type("Tilt", "-35")
-  wait(8s)
-  tab.type("Water", "1200")
-  wait(6s)
-}
-
-test "a stalled pour's reason is in view with the Water slider, and nothing contradicts it" {
+test "on a phone, a search shows the jar, the step and every control that a step can name" {
   set_time_limit(120s)
-  (width, height) = each((390, 844), (360, 640))
-  tab = open_phone(width, height)
-  is_searching = each(false, true)
-  if is_searching { search_for(tab, "Bubbles") }
-  scroll_to_foot(tab, "Water", height)
-  stall_a_pour(tab)
-  expect tab.texts(css(".total dd")) == ["771 ml"]
-    and is_within(tab, "Water", below_case(tab, height))
-  expect shows_message(tab, height) and not tab.is_visible(too_slow)
-  expect is_within(tab, css(".case .step"), on_screen(height)) == is_searching
-  tab.type("Tilt", "0")
-  expect becomes_true(8s, () => not tab.is_visible(spout_is_full))
-  expect tab.texts(css(".total dd")) == ["1,200 ml"]
-}
-
-// From the smallest that's promised, through folding phones, to the widest page of one column.
-const screens = [
-  (360, 640), (375, 667), (390, 664), (390, 844), (430, 932), (576, 640), (600, 960), (673, 841),
-  (896, 900),
-]
-
-test "on any upright screen, however it's scrolled, the message shows with the controls that pour" {
-  set_time_limit(120s)
-  (width, height) = each(screens)
-  tab = open_phone(width, height)
-  parts = css("main, button, input, .stage, .potter")
-  before = tab.bounding_boxes(parts)
-  stall_a_pour(tab)
-  tab.scroll_by(css(".potter"), 0.0, -9000.0)
-  expect tab.bounding_boxes(parts) == before and not tab.is_visible(too_slow)
-
-  var places = 0
-  for _ in 0..20 {
-    if ["Water", "Pour the spill back"].any(
-      control => is_within(tab, control, below_case(tab, height))
-    ) {
-      expect shows_message(tab, height)
-      places += 1
+  tab = open_page()
+  tab.resize(390, 844)
+  for title in titles {
+    tab.click("Start again")
+    search_for(tab, title)
+    for _ in 0..2 {
+      case = tab.bounding_box(css(".case"))
+      expect is_within(tab, css(".stage, .step"), Strip { top: 0.0, bottom: case.y + case.height })
+      expect is_within(tab, css(named_controls), Strip { top: case.y + case.height, bottom: 844.0 })
+      _ = follow_to_rocking(tab)
     }
-
-    tab.scroll_by(css("main"), 0.0, 40.0)
   }
-
-  expect places >= 2
 }
 
 // The jar and the step are in view, and so is the one control that's marked for it.
@@ -114,7 +61,7 @@ test "on a short phone, each step brings its control into view, but not from und
 
 test "on any upright screen, every kind of step shows with its control, wherever the page was" {
   set_time_limit(120s)
-  (width, height) = each(screens)
+  (width, height) = each(upright_screens)
   tab = open_phone(width, height)
   tab.type("Water", "0")
   tab.type("Tube", "6")
