@@ -95,6 +95,13 @@ class Tab:
         self.call("Page.addScriptToEvaluateOnNewDocument", source=EAVESDROP + first)
         self.call("Page.navigate", url=serve_site())
 
+    def open_on_phone(self, first="", screen=(390, 844)):
+        size = {"width": screen[0], "height": screen[1], "deviceScaleFactor": 1, "mobile": True}
+        self.call("Emulation.setDeviceMetricsOverride", **size)
+        self.call("Emulation.setTouchEmulationEnabled", enabled=True)
+        self.open_site(first)
+        self.wait_for("the jar", "!!document.querySelector('.stage')")
+
     def evaluate(self, code, is_gesture=False):
         """The browser allows sound after a gesture, so just looking at the page mustn't be one."""
         options = {"returnByValue": True, "userGesture": is_gesture}
@@ -132,6 +139,12 @@ class Tab:
 
     def finger(self, kind, *places):
         self.call("Input.dispatchTouchEvent", type=kind, touchPoints=places)
+
+    def swipe_jar_toward_bird(self):
+        """Leaves the finger down."""
+        self.finger("touchStart", self.place(".stage", 0.75, 0.25))
+        self.finger("touchMove", self.place(".stage", 0.8, 0.65))
+        self.wait_for("the jar to tilt", f"{TILT} > 25")
 
     def close(self):
         self.process.stdin.close()

@@ -2,31 +2,37 @@
 """Opens the built site in Chromium, and listens to what really reaches its loudspeaker.
 
 The page tests use a fake speaker, so this is the only check of the audio thread and its wiring.
+
+A note that shouldn't be there can be short or faint, and no one measure tells both from bubbles. So
+there are two recorders, and a flood is checked with each:
+
+- PEAKS finds a loud note, even a short one. Over a third of a second, no bubble is as loud.
+- SPECTRA finds a long note, even the faintest. No bubble keeps to one pitch for 0.6 seconds.
 """
 import statistics
 import sys
 
 import chromium
 
-# Notes what's heard once a state has been shown for long enough that any note before it has left
-# the slow analyser. It goes by the audio's own clock, in case the machine is busy. No whistle sings
-# below 500 Hz, which is where the water gulps.
-WATCH = """
-window.watch = selector => {
-  const heard = window.heard = []
+# Keeps the level of the loudest pitch, once the page has shown `selector` for long enough that any
+# note before it has left the slow analyser. It goes by the audio's own clock, in case the machine
+# is busy. No whistle sings below 500 Hz, which is where the water gulps.
+PEAKS = """
+window.recordPeaks = selector => {
+  const peaks = window.peaks = []
   let lastUnseen = ear.context.currentTime
   setInterval(() => {
     const now = ear.context.currentTime
     if (!document.querySelector(selector)) lastUnseen = now
-    if (now - lastUnseen > 0.9) heard.push(loudest(slowEar, 500).decibels)
+    if (now - lastUnseen > 0.9) peaks.push(loudest(slowEar, 500).decibels)
   }, 50)
 }
 """
 
 # Keeps a spectrum of the last 90 ms or so, in decibels from 500 to 3,000 Hz, for each twentieth of
 # a second of the audio's clock in which the page has shown `selector` for at least 0.4 seconds.
-RECORD = """
-window.record = selector => {
+SPECTRA = """
+window.recordSpectra = selector => {
   const { context } = ear, spectra = window.spectra = []
   ear.fftSize = 4096
   const step = context.sampleRate / ear.fftSize
@@ -48,34 +54,35 @@ window.record = selector => {
 # The faintest note that a whistle sings is the second's highest, which is at -49 dB in a spectrum.
 HELD_NOTE = -53
 
+# Among the peaks, bubbles reach about -45 dB, and a note at half its loudness reaches -32.
+LOUD_NOTE = -39
 
-def listen(tab):
-    tab.open_site(WATCH)
+
+def loud_notes_come_only_from_a_clear_whistle(tab):
+    tab.open_site(PEAKS)
     tab.click("Rock it for me")
 
     # The opening jar has a 3 ml cavity, which sings between 1,100 and 1,610 Hz.
     tab.wait_for("a note", "(s => s?.decibels > -35 && s.hertz > 1100 && s.hertz < 1610)(loudest())")
-    expect_no_note(tab, "Bubbles", shown_as=".whistles.flooded")
-    expect_no_note(tab, "Drawn breath", shown_as=".airways.inward")
+    expect_no_loud_note(tab, "Bubbles", shown_as=".whistles.flooded")
+    expect_no_loud_note(tab, "Drawn breath", shown_as=".airways.inward")
     tab.click("Mute")
     tab.wait_for("silence", "loudest().decibels < -120")
 
 
-def expect_no_note(tab, call, shown_as):
+def expect_no_loud_note(tab, call, shown_as):
     tab.click(call)
-    tab.evaluate(f"watch('{shown_as}')")
-    tab.wait_for(f"the sound of {call}", "heard.filter(decibels => decibels > -70).length >= 20")
-    loudest = tab.evaluate("Math.max(...heard)")
-
-    # Bubbles reach about -45 dB, and a note at half its loudness reaches -32.
-    if loudest > -39:
-        sys.exit(f"{call} held a note, at {loudest:.0f} dB")
-    print(f"ok: no note in {call}, whose loudest pitch was at {loudest:.0f} dB")
+    tab.evaluate(f"recordPeaks('{shown_as}')")
+    tab.wait_for(f"the sound of {call}", "peaks.filter(decibels => decibels > -70).length >= 20")
+    loudest = tab.evaluate("Math.max(...peaks)")
+    if loudest > LOUD_NOTE:
+        sys.exit(f"{call} had a loud note, at {loudest:.0f} dB")
+    print(f"ok: no loud note in {call}, whose loudest pitch was at {loudest:.0f} dB")
 
 
-def start_recording(tab, shown_as):
+def record_spectra(tab, shown_as):
     tab.wait_for("the loudspeaker", "window.ear?.context.state == 'running'")
-    tab.evaluate(f"record('{shown_as}')")
+    tab.evaluate(f"recordSpectra('{shown_as}')")
 
 
 def next_spectra(tab, count):
@@ -91,15 +98,15 @@ def expect_no_held_note(spectra, what):
 
     if held > HELD_NOTE:
         sys.exit(f"{what} held a note, at {held} dB")
-    print(f"ok: no note in {what}, whose loudest held pitch was at {held} dB")
+    print(f"ok: no held note in {what}, whose loudest held pitch was at {held} dB")
 
 
 def slow_air_only_hisses(tab):
-    tab.open_site(RECORD)
+    tab.open_site(SPECTRA)
     tab.slide("Tube", 7)
     tab.click("Mute")
     tab.click("Unmute")
-    start_recording(tab, shown_as="body")
+    record_spectra(tab, shown_as="body")
     tab.slide("Tilt", 35)
     spectra = next_spectra(tab, 200)
     expect_no_held_note(spectra, "slow air")
@@ -109,10 +116,10 @@ def slow_air_only_hisses(tab):
         sys.exit("slow air didn't hiss")
 
 
-def flooded_whistle_only_bubbles(tab):
-    tab.open_site(RECORD)
+def a_flood_bubbles_and_holds_no_faint_note(tab):
+    tab.open_site(SPECTRA)
     tab.click("Bubbles")
-    start_recording(tab, shown_as=".whistles.flooded")
+    record_spectra(tab, shown_as=".whistles.flooded")
     spectra = next_spectra(tab, 30) + next_spectra(tab, 30)
     expect_no_held_note(spectra, "a flooded whistle")
     if sum(max(spectrum) > -52 for spectrum in spectra) < 10:
@@ -131,9 +138,9 @@ def is_duet(pitches, spectrum):
 
 
 def duet_has_two_notes(tab):
-    tab.open_site(RECORD)
+    tab.open_site(SPECTRA)
     tab.click("Duet")
-    start_recording(tab, shown_as="body")
+    record_spectra(tab, shown_as="body")
     pitches, in_a_row = tab.evaluate("pitches"), 0
 
     # A busy machine can break a note, so this listens to several rocks if it has to.
@@ -147,4 +154,9 @@ def duet_has_two_notes(tab):
 
 
 if __name__ == "__main__":
-    chromium.run(listen, slow_air_only_hisses, flooded_whistle_only_bubbles, duet_has_two_notes)
+    chromium.run(
+        loud_notes_come_only_from_a_clear_whistle,
+        slow_air_only_hisses,
+        a_flood_bubbles_and_holds_no_faint_note,
+        duet_has_two_notes,
+    )
