@@ -1,6 +1,9 @@
 // "Start again", which puts all of the exhibit's state back.
 import test_tabs { BrowserTab, becomes_true, css, open_tab, wait }
-import ./page { QuietSpeaker, cues_during, drawn_tilt, found, press_call, score, search_for }
+import ./page {
+  QuietSpeaker, cues_during, drawn_tilt, figures, found, open_page, press_call, readings, score,
+  search_for,
+}
 import ./speaker { Speaker }
 
 with test_tabs, Speaker = QuietSpeaker {}
@@ -48,4 +51,17 @@ test "Start again ends a call in the middle of its flood, and the jar is the nex
   tab.click("Rock it for me")
   wait(2s)
   expect found(tab) == ["Run of chirps"]
+}
+
+test "Start again forgets the jar that the last visitor had set aside" {
+  tab = open_page()
+  tab.type("Tube", "22")
+  press_call(tab, "Warble")
+  wait(1s)
+  tab.click("Start again")
+  press_call(tab, "Duet")
+  wait(1s)
+  search_for(tab, "Bubbles")
+  expect readings(tab) == ["450 ml", "19 mm wide", "3 ml, near 1,386 Hz", "plugged"]
+  expect figures(tab) == [215, 20, 215, 0, 450]
 }

@@ -1,6 +1,9 @@
 // Playing a call, whose jar it is, and which calls are then marked as heard or found.
 import test_tabs { becomes_true, css, open_tab, role, wait }
-import ./page { QuietSpeaker, drawn_tilt, found, heard, playing, press_call, readings, score }
+import ./page {
+  QuietSpeaker, drawn_tilt, found, heard, open_page, playing, press_call, readings, score,
+  search_for,
+}
 import ./speaker { Speaker }
 
 with test_tabs, Speaker = QuietSpeaker {}
@@ -90,6 +93,24 @@ test "a jar stays borrowed after its call stops, however it's then rocked" {
 
   wait(3s)
   expect heard(tab) == ["Run of chirps"] and found(tab) == []
+}
+
+test "a dragged jar stays borrowed, so its call doesn't score and a search gives it back" {
+  set_time_limit(120s)
+  tab = open_page()
+  opening_readings = readings(tab)
+  for _ in 0..2 { press_call(tab, "Run of chirps") }
+  wait(2s)
+  tab.point_at(css(".stage"), 100.0, -100.0)
+  tab.pointer_down()
+  tab.point_at(css(".stage"), 140.0, 0.0)
+  wait(3s)
+  expect drawn_tilt(tab) == 35.0
+  expect heard(tab) == ["Run of chirps"] and score(tab) == "0 of 6 found"
+  tab.pointer_up()
+  expect readings(tab) != opening_readings
+  search_for(tab, "Duet")
+  expect readings(tab) == opening_readings
 }
 
 test "a sigh that a borrowed jar began is found only after three seconds on the visitor's own" {

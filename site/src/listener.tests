@@ -3,7 +3,9 @@ import random
 import test_tabs { css, wait }
 import /test/rig { makes_call }
 import ./jar { Design }
-import ./page { QuietSpeaker, found, hold_arrow, open_page, score, search_for, shape_jar, step }
+import ./page {
+  QuietSpeaker, cues_during, found, hold_arrow, open_page, score, search_for, shape_jar, step,
+}
 import ./speaker { Speaker }
 import ./whistle { Voice }
 
@@ -120,4 +122,17 @@ test "a narrow tube that's rocked for half a minute sighs, and doesn't chirp"
   tab.click("Rock it for me")
   wait(30s)
   expect found(tab).has("Long sigh") and not found(tab).has("Run of chirps")
+}
+
+test "the second whistle can sigh alone, which is no duet"
+    with test_tabs, Speaker = QuietSpeaker {} {
+  tab = open_page()
+  shape_jar(tab, [600, 10, 1, 6])
+  var cues = cues_during(8s)
+  tab.type("Tilt", "-35")
+  cues.append(cues_during(10s))
+  tab.type("Tilt", "35")
+  cues.append(cues_during(5s))
+  expect cues.any(cue => cue.second_voice.is_note()) and not cues.any(cue => cue.voice.is_note())
+  expect found(tab).has("Long sigh") and not found(tab).has("Duet")
 }

@@ -151,6 +151,26 @@ test "a search runs alone, and ends unpraised at Give up, a play button or Start
   expect tab.count(css(".step, .mark, .sought, .praise, .found")) == 0
 }
 
+test "the congratulations stay until the next search, which may be for a call that's found" {
+  tab = open_page()
+  chirps = "Run of chirps"
+  search_for(tab, chirps)
+  rock_until_found(tab, chirps, limit: 2s)
+  always(
+    () => tab.is_visible(praise(chirps)),
+    () => {
+      tab.type("Tube", "20")
+      tab.click("Try the whistle")
+      wait(5s)
+    },
+  )
+
+  search_for(tab, chirps)
+  expect not tab.is_visible(praise(chirps)) and step(tab).starts_with("Rock it!")
+  expect becomes_true(8s, () => tab.is_visible(praise(chirps)))
+  expect score(tab) == "2 of 6 found" and found(tab) == [chirps, "Drawn breath"]
+}
+
 test "another call is found along the way, and doesn't end the search" {
   tab = open_page()
   search_for(tab, "Duet")

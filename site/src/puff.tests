@@ -314,3 +314,19 @@ test "puffs change nothing about a rocked jar's water, tilt, calls or messages" 
 
   expect history(tab, settings, [true, true, true, false, false]) == history(tab, settings, [false])
 }
+
+test "\"Rock it for me\" turns back at the same moments, even under one puff after another" {
+  tab = open_page()
+  is_puffing = each(false, true)
+  tab.click("Rock it for me")
+  var turns = List<Int>(), side = tab.value("Tilt")
+  for tenths in 1..=140 {
+    if is_puffing { tab.click(button) }
+    wait(100ms)
+    if tab.value("Tilt") != side { turns.push(tenths) }
+    side = tab.value("Tilt")
+  }
+
+  // The turns are at 2.53, 5.98, 9.60 and 13.10 seconds, and each shows in the frame that has it.
+  expect turns == [26, 60, 96, 131]
+}

@@ -2,7 +2,7 @@
 import test_tabs { BrowserTab, becomes_true, css, wait }
 import ./page as helpers {
   QuietSpeaker, Strip, below_case, follow_to_rocking, is_within, named_controls, on_screen,
-  open_page, open_phone, search_for, shape_jar, titles, upright_screens,
+  open_page, open_phone, search_for, shape_jar, step, titles, upright_screens,
 }
 import ./speaker { Speaker }
 
@@ -133,4 +133,55 @@ test "a new step waits for whatever is holding a slider" {
   }
 
   expect_step_in_view(tab, 640, "Rock it for me")
+}
+
+test "a key that's still down as the visitor leaves the window holds the page no longer" {
+  set_time_limit(120s)
+  tab = open_phone(360, 640)
+  tab.tap("Help me find it: Duet")
+  expect_step_in_view(tab, 640, "Second whistle")
+  track = tab.bounding_box("Second whistle")
+  tab.focus("Second whistle")
+  tab.key_down("right")
+  wait(1s)
+  expect tab.value("Second whistle") == "1" and step(tab).starts_with("Rock it!")
+  expect tab.bounding_box("Second whistle") == track
+  expect not is_within(tab, "Rock it for me", below_case(tab, 640))
+  tab.hide()
+  tab.show()
+  expect_step_in_view(tab, 640, "Rock it for me")
+}
+
+// The slider has to have the focus. `tab.type` won't do, since it scrolls the page by itself.
+fn open_second_whistle(tab: BrowserTab) {
+  for _ in 0..3 { tab.press("right") }
+  expect tab.value("Second whistle") == "3"
+}
+
+test "a new step scrolls an upright tablet, as it does a phone" {
+  set_time_limit(120s)
+  tab = open_page()
+  tab.resize(768, 1024)
+  search_for(tab, "Duet")
+  wait(1s)
+  tab.focus("Second whistle")
+  tab.scroll_by(css(".potter"), 0.0, 9000.0)
+  expect not is_within(tab, "Rock it for me", below_case(tab, 1024))
+  open_second_whistle(tab)
+  expect_step_in_view(tab, 1024, "Rock it for me")
+}
+
+test "a new step doesn't scroll a wide screen, even if its control is out of view" {
+  set_time_limit(120s)
+  tab = open_page()
+  tab.resize(1000, 500)
+  search_for(tab, "Duet")
+  wait(1s)
+  tab.focus("Second whistle")
+  tab.scroll_by(css(".potter"), 0.0, -9000.0)
+  top = tab.bounding_box(css("main"))
+  expect top.y == 0.0 and not is_within(tab, "Rock it for me", on_screen(500))
+  open_second_whistle(tab)
+  wait(1s)
+  expect step(tab).starts_with("Rock it!") and tab.bounding_box(css("main")) == top
 }

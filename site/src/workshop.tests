@@ -1,7 +1,7 @@
 import test_tabs { css, open_tab, wait }
 import ./page {
-  QuietSpeaker, cues_during, number_in, numbers_in, open_page, press_call, readings, search_for,
-  step,
+  QuietSpeaker, cues_during, drawn_tilt, number_in, numbers_in, open_page, press_call, readings,
+  search_for, shaping_sliders, step,
 }
 import ./speaker { Speaker }
 
@@ -18,6 +18,26 @@ test "each slider changes its own reading and its own part of the drawing" {
 
   // A ball of 9 ml has a radius of 12.9 mm.
   expect number_in(tab, "#whistle", "r") == 12.9
+}
+
+test "Home, an arrow and End give each slider's least setting, its next and its most" {
+  tab = open_page()
+  expected = [
+    ["0 ml", "10 ml", "1,200 ml"],
+    ["6 mm wide", "7 mm wide", "24 mm wide"],
+    ["1 ml, near 2,400 Hz", "2 ml, near 1,697 Hz", "14 ml, near 641 Hz"],
+    ["plugged", "1 ml, near 2,400 Hz", "6 ml, near 980 Hz"],
+  ]
+
+  for i, slider in shaping_sliders {
+    for press, key in ["home", "right", "end"] {
+      tab.focus(slider)
+      tab.key_down(key)
+      wait(300ms)
+      expect readings(tab)[i] == expected[i][press] and drawn_tilt(tab) == 0.0
+      tab.key_up(key)
+    }
+  }
 }
 
 test "water is poured in a little at a time, and a change of mind turns it around" {
