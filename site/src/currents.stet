@@ -29,12 +29,12 @@ pub view Currents(jar: Jar, specks: Specks) {
       />
     }
   </g>
-  for i, bubble in specks.bubbles key i {
+  for i, pocket in specks.pockets key i {
     <circle
       class="gulp"
-      cx={svg.number(bubble.at.x)}
-      cy={svg.number(bubble.at.y)}
-      r={bubble.radius}
+      cx={svg.number(pocket.at.x)}
+      cy={svg.number(pocket.at.y)}
+      r={pocket.radius}
     />
   }
 }

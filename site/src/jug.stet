@@ -32,9 +32,11 @@ pub fn Jug.tick(edit self, edit jar: Jar, is_call_playing: Bool) {
   claim jar.water.poured == before.water.poured + change and jar.design == before.design
 
   // Spill goes back through the spout whenever it's due and the slider's water has left room.
-  // Otherwise it stays put, unless the slider is taking water out.
+  // Otherwise it stays put, unless the slider is taking water out. The spout holds 716,702
+  // microlitres, and the jug stops 15,000 short of that.
   spec spout = before.water.spout + change * 1000
-  spec returned = if is_spill_due and spout <= 701_702 { min(before.water.spill, 1000) } else { 0 }
+  spec has_room = spout <= 716_702 - 15_000
+  spec returned = if is_spill_due and has_room { min(before.water.spill, 1000) } else { 0 }
   claim if change >= 0 {
     jar.water.spill == before.water.spill - returned and jar.water.spout == spout + returned
   }

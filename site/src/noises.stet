@@ -1,30 +1,30 @@
-// The three things that the jar's sound is made of: a note, a breath and a bubble. Each gives one
+// The three things that the jar's sound is made of: a tone, a breath and a bubble. Each gives one
 // sample at a time, and `step` is the length of a sample in seconds.
 import math { pi, tau }
 
-// A note takes about this many seconds to follow a change, which is just enough to avoid a click.
-const note_lag = 0.004
+// A tone takes about this many seconds to follow a change, which is just enough to avoid a click.
+const tone_lag = 0.004
 const breath_lag = 0.007
 
 // A clay whistle's note is almost a pure tone.
-pub data Note { phase: F64 = 0.0, pitch: F64 = 1000.0, level: F64 = 0.0 }
+pub data Tone { phase: F64 = 0.0, pitch: F64 = 1000.0, level: F64 = 0.0 }
 
-pub fn Note.sing(edit self, pitch: F64, level: F64, step: F64) -> F64 {
+pub fn Tone.sing(edit self, pitch: F64, level: F64, step: F64) -> F64 {
   if @level < 0.001 { @pitch = pitch }
-  @pitch += (pitch - @pitch) * step / note_lag
+  @pitch += (pitch - @pitch) * step / tone_lag
   @fade_to(level, step)
 }
 
-pub fn Note.rest(edit self, step: F64) -> F64 {
-  // A note that isn't sung only fades, and once it has faded it adds nothing at all.
+pub fn Tone.rest(edit self, step: F64) -> F64 {
+  // A tone that isn't sung only fades, and once it has faded it adds nothing at all.
   claim if 0.0 <= old @level <= 1.0 and 0.0 <= step <= 0.001 { @level <= old @level }
   claim if @level < 0.00001 { result == 0.0 }
 
   @fade_to(0.0, step)
 }
 
-fn Note.fade_to(edit self, level: F64, step: F64) -> F64 {
-  @level += (level - @level) * step / note_lag
+fn Tone.fade_to(edit self, level: F64, step: F64) -> F64 {
+  @level += (level - @level) * step / tone_lag
   if @level < 0.00001 { return 0.0 }
   @phase = (@phase + tau * @pitch * step).floor_mod(tau)
   overtones = 0.07 * (2.0 * @phase).sin() + 0.03 * (3.0 * @phase).sin()

@@ -9,6 +9,10 @@ import ./water { Water }
 const beak_tip = Point { x: 176.0, y: -121.0 }
 pub const basin_floor = 98.0
 
+// A spout that holds more microlitres than this is brimming. That's well short of all that fits,
+// since the tube may have drawn some away since it ran over.
+const brimming_spout = shape.spout.capacity().to_int_clamped(0) - 15_000
+
 // Drops fall in slow motion, so that they can be seen. Speeds are in millimetres a second.
 const drop_gravity = 1500.0
 const gulp_speed = 300.0
@@ -24,13 +28,13 @@ pub type Kind = ripple | foam | drop
 pub data Speck { kind: Kind, at: Point, velocity: Point, size: F64, life: F64 = 1.0 }
 
 // A gulp of air inside the jar, which turns with it.
-pub data Bubble { at: Point, radius: F64, is_toward_bird: Bool }
+pub data AirPocket { at: Point, radius: F64, is_toward_bird: Bool }
 
 // The two travels are how far the air and the stream have gone, for the streaks that run along
 // them. `pouring` follows the jug from 0 to 1.
 pub data Specks {
   loose: List<Speck> = [],
-  bubbles: List<Bubble> = [],
+  pockets: List<AirPocket> = [],
   air_travel: F64 = 0.0,
   stream_travel: F64 = 0.0,
   pouring: F64 = 0.0,
@@ -46,7 +50,7 @@ pub fn Specks.tick(edit self, jar: Jar, before: Water) {
   @pouring = (@pouring + (if is_pouring { 0.2 } else { -0.025 })).clamp(0.0, 1.0)
 
   @move_loose()
-  @move_bubbles(jar)
+  @move_pockets(jar)
   @leave_beak(jar)
   if jar.water.spill > before.spill { @drip(jar, jar.water.spill - before.spill) }
   if jar.gulper.gulp is some(gulp) and gulp.age == 0 { @swallow(jar, gulp.is_toward_bird) }
@@ -66,31 +70,31 @@ fn Specks.move_loose(edit self) {
   @loose.retain(speck => speck.life > 0.0 and speck.at.y < basin_floor)
 }
 
-// A bubble slides along the tube's roof, and then rises until it meets the surface.
-fn Specks.move_bubbles(edit self, jar: Jar) {
-  if @bubbles.is_empty() { return }
+// A pocket of air slides along the tube's roof, and then rises until it meets the surface.
+fn Specks.move_pockets(edit self, jar: Jar) {
+  if @pockets.is_empty() { return }
   up = Point.toward(-jar.sway.tilt, rising_speed)
-  for edit bubble in @bubbles {
-    along = Point { x: if bubble.is_toward_bird { gulp_speed } else { -gulp_speed } }
-    bubble.at += (if bubble.has_left_tube() { up + along * 0.35 } else { along }) * tick_seconds
+  for edit pocket in @pockets {
+    along = Point { x: if pocket.is_toward_bird { gulp_speed } else { -gulp_speed } }
+    pocket.at += (if pocket.has_left_tube() { up + along * 0.35 } else { along }) * tick_seconds
   }
 
   ends = jar.ends()
-  @bubbles.retain(bubble => {
-    pool = if bubble.is_toward_bird { ends.bird } else { ends.spout }
-    is_inside = (bubble.at - pool.chamber.centre).length() < shape.ball_radius
-    not bubble.has_left_tube() or is_inside and pool.depth_at(bubble.at) > 0.0
+  @pockets.retain(pocket => {
+    pool = if pocket.is_toward_bird { ends.bird } else { ends.spout }
+    is_inside = (pocket.at - pool.chamber.centre).length() < shape.ball_radius
+    not pocket.has_left_tube() or is_inside and pool.depth_at(pocket.at) > 0.0
   })
 }
 
-fn Bubble.has_left_tube(self) -> Bool {
+fn AirPocket.has_left_tube(self) -> Bool {
   (if @is_toward_bird { @at.x } else { -@at.x }) > 42.0
 }
 
 fn Specks.swallow(edit self, jar: Jar, is_toward_bird: Bool) {
   radius = F64(jar.design.bore) * 0.3
   at = Point { x: if is_toward_bird { -30.0 } else { 30.0 }, y: tube_y - radius * 0.6 }
-  @bubbles.push(Bubble { at, radius, is_toward_bird })
+  @pockets.push(AirPocket { at, radius, is_toward_bird })
 }
 
 fn Specks.leave_beak(edit self, jar: Jar) {
@@ -119,8 +123,8 @@ fn Specks.drip(edit self, jar: Jar, microlitres: Int) {
   if @ticks % (if ml_per_second > 15.0 { 3 } else { 17 }) != 0 { return }
   lip = shape.spout.neck_end() + Point { x: -20.0, y: 2.0 }
 
-  // The spout runs over only when it's full, and then too little is left to reach the whistle.
-  is_from_beak = jar.has_room()
+  // The spout runs over only when it's brimming, and then too little is left to reach the whistle.
+  is_from_beak = jar.water.spout <= brimming_spout
   @loose.push(Speck {
     kind: :drop,
     at: (if is_from_beak { beak_tip } else { lip }).turned(jar.sway.tilt),

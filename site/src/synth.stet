@@ -1,7 +1,7 @@
 // Turns what the jar is doing into samples. This runs on the browser's audio thread.
 import ./air { tick_seconds }
 import ./jar { Jar }
-import ./noises { Band, Breath, Bubble, Note }
+import ./noises { Band, Breath, Bubble, Tone }
 import ./water { Water }
 import ./whistle { Cavity, Voice }
 
@@ -67,8 +67,8 @@ pub type Synth {
   cue: Cue = Cue {},
   seconds_left: F64 = 0.0,
   ticks_held: Int = 0,
-  note: Note = Note {},
-  second_note: Note = Note {},
+  tone: Tone = Tone {},
+  second_tone: Tone = Tone {},
   breath: Breath = Breath {},
   bubbles: List<Bubble> = [],
   seed: u32 = 1,
@@ -98,7 +98,7 @@ fn Synth.add(edit self, cues: [Cue]) {
 }
 
 pub fn Synth.fill(edit self, edit samples: [F32]) {
-  claim never uses Note.sing except [Synth.next_sample]
+  claim never uses Tone.sing except [Synth.next_sample]
 
   for edit sample in samples {
     if @seconds_left <= 0.0 { @begin_tick() }
@@ -168,25 +168,25 @@ fn Synth.maybe_bubble(edit self, rate: F64, lowest: F64, level: F64) {
 fn Synth.next_sample(edit self) -> F64 {
   // One note is sung for each voice that's whistling, at its pitch, and none for any other voice.
   spec voices = [old @cue.voice, old @cue.second_voice]
-  claim Note.sing.calls.size == voices.count(voice => voice is :whistling(_, _))
-  claim before Note.sing(_, sung, _, _) {
+  claim Tone.sing.calls.size == voices.count(voice => voice is :whistling(_, _))
+  claim before Tone.sing(_, sung, _, _) {
     any voice in voices { voice is :whistling(pitch, _) and identical(pitch, sung) }
   }
 
   claim identical(@cue, old @cue)
 
   noise = 2.0 * @random() - 1.0
-  var sum = 0.3 * play_note(edit @note, @cue.voice, @step)
-  sum += 0.2 * play_note(edit @second_note, @cue.second_voice, @step * second_sharpness)
+  var sum = 0.3 * play_note(edit @tone, @cue.voice, @step)
+  sum += 0.2 * play_note(edit @second_tone, @cue.second_voice, @step * second_sharpness)
   sum += @breath.blow(band_of(@cue), noise, @step)
   for edit bubble in @bubbles { sum += bubble.ring(@step) }
   sum
 }
 
 // The ear is keenest at high pitches, so those are played more softly.
-fn play_note(edit note: Note, voice: Voice, step: F64) -> F64 {
-  :whistling(pitch, loudness) = voice else return note.rest(step)
-  note.sing(pitch, loudness * min((800.0 / pitch).sqrt(), 1.0), step)
+fn play_note(edit tone: Tone, voice: Voice, step: F64) -> F64 {
+  :whistling(pitch, loudness) = voice else return tone.rest(step)
+  tone.sing(pitch, loudness * min((800.0 / pitch).sqrt(), 1.0), step)
 }
 
 // Air that's on its way out is colored by the cavity. Air that's drawn in is lower and duller.
