@@ -9,46 +9,47 @@ pub type Step = move(Move) | pour | rock
 // `design` is the one that the step was worked out for.
 pub type Search { pub readonly call: Call, pub readonly step: Step, design: Design }
 
-pub fn Search.new(call: Call, jar: Jar, is_spill_returning: Bool) -> Search {
-  var search = Search { call, step: :pour, design: jar.design }
-  search.plan()
-  search.watch_water(jar, is_spill_returning)
-  search
-}
-
-pub fn Search.follow(edit self, jar: Jar, is_spill_returning: Bool) {
-  if jar.design != @design {
-    @design = jar.design
-    @plan()
+pub fn Search.new(call: Call, jar: Jar, is_spill_coming_back: Bool) -> Search {
+  step = if advice.next_move(zones.zones_for(call), jar.design) is some(move) {
+    Step.move(move)
+  } else {
+    pour_or_rock(call, jar, is_spill_coming_back)
   }
 
-  @watch_water(jar, is_spill_returning)
+  Search { call, step, design: jar.design }
+}
+
+pub fn Search.follow(edit self, jar: Jar, is_spill_coming_back: Bool) {
+  next_move = if jar.design == @design {
+    @move()
+  } else {
+    advice.next_move(zones.zones_for(@call), jar.design, asked: @move()?.slider)
+  }
+
+  @design = jar.design
+  if next_move is some(move) {
+    @step = :move(move)
+    return
+  }
+
+  // Rocking may spill a little on the way to the call, so that step holds until the spare water has
+  // gone too.
+  spare = if @step is :rock { zones.spare_water(@call) } else { 0 }
+  @step = pour_or_rock(@call, jar, is_spill_coming_back, spare: spare)
 }
 
 pub fn Search.move(self) -> Move? {
   if @step is :move(move) { move } else { none }
 }
 
-// Once the sliders are right, it's for `watch_water` to say whether there's anything to pour.
-fn Search.plan(edit self) {
-  if advice.next_move(zones.zones_for(@call), @design, asked: @move()?.slider) is some(move) {
-    @step = :move(move)
-  } else if @step is :move(_) {
-    @step = :pour
-  }
-}
-
-// Rocking may spill a little on the way to the call, so that step holds until the spare water has
-// gone too.
-fn Search.watch_water(edit self, jar: Jar, is_spill_returning: Bool) {
-  if @step is :move(_) { return }
-  spare = if @step is :rock { zones.spare_water(@call) } else { 0 }
-  water = (if is_spill_returning { @design.fill } else { water_kept(jar) }) + spare
-  is_enough = zones.zones_for(@call).any(zone => {
-    zone.water.low <= water and advice.moves_to(zone, @design) == 0
+// The step for a jar whose sliders are right, and which may be `spare` millilitres short.
+fn pour_or_rock(call: Call, jar: Jar, is_spill_coming_back: Bool, spare: Int = 0) -> Step {
+  water = (if is_spill_coming_back { jar.design.fill } else { water_kept(jar) }) + spare
+  is_enough = zones.zones_for(call).any(zone => {
+    zone.water.low <= water and advice.moves_to(zone, jar.design) == 0
   })
 
-  @step = if is_enough { :rock } else { :pour }
+  if is_enough { :rock } else { :pour }
 }
 
 // The millilitres that the jar will hold once the jug has caught up with the slider. It doesn't
