@@ -4,7 +4,7 @@
 //     stet build slow/survey.stet && tmp/survey
 import parallel
 import random
-import /site/src/jar { Design }
+import /site/src/design { Design }
 import /site/src/listener { Call }
 import /test/visitor { Way }
 

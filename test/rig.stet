@@ -1,8 +1,9 @@
 // A jar that's poured, rocked and listened to without the page, for tests of many minutes or jars.
 // It's written apart from the page's own tick, so that one slip can't change both.
 import /site/src/air { ticks_per_second }
+import /site/src/design { Design }
 import /site/src/hand { Hand, Rock }
-import /site/src/jar { Design, Jar }
+import /site/src/jar { Jar }
 import /site/src/jug { Jug }
 import /site/src/listener { Call, Listener }
 import /site/src/synth

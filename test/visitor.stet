@@ -1,12 +1,12 @@
 // A visitor who plays with a jar at random, and then follows a search's advice to the letter.
 import random { Rng }
 import /site/src/air { ticks_per_second }
+import /site/src/design { Design, SecondCavity, Slider }
 import /site/src/hand { Rock, Side }
-import /site/src/jar { Design, Jar, SecondCavity }
+import /site/src/jar { Jar }
 import /site/src/listener { Call }
 import /site/src/search { Search }
 import /site/src/wording
-import /site/src/zones { Slider }
 import ./rig { Rig }
 
 // The visitor presses "Rock it for me", or does what the step's words say with the arrow keys.

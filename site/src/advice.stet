@@ -1,6 +1,6 @@
 // Which slider to move next, on the shortest way from the visitor's jar into one of a call's zones.
-import ./jar { Design }
-import ./zones { Slider, Span, Zone, setting }
+import ./design { Design, Slider }
+import ./zones { Span, Zone }
 
 // Any setting in `mark` will do.
 pub data Move { slider: Slider, is_up: Bool, mark: Span }
@@ -10,7 +10,7 @@ pub data Move { slider: Slider, is_up: Bool, mark: Span }
 pub fn next_move(zones: [Zone], design: Design, asked: Slider? = none) -> Move? {
   claim (result is none) == (zones.is_empty() or zones.any(zone => moves_to(zone, design) == 0))
   claim if result is some(move) {
-    now = setting(move.slider, design)
+    now = design.setting(move.slider)
     if move.is_up { now < move.mark.low } else { now > move.mark.high }
   }
 
@@ -41,7 +41,7 @@ pub fn next_move(zones: [Zone], design: Design, asked: Slider? = none) -> Move? 
     }
   }
 
-  Move { slider, is_up: setting(slider, design) < mark.low, mark }
+  Move { slider, is_up: design.setting(slider) < mark.low, mark }
 }
 
 fn first_to_move(zone: Zone, design: Design, asked: Slider?) -> Slider? {
@@ -54,14 +54,14 @@ pub fn moves_to(zone: Zone, design: Design) -> Int {
 }
 
 fn suits(zone: Zone, slider: Slider, design: Design) -> Bool {
-  zone.span(slider).has(setting(slider, design))
+  zone.span(slider).has(design.setting(slider))
 }
 
 // How far the sliders would have to go in all, in thousandths of their length.
 fn distance_to(zone: Zone, design: Design) -> Int {
   Slider.all.sum(slider => {
-    (span, now) = (zone.span(slider), setting(slider, design))
-    (now.clamp(span.low, span.high) - now).abs() * 1000 / slider.travel
+    (span, now) = (zone.span(slider), design.setting(slider))
+    (now.clamp(span.low, span.high) - now).abs() * 1000 / slider.travel()
   })
 }
 
@@ -75,8 +75,8 @@ spec fn is_on_the_way(zones: [Zone], design: Design, slider: Slider, to: Int) ->
 
 // Whether a visitor at the jar `before` is told to move this slider, and does, to reach `after`.
 spec fn obeys(zones: [Zone], before: Design, slider: Slider, after: Design) -> Bool {
-  is_on_the_way(zones, before, slider, setting(slider, after)) and every other: Slider {
-    other == slider or setting(other, after) == setting(other, before)
+  is_on_the_way(zones, before, slider, after.setting(slider)) and every other: Slider {
+    other == slider or after.setting(other) == before.setting(other)
   }
 }
 

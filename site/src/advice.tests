@@ -1,5 +1,5 @@
 import /test/visitor { moved_to }
-import ./jar { SecondCavity }
+import ./design { SecondCavity }
 import ./listener { Call }
 import ./zones { zones_for }
 
@@ -29,9 +29,9 @@ fn expect_steady_way_in(zones: [Zone], start: Design, is_far_end: Bool) {
     expect not asked.has(step.slider)
     asked.push(step.slider)
     notch = (if step.slider == :water { 10 } else { 1 }) * (if step.is_up { 1 } else { -1 })
-    while not step.mark.has(setting(step.slider, design)) {
+    while not step.mark.has(design.setting(step.slider)) {
       expect (design, next_move(zones, design, asked: step.slider)) == (design, some(step))
-      design = moved_to(design, step.slider, setting(step.slider, design) + notch)
+      design = moved_to(design, step.slider, design.setting(step.slider) + notch)
     }
 
     if is_far_end {

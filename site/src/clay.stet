@@ -1,5 +1,6 @@
 // The jar's clay, as seen from the front. Its colors are in clay.css.
-import ./shape { Bore, ball_radius, bird, spout, tube_y }
+import ./design { Bore }
+import ./shape { ball_radius, bird, spout, tube_y }
 import ./svg
 
 const wall = 7.0

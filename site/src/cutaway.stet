@@ -1,14 +1,15 @@
 // The hollows that the cutaway shows, and the water in them. All of it turns with the jar.
 import math { pi }
 import ./currents { Cascade, Currents, Squeeze, Trickle }
+import ./design { Cavity }
 import ./jar { Jar }
 import ./point { Point }
 import ./puff { Puff }
-import ./shape { Bore, Chamber, Pool, ball_radius, bird, spout, tube_y }
+import ./shape { Chamber, Pool, ball_radius, bird, spout, tube_y }
 import ./specks { Specks }
 import ./svg
 import ./tube { Ends }
-import ./whistle { Cavity, Voice }
+import ./whistle { Voice }
 
 // The air's way from the whistle to the open beak.
 const throat = "M {svg.pair(bird.neck_end())} Q 136 -130 154 -125"

@@ -1,8 +1,9 @@
 // The exhibit's state, and the loop that keeps it moving.
 import ./air { tick_seconds }
+import ./design { Design }
 import ./hand { Hand, Rock, Side }
 import ./hiss { HissWatch }
-import ./jar { Design, Jar }
+import ./jar { Jar }
 import ./jug { Jug }
 import ./listener { Call }
 import ./notebook { Notebook }

@@ -1,6 +1,7 @@
 // A gauge of the air that's passing the whistles, with a mark where each begins to sing.
+import ./design { Cavity }
 import ./exhibit
-import ./whistle { Cavity }
+import ./whistle
 
 // The gauge runs this many microlitres a second to each side of its middle.
 const full_scale = 130_000.0

@@ -3,7 +3,7 @@
 // long note into a warble or a run of chirps.
 import math { pi }
 import ./air { tick_seconds }
-import ./shape { Bore }
+import ./design { Bore }
 import ./tube { Ends }
 
 // Water fills a tube this narrow, and leaves no way past for a bubble.

@@ -1,12 +1,13 @@
 // The whole jar, a tick at a time. Water runs along the tube and squeezes the air in the bird,
 // which leaves by the whistle.
 import ./air { tick_seconds, ticks_per_second }
+import ./design { Cavity, Design }
 import ./gulp { Gulper }
-import ./shape { Bore }
+import ./shape
 import ./sway { Sway }
 import ./tube { Ends }
 import ./water { Place, Water }
-import ./whistle { Cavity, Voice }
+import ./whistle { Voice }
 
 const bird_capacity = shape.bird.capacity().to_int_clamped(0)
 
@@ -25,17 +26,6 @@ const evening_out = 0.06
 
 // The jug stops this many microlitres short of the spout's brim, which leaves room for a slosh.
 const headroom = 15_000
-
-// The water that's poured in, in millilitres.
-pub type Fill = Int where 0 <= it <= 1200
-
-// The bird's head has room for a small second whistle. It stands in the same jet as the first, and
-// is plugged if it's none.
-pub type SecondCavity = Int where 1 <= it <= 6
-
-pub data Design { fill: Fill, bore: Bore, cavity: Cavity, second_cavity: SecondCavity? = none }
-
-pub fn Design.largest_cavity(self) -> Cavity { max(@cavity, @second_cavity else @cavity) }
 
 // `stream` is the water that ran toward the bird in the last tick, and `outflow` is the air that
 // left by the whistle. Both are in microlitres a second. `speed` is the stream's, in the tube.

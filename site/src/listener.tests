@@ -2,7 +2,7 @@
 import random
 import test_tabs { css, wait }
 import /test/rig { makes_call }
-import ./jar { Design }
+import ./design { Design }
 import ./page {
   QuietSpeaker, cues_during, found, hold_arrow, open_page, score, search_for, shape_jar, step,
 }

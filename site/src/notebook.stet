@@ -1,5 +1,5 @@
 // What a visitor has heard on borrowed jars, and found on their own.
-import ./jar { Design }
+import ./design { Design }
 import ./listener { Call, Listener }
 import ./synth { Cue }
 

@@ -1,6 +1,7 @@
 // The front half of the jar, which the cutaway takes off. It's painted in cream and black on red.
 import ./clay { Face, Silhouette, outer_radius }
-import ./shape { Bore, Chamber, bird, spout }
+import ./design { Bore }
+import ./shape { Chamber, bird, spout }
 import ./svg
 
 // One step-and-wave, a pattern that runs through much Andean pottery and cloth.

@@ -1,7 +1,8 @@
 // A potter's puff of breath, which tries the whistles without any help from the water.
 import ./air { ticks_per_second }
+import ./design { Cavity }
 import ./jar { Jar }
-import ./whistle { Cavity, Voice }
+import ./whistle { Voice }
 
 const puff_ticks = ticks_per_second / 2
 

@@ -1,5 +1,5 @@
 import test_tabs { BrowserTab, becomes_true, css, open_tab, wait }
-import ./jar { Design }
+import ./design { Design, SecondCavity }
 import ./page {
   QuietSpeaker, cues_during, drawn_tilt, heard, number_in, open_page, open_phone, playing,
   press_call, score, search_for, too_slow,
@@ -42,7 +42,7 @@ test "every pair of whistles sings within a tenth of what its sliders show, wet 
   for cavity in 1..=14 {
     for second in 0..=6 {
       for (fill, bore) in [(0, 6), (450, 19), (1200, 24)] {
-        design = Design { fill, bore, cavity, second_cavity: jar.SecondCavity.of(second) }
+        design = Design { fill, bore, cavity, second_cavity: SecondCavity.of(second) }
         blown = Puff.blowing(1).through(Jar(design))
         shown = (2400.0 / F64(cavity).sqrt()).round()
         expect sings(blown.voice(), 0.9 * shown, 1.1 * shown)

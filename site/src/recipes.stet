@@ -1,6 +1,6 @@
 // A jar that makes each call, and the words that go with it.
+import ./design { Design }
 import ./hand { Rock }
-import ./jar { Design }
 import ./listener { Call }
 
 pub table title(call: Call) -> Str {

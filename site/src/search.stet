@@ -1,6 +1,7 @@
 // A search for one call, and the step that it's showing. It only ever reads the jar.
 import ./advice { Move }
-import ./jar { Design, Jar }
+import ./design { Design }
+import ./jar { Jar }
 import ./listener { Call }
 import ./zones
 

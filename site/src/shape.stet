@@ -1,6 +1,7 @@
 // The shape of the jar, and where water stands in it. Lengths are in millimetres from the pivot
 // that it rocks on, so a volume is in microlitres. A positive tilt lowers the bird.
 import math { pi }
+import ./design { Bore }
 import ./point { Point }
 
 pub const greatest_tilt = 35.0
@@ -13,9 +14,6 @@ const ball_volume = 4.0 / 3.0 * pi * ball_radius.powi(3)
 const tube_drop = 32.0
 pub const tube_y = -24.0
 pub const tube_length = 70.0
-
-// The width of the tube's hollow, in millimetres.
-pub type Bore = Int where 6 <= it <= 24
 
 pub fn tube_area(bore: Bore) -> F64 { pi * F64(bore * bore) / 4.0 }
 pub fn tube_capacity(bore: Bore) -> F64 { tube_area(bore) * tube_length }

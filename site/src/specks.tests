@@ -1,4 +1,4 @@
-import ./jar { Design }
+import ./design { Design }
 
 test "a spill drips from the end of the jar that's tipped down" {
   side = each(-1.0, 1.0)

@@ -1,9 +1,10 @@
 // Turns what the jar is doing into samples. This runs on the browser's audio thread.
 import ./air { tick_seconds }
+import ./design { Cavity }
 import ./jar { Jar }
 import ./noises { Band, Breath, Bubble, Tone }
 import ./water { Water }
-import ./whistle { Cavity, Voice }
+import ./whistle { Voice }
 
 // Cues arrive a frame's worth at a time. The synth hurries when it's more than `easy_backlog` cues
 // behind, and skips the oldest beyond `longest_backlog`.

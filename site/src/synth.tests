@@ -1,5 +1,5 @@
 import math { tau }
-import ./jar { Design }
+import ./design { Design }
 
 const sample_rate = 24_000
 const samples_per_tick = 100

@@ -1,7 +1,8 @@
 // The water that runs through the tube between the chambers.
 import ./air { tick_seconds }
+import ./design { Bore }
 import ./point { Point }
-import ./shape { Bore, Pool }
+import ./shape { Pool }
 
 const gravity = 9810.0
 

@@ -1,8 +1,6 @@
 // What a whistle does with the air that passes through it. A flow is in microlitres a second, and
 // is positive on the way out of the jar.
-
-// The hollow inside a whistle, in millilitres.
-pub type Cavity = Int where 1 <= it <= 14
+import ./design { Cavity }
 
 // Air that's slower than this can't be heard at all.
 const faintest_flow = 3000

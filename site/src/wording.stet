@@ -1,8 +1,8 @@
 // The potter's words for each step of a search.
 import ./advice { Move }
+import ./design { Slider }
 import ./listener { Call }
 import ./search { Step }
-import ./zones { Slider }
 
 pub fn words_for(call: Call, step: Step) -> Text {
   match step {
@@ -46,23 +46,16 @@ table reason(call: Call, slider: Slider, is_up: Bool) -> Str {
 
 fn target(move: Move) -> Text {
   (low, high) = (move.mark.low.with_commas(), move.mark.high.with_commas())
-  unit = if move.slider == :tube { "mm" } else { "ml" }
+  unit = move.slider.unit
   setting = if move.slider == :second and move.mark.low == 0 {
-    "to {high} ml or less"
+    "to {high} {unit} or less"
   } else if low == high {
     "to {low} {unit}"
   } else {
     "between {low} and {high} {unit}"
   }
 
-  "Set {label(move.slider)} {setting}."
-}
-
-pub table label(slider: Slider) -> Str {
-  :water  => "Water"
-  :tube   => "Tube"
-  :cavity => "Whistle cavity"
-  :second => "Second whistle"
+  "Set {move.slider.label} {setting}."
 }
 
 // The water has to start at the far end, or there's too little of it left to run. But a jar that's

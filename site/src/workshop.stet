@@ -1,54 +1,16 @@
 // The sliders that reshape the jar.
+import ./design { Slider }
 import ./exhibit
-import ./jar { Design, SecondCavity }
 import ./range { Range }
-import ./whistle { Cavity }
-import ./wording
-import ./zones
+import ./whistle
 
 pub view Workshop() {
-  live design = exhibit.jar.design
-
   <section>
     <header>
       <h2>"Shape the jar"</h2>
       <PuffButton/>
     </header>
-    <Slider
-      slider={:water}
-      reading="{@design.fill.with_commas()} ml"
-      amount={@design.fill}
-      min={0}
-      max={1200}
-      step={10}
-      on.input={exhibit.redesign(Design { ..@design, fill: value })}
-    />
-    <Slider
-      slider={:tube}
-      reading="{@design.bore} mm wide"
-      amount={@design.bore}
-      min={6}
-      max={24}
-      on.input={exhibit.redesign(Design { ..@design, bore: value })}
-    />
-    <Slider
-      slider={:cavity}
-      reading={describe_cavity(@design.cavity)}
-      amount={@design.cavity}
-      min={1}
-      max={14}
-      on.input={exhibit.redesign(Design { ..@design, cavity: value })}
-    />
-    <Slider
-      slider={:second}
-      reading={
-        if @design.second_cavity is some(cavity) { describe_cavity(cavity) } else { "plugged" }
-      }
-      amount={@design.second_cavity else 0}
-      min={0}
-      max={6}
-      on.input={exhibit.redesign(Design { ..@design, second_cavity: SecondCavity.of(value) })}
-    />
+    for slider in Slider.all { <SliderRow slider={slider}/> }
   </section>
 }
 
@@ -64,46 +26,48 @@ view PuffButton() {
   </button>
 }
 
-fn describe_cavity(cavity: Cavity) -> Text {
-  pitch = whistle.natural_pitch(cavity).round().to_int_clamped()
-  "{cavity} ml, near {pitch.with_commas()} Hz"
-}
-
-view Slider(
-  slider: zones.Slider,
-  reading: Str,
-  amount: Int,
-  min: Int,
-  max: Int,
-  step: Int = 1,
-  on.input: Int,
-) {
+view SliderRow(slider: Slider) {
+  live amount = exhibit.jar.design.setting(slider)
+  live reading = describe(slider, @amount)
   live move = exhibit.search?.move()
   live mark = if @move?.slider == slider { @move?.mark } else { none }
 
   <div id="slider-{slider.name}" class="slider" class.asked={@mark is not none}>
-    <span aria-hidden="true">{wording.label(slider)}</span>
-    <span class="reading" aria-hidden="true">{reading}</span>
+    <span aria-hidden="true">{slider.label}</span>
+    <span class="reading" aria-hidden="true">{@reading}</span>
     if @mark is some(span) {
       // It reaches a little past its ends, but never so far that a press on it picks another notch.
-      length = F64(max - min)
-      reach = (0.4 * F64(step)).clamp(0.0, 0.02 * length)
+      length = F64(slider.travel())
+      reach = (0.4 * F64(slider.notch)).clamp(0.0, 0.02 * length)
       <div class="rail">
         <div
           class="mark"
-          style.left="{100.0 * (F64(span.low - min) - reach) / length}%"
+          style.left="{100.0 * (F64(span.low - slider.least) - reach) / length}%"
           style.width="{100.0 * (F64(span.high - span.low) + 2.0 * reach) / length}%"
         ></div>
       </div>
     }
     <Range
-      label={wording.label(slider)}
-      reading={reading}
-      min={min}
-      max={max}
-      step={step}
-      amount={amount}
-      on.input={on.input(value)}
+      label={slider.label}
+      reading={@reading}
+      min={slider.least}
+      max={slider.most}
+      step={slider.notch}
+      amount={@amount}
+      on.input={exhibit.redesign(exhibit.jar.design.with_setting(slider, value))}
     />
   </div>
+}
+
+fn describe(slider: Slider, amount: Int) -> Text {
+  size = "{amount.with_commas()} {slider.unit}"
+  match slider {
+    :water => size
+    :tube => "{size} wide"
+    :second if amount == slider.least => "plugged"
+    :cavity | :second => {
+      pitch = whistle.natural_pitch(amount).round().to_int_clamped()
+      "{size}, near {pitch.with_commas()} Hz"
+    }
+  }
 }

@@ -1,26 +1,10 @@
 // The jars that make each call. They were measured and not derived, so after any change to the
 // physics, the listener or the rocking hand, run slow/survey.stet.
-import ./jar { Design }
+import ./design { Slider }
 import ./listener { Call }
 
-// A slider's `travel` is the distance between its ends.
-pub table Slider | travel: Int {
-  water          | 1200
-  tube           | 18
-  cavity         | 13
-  second         | 6
-}
-
-// A plugged second whistle is at 0.
-pub table setting(slider: Slider, design: Design) -> Int {
-  :water  | _ => design.fill
-  :tube   | _ => design.bore
-  :cavity | _ => design.cavity
-  :second | _ => design.second_cavity else 0
-}
-
-// A stretch of a slider, with both of its ends.
-pub data Span { low: Int, high: Int } where 0 <= low <= high <= 1200
+// A stretch of a slider, with both of its ends. No slider goes further than Water.
+pub data Span { low: Int, high: Int } where 0 <= low <= high <= Slider.water.most
 
 pub fn Span.has(self, amount: Int) -> Bool { @low <= amount <= @high }
 

@@ -1,6 +1,7 @@
 import /test/rig { makes_call }
 import ./air { ticks_per_second }
-import ./jar { Jar, SecondCavity }
+import ./design { Design, SecondCavity }
+import ./jar { Jar }
 import ./recipes
 
 test "every corner of every zone makes its call, even with its spare water gone" {
@@ -23,7 +24,7 @@ test "the jar that each call lends is in one of its zones" {
   call = each(Call.all)
   design = recipes.design_for(call)
   expect zones_for(call).any(zone => {
-    Slider.all.all(slider => zone.span(slider).has(setting(slider, design)))
+    Slider.all.all(slider => zone.span(slider).has(design.setting(slider)))
   })
 }
 
