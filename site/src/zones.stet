@@ -6,6 +6,7 @@ import ./listener { Call }
 // A stretch of a slider, with both of its ends. No slider goes further than Water.
 pub data Span { low: Int, high: Int } where 0 <= low <= high <= Slider.water.most
 
+pub fn Span.new(low: Int, high: Int) -> Span { Span { low, high } }
 pub fn Span.has(self, amount: Int) -> Bool { @low <= amount <= @high }
 
 // Every jar whose four settings are in these spans makes the call, whatever its water was doing,
@@ -30,8 +31,8 @@ pub fn spare_water(call: Call) -> Int {
 
 // No steady tilt can spill a jar below 619 ml. So only the bubbles' zones start above 600, and no
 // other call can lose its water again while the visitor reads the next step.
-pub fn zones_for(call: Call) -> List<Zone> {
-  rows = match call {
+pub fn zones_for(call: Call) -> [Zone] {
+  match call {
     :sigh => sigh
     :warble => warble
     :chirps => chirps
@@ -39,74 +40,66 @@ pub fn zones_for(call: Call) -> List<Zone> {
     :breath => breath
     :bubbles => bubbles
   }
-
-  rows.map(row => Zone {
-    water: Span { low: row[0], high: row[1] },
-    tube: Span { low: row[2], high: row[3] },
-    cavity: Span { low: row[4], high: row[5] },
-    second: Span { low: row[6], high: row[7] },
-  })
 }
 
-// Each row has the least and the most for Water, Tube, the cavity and Second whistle.
-const sigh: List<[Int; 8]> = [
-  [250, 1150, 9, 11, 6, 14, 0, 6],
-  [250, 1100, 10, 11, 4, 14, 0, 6],
-  [250, 1100, 11, 11, 3, 14, 0, 6],
-  [200, 1200, 9, 10, 7, 14, 0, 6],
-  [200, 1200, 8, 10, 11, 14, 0, 6],
-  [600, 900, 9, 13, 7, 14, 0, 6],
-  [600, 1000, 9, 12, 6, 14, 0, 6],
+const sigh: List<Zone> = [
+  Zone { water: Span(250, 1150), tube: Span(9, 11), cavity: Span(6, 14), second: Span(0, 6) },
+  Zone { water: Span(250, 1100), tube: Span(10, 11), cavity: Span(4, 14), second: Span(0, 6) },
+  Zone { water: Span(250, 1100), tube: Span(11, 11), cavity: Span(3, 14), second: Span(0, 6) },
+  Zone { water: Span(200, 1200), tube: Span(9, 10), cavity: Span(7, 14), second: Span(0, 6) },
+  Zone { water: Span(200, 1200), tube: Span(8, 10), cavity: Span(11, 14), second: Span(0, 6) },
+  Zone { water: Span(600, 900), tube: Span(9, 13), cavity: Span(7, 14), second: Span(0, 6) },
+  Zone { water: Span(600, 1000), tube: Span(9, 12), cavity: Span(6, 14), second: Span(0, 6) },
 ]
 
-const warble: List<[Int; 8]> = [
-  [300, 1000, 12, 13, 2, 6, 0, 6],
-  [300, 1000, 13, 14, 3, 14, 0, 6],
-  [200, 700, 12, 14, 4, 13, 0, 6],
-  [150, 650, 12, 14, 5, 14, 0, 6],
-  [450, 900, 12, 15, 4, 8, 0, 6],
-  [250, 1000, 13, 15, 6, 14, 0, 6],
-  [600, 950, 13, 21, 8, 14, 0, 6],
-  [400, 750, 12, 20, 9, 11, 0, 6],
-  [400, 950, 13, 24, 10, 14, 0, 6],
-  [250, 650, 12, 22, 11, 14, 0, 6],
+const warble: List<Zone> = [
+  Zone { water: Span(300, 1000), tube: Span(12, 13), cavity: Span(2, 6), second: Span(0, 6) },
+  Zone { water: Span(300, 1000), tube: Span(13, 14), cavity: Span(3, 14), second: Span(0, 6) },
+  Zone { water: Span(200, 700), tube: Span(12, 14), cavity: Span(4, 13), second: Span(0, 6) },
+  Zone { water: Span(150, 650), tube: Span(12, 14), cavity: Span(5, 14), second: Span(0, 6) },
+  Zone { water: Span(450, 900), tube: Span(12, 15), cavity: Span(4, 8), second: Span(0, 6) },
+  Zone { water: Span(250, 1000), tube: Span(13, 15), cavity: Span(6, 14), second: Span(0, 6) },
+  Zone { water: Span(600, 950), tube: Span(13, 21), cavity: Span(8, 14), second: Span(0, 6) },
+  Zone { water: Span(400, 750), tube: Span(12, 20), cavity: Span(9, 11), second: Span(0, 6) },
+  Zone { water: Span(400, 950), tube: Span(13, 24), cavity: Span(10, 14), second: Span(0, 6) },
+  Zone { water: Span(250, 650), tube: Span(12, 22), cavity: Span(11, 14), second: Span(0, 6) },
 ]
 
-const chirps: List<[Int; 8]> = [
-  [300, 700, 13, 24, 1, 2, 0, 2],
-  [150, 500, 13, 19, 2, 3, 0, 3],
-  [250, 1000, 15, 24, 1, 3, 0, 3],
-  [200, 550, 14, 22, 1, 4, 0, 4],
-  [250, 900, 15, 24, 1, 4, 0, 4],
-  [250, 700, 15, 24, 1, 5, 0, 5],
-  [200, 650, 15, 21, 1, 6, 0, 6],
-  [400, 550, 15, 24, 1, 6, 0, 6],
-  [200, 500, 16, 22, 1, 7, 0, 6],
-  [150, 450, 16, 20, 7, 8, 0, 6],
+const chirps: List<Zone> = [
+  Zone { water: Span(300, 700), tube: Span(13, 24), cavity: Span(1, 2), second: Span(0, 2) },
+  Zone { water: Span(150, 500), tube: Span(13, 19), cavity: Span(2, 3), second: Span(0, 3) },
+  Zone { water: Span(250, 1000), tube: Span(15, 24), cavity: Span(1, 3), second: Span(0, 3) },
+  Zone { water: Span(200, 550), tube: Span(14, 22), cavity: Span(1, 4), second: Span(0, 4) },
+  Zone { water: Span(250, 900), tube: Span(15, 24), cavity: Span(1, 4), second: Span(0, 4) },
+  Zone { water: Span(250, 700), tube: Span(15, 24), cavity: Span(1, 5), second: Span(0, 5) },
+  Zone { water: Span(200, 650), tube: Span(15, 21), cavity: Span(1, 6), second: Span(0, 6) },
+  Zone { water: Span(400, 550), tube: Span(15, 24), cavity: Span(1, 6), second: Span(0, 6) },
+  Zone { water: Span(200, 500), tube: Span(16, 22), cavity: Span(1, 7), second: Span(0, 6) },
+  Zone { water: Span(150, 450), tube: Span(16, 20), cavity: Span(7, 8), second: Span(0, 6) },
 ]
 
-const duet: List<[Int; 8]> = [
-  [400, 1200, 13, 24, 1, 14, 1, 6],
-  [500, 1200, 12, 24, 1, 14, 1, 6],
-  [300, 1200, 11, 20, 2, 14, 2, 6],
-  [250, 1200, 10, 18, 3, 14, 3, 6],
-  [300, 1200, 9, 24, 4, 14, 4, 6],
-  [150, 1200, 10, 14, 4, 14, 4, 6],
+const duet: List<Zone> = [
+  Zone { water: Span(400, 1200), tube: Span(13, 24), cavity: Span(1, 14), second: Span(1, 6) },
+  Zone { water: Span(500, 1200), tube: Span(12, 24), cavity: Span(1, 14), second: Span(1, 6) },
+  Zone { water: Span(300, 1200), tube: Span(11, 20), cavity: Span(2, 14), second: Span(2, 6) },
+  Zone { water: Span(250, 1200), tube: Span(10, 18), cavity: Span(3, 14), second: Span(3, 6) },
+  Zone { water: Span(300, 1200), tube: Span(9, 24), cavity: Span(4, 14), second: Span(4, 6) },
+  Zone { water: Span(150, 1200), tube: Span(10, 14), cavity: Span(4, 14), second: Span(4, 6) },
 ]
 
-const breath: List<[Int; 8]> = [
-  [100, 1100, 6, 11, 1, 14, 0, 6],
-  [150, 1100, 6, 15, 1, 14, 0, 6],
-  [200, 1200, 7, 18, 1, 14, 0, 6],
-  [250, 1200, 7, 22, 1, 14, 0, 6],
-  [300, 1200, 7, 24, 1, 14, 0, 6],
+const breath: List<Zone> = [
+  Zone { water: Span(100, 1100), tube: Span(6, 11), cavity: Span(1, 14), second: Span(0, 6) },
+  Zone { water: Span(150, 1100), tube: Span(6, 15), cavity: Span(1, 14), second: Span(0, 6) },
+  Zone { water: Span(200, 1200), tube: Span(7, 18), cavity: Span(1, 14), second: Span(0, 6) },
+  Zone { water: Span(250, 1200), tube: Span(7, 22), cavity: Span(1, 14), second: Span(0, 6) },
+  Zone { water: Span(300, 1200), tube: Span(7, 24), cavity: Span(1, 14), second: Span(0, 6) },
 ]
 
-const bubbles: List<[Int; 8]> = [
-  [750, 1200, 14, 20, 1, 14, 0, 6],
-  [800, 1200, 13, 24, 1, 14, 0, 6],
-  [950, 1200, 12, 24, 1, 14, 0, 6],
-  [1000, 1200, 11, 24, 1, 14, 0, 6],
-  [1050, 1200, 10, 24, 1, 14, 0, 6],
-  [1100, 1200, 9, 24, 1, 14, 0, 6],
+const bubbles: List<Zone> = [
+  Zone { water: Span(750, 1200), tube: Span(14, 20), cavity: Span(1, 14), second: Span(0, 6) },
+  Zone { water: Span(800, 1200), tube: Span(13, 24), cavity: Span(1, 14), second: Span(0, 6) },
+  Zone { water: Span(950, 1200), tube: Span(12, 24), cavity: Span(1, 14), second: Span(0, 6) },
+  Zone { water: Span(1000, 1200), tube: Span(11, 24), cavity: Span(1, 14), second: Span(0, 6) },
+  Zone { water: Span(1050, 1200), tube: Span(10, 24), cavity: Span(1, 14), second: Span(0, 6) },
+  Zone { water: Span(1100, 1200), tube: Span(9, 24), cavity: Span(1, 14), second: Span(0, 6) },
 ]
