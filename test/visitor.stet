@@ -18,23 +18,23 @@ pub table Way | seconds: Int {
 // The limits are one move of each slider, one pouring back, and the way's seconds of rocking.
 pub type Outcome = found | moved_twice | poured_twice | nothing_to_pour | out_of_time
 
-type Visit { rig: Rig, search: Search? = none }
+type Visitor { rig: Rig, search: Search? = none }
 
 // The seed decides what the jar has been through before it's given this design, where each slider
 // is put within its mark, and how long the visitor takes over each step.
 pub fn follow_advice(call: Call, design: Design, seed: Int, way: Way = :button) -> Outcome {
   var rng = random.new(seed)
   first_design = if rng.chance(0.5) { design } else { any_design(edit rng) }
-  var visit = Visit { rig: Rig { jar: Jar(first_design) } }
-  visit.fiddle(edit rng)
-  visit.rig.jar.redesign(design)
-  visit.fiddle(edit rng)
-  visit.search = Search(call, visit.rig.jar, visit.rig.jug.is_returning_spill)
+  var visitor = Visitor { rig: Rig { jar: Jar(first_design) } }
+  visitor.fiddle(edit rng)
+  visitor.rig.jar.redesign(design)
+  visitor.fiddle(edit rng)
+  visitor.search = Search(call, visitor.rig.jar, visitor.rig.jug.is_spill_asked_for)
 
   var moved = List<Slider>(), has_poured = false, ticks_rocked = 0, still_ticks = 0
   loop {
-    if ticks_rocked == 0 { visit.wait(any_pause(edit rng)) }
-    step = visit.search?.step else return :found
+    if ticks_rocked == 0 { visitor.wait(any_pause(edit rng)) }
+    step = visitor.search?.step else return :found
     match step {
       :move(move) => {
         if moved.has(move.slider) { return :moved_twice }
@@ -42,36 +42,36 @@ pub fn follow_advice(call: Call, design: Design, seed: Int, way: Way = :button) 
         notch = if move.slider == :water { 10 } else { 1 }
         within = move.mark.low + notch * rng.below((move.mark.high - move.mark.low) / notch + 1)
         to = [move.mark.low, move.mark.high, within][rng.below(3)]
-        visit.rig.jar.redesign(moved_to(visit.rig.jar.design, move.slider, to))
+        visitor.rig.jar.redesign(moved_to(visitor.rig.jar.design, move.slider, to))
       }
       :pour => {
         if has_poured { return :poured_twice }
-        if visit.rig.jar.water.tally().spill == 0 { return :nothing_to_pour }
+        if visitor.rig.jar.water.tally().spill == 0 { return :nothing_to_pour }
         has_poured = true
-        if way == :by_hand or visit.rig.hand is :propping(_) { visit.rig.hand = :propping(0.0) }
-        visit.rig.jug.ask_for_spill()
+        if way == :by_hand or visitor.rig.hand is :propping(_) { visitor.rig.hand = :propping(0.0) }
+        visitor.rig.jug.ask_for_spill()
         still_ticks = 0
-        if way == :by_hand { visit.wait(any_pause(edit rng)) }
+        if way == :by_hand { visitor.wait(any_pause(edit rng)) }
       }
       :rock => {
         if ticks_rocked == way.seconds * ticks_per_second { return :out_of_time }
         if way == :by_hand {
           // The water has stopped once it has run at under a millilitre a second, for a second.
           if still_ticks < ticks_per_second {
-            still_ticks = if visit.rig.jar.stream.abs() < 1000 { still_ticks + 1 } else { 0 }
+            still_ticks = if visitor.rig.jar.stream.abs() < 1000 { still_ticks + 1 } else { 0 }
           }
 
           held = side_to_hold(wording.words_for(call, step), still_ticks == ticks_per_second)
-          visit.rig.hand = if held is some(side) { :pressing([side]) } else { :away }
-        } else if visit.rig.hand is not :rocking(_) {
-          visit.rig.hand = :rocking(Rock { toward: :bird })
+          visitor.rig.hand = if held is some(side) { :pressing([side]) } else { :away }
+        } else if visitor.rig.hand is not :rocking(_) {
+          visitor.rig.hand = :rocking(Rock { toward: :bird })
         }
 
         ticks_rocked += 1
       }
     }
 
-    visit.wait(1)
+    visitor.wait(1)
   }
 }
 
@@ -105,7 +105,7 @@ fn any_pause(edit rng: Rng) -> Int {
   rng.below([0, 0, 1, 3, 10, 60][rng.below(6)] * ticks_per_second + 1)
 }
 
-fn Visit.fiddle(edit self, edit rng: Rng) {
+fn Visitor.fiddle(edit self, edit rng: Rng) {
   @rig.hand = match rng.below(6) {
     0 => :away
     1 | 2 => :propping(35.0)
@@ -118,10 +118,10 @@ fn Visit.fiddle(edit self, edit rng: Rng) {
   @wait(any_pause(edit rng))
 }
 
-fn Visit.wait(edit self, ticks: Int) {
+fn Visitor.wait(edit self, ticks: Int) {
   for _ in 0..ticks {
     calls = @rig.tick()
-    if edit @search is some(search) { search.follow(@rig.jar, @rig.jug.is_returning_spill) }
+    if edit @search is some(search) { search.follow(@rig.jar, @rig.jug.is_spill_asked_for) }
     if @search is some(search) and calls.has(search.call) {
       @search = none
       return

@@ -1,6 +1,7 @@
 // A museum exhibit of a whistling jar, which the visitor rocks, reshapes and listens to.
 import browser
 import ./exhibit
+import ./frames
 import ./gauge { Gauge }
 import ./guide { Guide }
 import ./hand { Side }
@@ -15,13 +16,15 @@ import ./rocker { Rocker }
 import ./sonogram { Sonogram }
 import ./speaker { Speaker, WebAudio }
 import ./stage { Stage }
+import ./state { State }
 import ./synth { Batch }
+import ./visit { Visit }
 import ./workshop { Workshop }
 
 with Speaker = WebAudio {}
 
 // No handler or task can play anything but the jar's own frames.
-claim never uses Speaker.play except [exhibit.play_frame]
+claim never uses Speaker.play except [frames.play_frame]
 claim never uses Batch.extend except [speaker.send]
 claim never uses speaker.send except [WebAudio.play]
 
@@ -30,16 +33,16 @@ claim never uses Jar.adjust_fill except [Jug.tick]
 claim never uses Jar.return_spill except [Jug.tick]
 
 // The jar changes hands in just these places, each of which tells the notebook.
-claim never uses Jar.start_over except [exhibit.toggle_recipe]
-claim never uses Notebook.own except [exhibit.redesign, exhibit.start_search]
-claim never uses Notebook.hear except [exhibit.listen_to]
+claim never uses Jar.start_over except [Visit.toggle_recipe]
+claim never uses Notebook.own except [Visit.redesign, Visit.start_search]
+claim never uses Notebook.hear except [Visit.listen_to]
 
 // A puff is the only air that isn't the jar's own, and only a tick's own cue is listened to.
 claim never uses Jar.with_outflow except [Puff.through]
-claim never uses Puff.tick except [exhibit.sound_with_puff]
-claim never uses Puff.through except [exhibit.sound_with_puff, Gauge, Stage]
-claim never uses HissWatch.hear except [exhibit.listen_to]
-claim never uses exhibit.listen_to except [exhibit.tick]
+claim never uses Puff.tick except [State.blow]
+claim never uses Puff.through except [State.blow, Gauge, Stage]
+claim never uses HissWatch.hear except [Visit.listen_to]
+claim never uses Visit.listen_to except [Visit.tick]
 
 task wake_speaker_at_gestures {
   loop {

@@ -71,6 +71,10 @@ fn Hand.sides_but(self, side: Side) -> List<Side> {
   if self is :pressing(sides) { sides.filter(held => held != side) } else { [] }
 }
 
+pub fn Hand.toggle_rocking(edit self) {
+  self = if self is :rocking(_) { :away } else { :rocking(Rock { toward: :bird }) }
+}
+
 // Ends a hold whose own ending may never be reported, as when the window loses the focus.
 pub fn Hand.lose_touch(edit self) {
   if self is :dragging(_) | :pressing(_) { self = :away }

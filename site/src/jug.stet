@@ -5,10 +5,10 @@ import ./jar { Jar }
 // The message outlasts a pour by this much, so that it doesn't blink between nudges of the slider.
 const message_ticks = ticks_per_second / 2
 
-// `is_returning_spill` is true from when the visitor asks for the spill until it's all back.
+// `is_spill_asked_for` is true from when the visitor asks for the spill until it's all back.
 // `is_held_up` is true from when the visitor's pour meets a full spout until that pour is over.
 pub type Jug {
-  pub readonly is_returning_spill: Bool = false,
+  pub readonly is_spill_asked_for: Bool = false,
   is_held_up: Bool = false,
   message_ticks_left: Size = 0,
 }
@@ -17,7 +17,7 @@ pub type Jug {
 
 pub fn Jug.new() -> Jug { Jug {} }
 
-pub fn Jug.ask_for_spill(edit self) { @is_returning_spill = true }
+pub fn Jug.ask_for_spill(edit self) { @is_spill_asked_for = true }
 
 pub fn Jug.says_spout_is_full(self) -> Bool { @message_ticks_left > 0 }
 
@@ -25,7 +25,7 @@ pub fn Jug.says_spout_is_full(self) -> Bool { @message_ticks_left > 0 }
 pub fn Jug.tick(edit self, edit jar: Jar, is_call_playing: Bool) {
   spec before = old jar
   spec lack = before.design.fill - before.water.poured
-  spec is_spill_due = old @is_returning_spill or is_call_playing and not before.is_flooded()
+  spec is_spill_due = old @is_spill_asked_for or is_call_playing and not before.is_flooded()
 
   // Only the Water slider changes what has been poured in.
   spec change = if lack < 0 { -1 } else if lack > 0 and before.has_room() { 1 } else { 0 }
@@ -42,7 +42,7 @@ pub fn Jug.tick(edit self, edit jar: Jar, is_call_playing: Bool) {
   }
 
   // A call's own pouring never becomes the visitor's, so it can't outlast the call.
-  claim @is_returning_spill == (old @is_returning_spill and jar.water.spill > 0)
+  claim @is_spill_asked_for == (old @is_spill_asked_for and jar.water.spill > 0)
 
   // If the visitor is still waiting for water and none went in, the message shows.
   claim if @is_awaited(jar) and jar.water.spout <= before.water.spout { @says_spout_is_full() }
@@ -58,15 +58,15 @@ pub fn Jug.tick(edit self, edit jar: Jar, is_call_playing: Bool) {
   // A playing call would run dry without its spill, which it takes back between floods.
   is_refilling = is_call_playing and not jar.is_flooded()
   jar.adjust_fill()
-  if @is_returning_spill or is_refilling { jar.return_spill() }
-  if jar.water.spill == 0 { @is_returning_spill = false }
+  if @is_spill_asked_for or is_refilling { jar.return_spill() }
+  if jar.water.spill == 0 { @is_spill_asked_for = false }
 
-  is_unfinished = jar.water.poured < jar.design.fill or @is_returning_spill
+  is_unfinished = jar.water.poured < jar.design.fill or @is_spill_asked_for
   @is_held_up = is_unfinished and (@is_held_up or not jar.has_room())
   @message_ticks_left = if @is_held_up { message_ticks } else { max(@message_ticks_left - 1, 0) }
 }
 
 // Whether some of the water that the visitor asked for has yet to go in.
 spec fn Jug.is_awaited(self, jar: Jar) -> Bool {
-  jar.design.fill > jar.water.poured or @is_returning_spill and jar.water.spill > 0
+  jar.design.fill > jar.water.poured or @is_spill_asked_for and jar.water.spill > 0
 }

@@ -14,7 +14,7 @@ pub view Ledger() {
         id="pour-back"
         class="small"
         class.asked={exhibit.search?.step == :pour}
-        disabled={@tally.spill == 0 or exhibit.jug.is_returning_spill}
+        disabled={@tally.spill == 0 or exhibit.jug.is_spill_asked_for}
         on.click={exhibit.return_spill()}
       >
         "Pour the spill back"

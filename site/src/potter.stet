@@ -17,7 +17,7 @@ pub view Potter() {
         <h2>"Finding {recipes.title(call)}"</h2>
         <p class="step" key={call}>{wording.words_for(call, step)}</p>
       }
-      if exhibit.congratulated is some(found) {
+      if exhibit.help is :praising(found) {
         <p class="praise">"Well done! You found “{recipes.title(found)}” on your own jar."</p>
       }
       if @is_too_slow {
@@ -26,7 +26,7 @@ pub view Potter() {
     </div>
     if @call is not none {
       <button class="link" on.click={exhibit.end_search()}>"Give up"</button>
-    } else if exhibit.congratulated is none and not @is_too_slow {
+    } else if exhibit.help is :waiting and not @is_too_slow {
       <p class="invitation">
         "Can you shape a jar for each of its six calls? Ask the potter for help with any of them."
       </p>

@@ -10,6 +10,13 @@ pub type Step = move(Move) | pour | rock
 // `design` is the one that the step was worked out for.
 pub type Search { pub readonly call: Call, pub readonly step: Step, design: Design }
 
+// What the potter is doing for the visitor. A search that ends in its call gives way to praise.
+pub type Help = waiting | searching(Search) | praising(Call)
+
+pub fn Help.search(self) -> Search? {
+  if self is :searching(search) { search } else { none }
+}
+
 pub fn Search.new(call: Call, jar: Jar, is_spill_coming_back: Bool) -> Search {
   step = if advice.next_move(zones.zones_for(call), jar.design) is some(move) {
     Step.move(move)

@@ -14,11 +14,9 @@ const margin = 46
 const breath_y = 91.0
 
 pub view Sonogram() {
-  live paper = exhibit.paper
-
   // A browser can't place things far from the origin, so the roll is measured from its oldest
   // sheet.
-  live origin = @paper.sheets.first()?.start else 0
+  live origin = exhibit.paper.sheets.first()?.start else 0
 
   <svg
     viewBox="{-visible_columns} 0 {visible_columns + margin} {height}"
@@ -28,14 +26,14 @@ pub view Sonogram() {
   >
     for hertz in [600, 1200, 2400] { <Rule y={y_of(F64(hertz))} label="{hertz} Hz"/> }
     <Rule y={breath_y} label="air"/>
-    if @paper.length == 0 {
+    if exhibit.paper.length == 0 {
       <text class="blank" x="-20" y="38">"Rock the jar, and its song is traced here."</text>
     }
-    <g id="roll" transform="translate({@origin - @paper.length})">
-      for sheet in @paper.sheets {
+    <g id="roll" transform="translate({@origin - exhibit.paper.length})">
+      for sheet in exhibit.paper.sheets {
         <g transform="translate({sheet.start - @origin})"><Traces sheet={sheet}/></g>
       }
-      for name in @paper.names {
+      for name in exhibit.paper.names {
         <text class="name" x={name.column - @origin} y="13">{recipes.title(name.call)}</text>
       }
     </g>

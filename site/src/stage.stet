@@ -19,7 +19,7 @@ const pivot_drop = 222.0
 const microlitres_per_mm = 35_000.0
 
 pub view Stage(is_cut_open: Bool) {
-  live jar = exhibit.jar
+  jar = exhibit.jar
 
   <svg
     class="stage"
@@ -37,15 +37,15 @@ pub view Stage(is_cut_open: Bool) {
     <Paints/>
     <Stand/>
     <Spray loose={exhibit.specks.loose}/>
-    <Pour pouring={exhibit.specks.pouring} tilt={@jar.sway.tilt}/>
-    <g id="jar" transform="rotate({svg.number(@jar.sway.tilt)})">
-      <clay.Body bore={@jar.design.bore}/>
-      <Cutaway jar={@jar} puff={exhibit.puff} specks={exhibit.specks}/>
-      <Paintwork bore={@jar.design.bore} is_shown={not is_cut_open}/>
+    <Pour pouring={exhibit.specks.pouring} tilt={jar.sway.tilt}/>
+    <g id="jar" transform="rotate({svg.number(jar.sway.tilt)})">
+      <clay.Body bore={jar.design.bore}/>
+      <Cutaway jar={jar} puff={exhibit.puff} specks={exhibit.specks}/>
+      <Paintwork bore={jar.design.bore} is_shown={not is_cut_open}/>
     </g>
-    <Labels is_shown={is_cut_open and @jar.sway.tilt.abs() < 1.0}/>
+    <Labels is_shown={is_cut_open and jar.sway.tilt.abs() < 1.0}/>
     <circle class="pin" r="4.5"/>
-    <Basin spill={@jar.water.spill}/>
+    <Basin spill={jar.water.spill}/>
   </svg>
 }
 

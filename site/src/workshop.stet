@@ -27,7 +27,7 @@ view PuffButton() {
 }
 
 view SliderRow(slider: Slider) {
-  live amount = exhibit.jar.design.setting(slider)
+  live amount = exhibit.design.setting(slider)
   live reading = describe(slider, @amount)
   live move = exhibit.search?.move()
   live mark = if @move?.slider == slider { @move?.mark } else { none }
@@ -54,7 +54,7 @@ view SliderRow(slider: Slider) {
       max={slider.most}
       step={slider.notch}
       amount={@amount}
-      on.input={exhibit.redesign(exhibit.jar.design.with_setting(slider, value))}
+      on.input={exhibit.redesign(exhibit.design.with_setting(slider, value))}
     />
   </div>
 }
