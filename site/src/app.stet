@@ -4,7 +4,7 @@ import ./exhibit
 import ./frames
 import ./gauge { Gauge }
 import ./guide { Guide }
-import ./hand { Side }
+import ./hand { Hand, Side }
 import ./hiss { HissWatch }
 import ./jar { Jar }
 import ./jug { Jug }
@@ -37,10 +37,15 @@ claim never uses Jar.start_over except [Visit.toggle_recipe]
 claim never uses Notebook.own except [Visit.redesign, Visit.start_search]
 claim never uses Notebook.hear except [Visit.listen_to]
 
+// Only a shaping slider or a call's help button takes over a borrowed jar, and never a drag.
+claim never uses Visit.redesign except [workshop.SliderRow]
+claim never uses Visit.start_search except [guide.ask_for_help]
+
 // A puff is the only air that isn't the jar's own, and only a tick's own cue is listened to.
 claim never uses Jar.with_outflow except [Puff.through]
 claim never uses Puff.tick except [State.blow]
 claim never uses Puff.through except [State.blow, Gauge, Stage]
+claim never uses Hand.tick except [Visit.tick]
 claim never uses HissWatch.hear except [Visit.listen_to]
 claim never uses Visit.listen_to except [Visit.tick]
 

@@ -84,6 +84,11 @@ pub fn Visit.tick(edit self) -> List<Call> {
   claim Jar.tick.calls.size == 1
   claim every Jar.tick(moved, _) returned _ { identical(@jar, moved) }
 
+  // A rocking hand goes by the jar's own air, and no rocking changes whose jar it is.
+  claim Hand.tick.calls.size == 1
+  claim before Hand.tick(_, outflow) { outflow == old @jar.outflow }
+  claim @notebook.set_aside == old @notebook.set_aside
+
   // Only the jar's own voices are listened to.
   claim Visit.listen_to.calls.size == 1
   claim every Visit.listen_to(_, heard) returned _ {
