@@ -1,11 +1,11 @@
 // A museum exhibit of a whistling jar, which the visitor rocks, reshapes and listens to.
-import browser
 import ./exhibit
 import ./frames
 import ./gauge { Gauge }
 import ./guide { Guide }
-import ./hand { Hand, Side }
+import ./hand { Hand }
 import ./hiss { HissWatch }
+import ./input
 import ./jar { Jar }
 import ./jug { Jug }
 import ./ledger { Ledger }
@@ -49,21 +49,14 @@ claim never uses Hand.tick except [Visit.tick]
 claim never uses HissWatch.hear except [Visit.listen_to]
 claim never uses Visit.listen_to except [Visit.tick]
 
-task wake_speaker_at_gestures {
-  loop {
-    await Window.wait_for(["pointerdown", "pointerup", "click", "keydown"])
-    Speaker.wake()
-  }
-}
-
 view Page() {
   <main
     class="dark"
     // Unless the whole page listens, a tap just beside a slider would look like a stop to a scroll.
     on.touchstart={}
-    on.pointerup={leave_slider()}
-    on.keydown={press_key(event)}
-    on.keyup={if side_of(event.key) is some(side) { exhibit.release(side) }}
+    on.pointerup={input.leave_slider()}
+    on.keydown={input.press_key(event)}
+    on.keyup={input.release_key(event)}
   >
     <header>
       <h1>"The Jar That Whistles"</h1>
@@ -113,37 +106,4 @@ view Case() {
     </div>
     <Potter/>
   </div>
-}
-
-// Whether the arrow that was pressed last, and so is the one that repeats, went to the jar.
-var is_arrow_for_jar = false
-
-// A slider keeps its own arrows, and one that's held with another key is the browser's, as for
-// Back. That's settled as the key goes down, since the focus may move while it's held.
-fn press_key(event: KeyEvent) {
-  side = side_of(event.key) else return
-  if not event.repeat {
-    @is_arrow_for_jar = not (event.alt or event.ctrl or event.meta) and focused_slider() is none
-    if @is_arrow_for_jar { exhibit.press(side) }
-  }
-
-  if @is_arrow_for_jar { event.prevent_default() }
-}
-
-// Someone who has just set a slider with the mouse expects the arrows to rock the jar again.
-fn leave_slider() {
-  if focused_slider() is some(slider) { slider.blur() }
-}
-
-fn focused_slider() -> HTMLElement? {
-  element = try document.active_element
-  if element.matches("[type=range]") { element.as<HTMLElement>() } else { none }
-}
-
-fn side_of(key: Str) -> Side? {
-  match key {
-    "ArrowLeft" => :spout
-    "ArrowRight" => :bird
-    else => none
-  }
 }

@@ -58,13 +58,6 @@ pub fn drag(pointer: Int, to: Point) { @state.visit.hand.drag(pointer, to) }
 pub fn drop(pointer: Int) { @state.visit.hand.drop(pointer) }
 pub fn press(side: Side) { @state.visit.hand.press(side) }
 pub fn release(side: Side) { @state.visit.hand.release(side) }
+pub fn lose_touch() { @state.visit.hand.lose_touch() }
 pub fn prop_at(degrees: Int) { @state.visit.hand = :propping(F64(degrees)) }
 pub fn toggle_rocking() { @state.visit.hand.toggle_rocking() }
-
-// A key that's let go in another window is never reported.
-task let_go_on_leaving {
-  loop {
-    await Window.wait_for(["blur"])
-    @state.visit.hand.lose_touch()
-  }
-}

@@ -1,6 +1,6 @@
 // Where a search scrolls the page to, and when it keeps still.
 import test_tabs { BrowserTab, becomes_true, css, wait }
-import ./page as helpers {
+import ./page {
   QuietSpeaker, Strip, below_case, follow_to_rocking, is_within, named_controls, on_screen,
   open_page, open_phone, search_for, shape_jar, step, titles, upright_screens,
 }
