@@ -34,7 +34,7 @@ test "Start again brings back the opening page at once, and it stays still and s
   expect found(tab) == ["Drawn breath"]
   tab.type("Water", "1200")
   wait(2s)
-  expect tab.has_text(css(".holdup"), "The spout is full")
+  expect tab.has_text(css(".panel .stall"), "The spout is full")
   tab.click("Mute")
   tab.click("Cutaway")
   search_for(tab, "Duet")

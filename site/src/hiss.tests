@@ -63,9 +63,9 @@ test "the words about slow air give way to a stalled pour's, and come back after
   tab = open_page()
   tab.type("Tube", "6")
   tab.type("Water", "1200")
-  expect becomes_true(3s, () => tab.has_text(css(".holdup"), "The spout is full"))
+  expect becomes_true(3s, () => tab.has_text(css(".panel .stall"), "The spout is full"))
   always(
-    () => tab.is_visible(too_slow) != tab.has_text(css(".holdup"), "The spout is full"),
+    () => tab.is_visible(too_slow) != tab.has_text(css(".panel .stall"), "The spout is full"),
     () => wait(16s),
   )
 

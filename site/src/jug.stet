@@ -6,10 +6,10 @@ import ./jar { Jar }
 const message_ticks = ticks_per_second / 2
 
 // `is_spill_asked_for` is true from when the visitor asks for the spill until it's all back.
-// `is_held_up` is true from when the visitor's pour meets a full spout until that pour is over.
+// `is_stalled` is true from when the visitor's pour meets a full spout until that pour is over.
 pub type Jug {
   pub readonly is_spill_asked_for: Bool = false,
-  is_held_up: Bool = false,
+  is_stalled: Bool = false,
   message_ticks_left: Size = 0,
 }
   // The message is gone within half a second of there being no pour to explain.
@@ -48,8 +48,8 @@ pub fn Jug.tick(edit self, edit jar: Jar, is_call_playing: Bool) {
   claim if @is_awaited(jar) and jar.water.spout <= before.water.spout { @says_spout_is_full() }
 
   // It starts only at a full spout, and then holds for just as long as the visitor is waiting.
-  claim @is_held_up == (@is_awaited(jar) and (old @is_held_up or not jar.has_room()))
-  claim if @is_held_up {
+  claim @is_stalled == (@is_awaited(jar) and (old @is_stalled or not jar.has_room()))
+  claim if @is_stalled {
     @says_spout_is_full()
   } else {
     @message_ticks_left == max(old @message_ticks_left - 1, 0)
@@ -62,8 +62,8 @@ pub fn Jug.tick(edit self, edit jar: Jar, is_call_playing: Bool) {
   if jar.water.spill == 0 { @is_spill_asked_for = false }
 
   is_unfinished = jar.water.poured < jar.design.fill or @is_spill_asked_for
-  @is_held_up = is_unfinished and (@is_held_up or not jar.has_room())
-  @message_ticks_left = if @is_held_up { message_ticks } else { max(@message_ticks_left - 1, 0) }
+  @is_stalled = is_unfinished and (@is_stalled or not jar.has_room())
+  @message_ticks_left = if @is_stalled { message_ticks } else { max(@message_ticks_left - 1, 0) }
 }
 
 // Whether some of the water that the visitor asked for has yet to go in.

@@ -17,6 +17,3 @@ header { display: flex; align-items: center; justify-content: space-between; gap
 .sum div.total::before { content: "=" }
 dt { color: var(--tint); font-size: 0.75rem }
 dd { margin: 0; font-size: 1.1rem; font-variant-numeric: tabular-nums; white-space: nowrap }
-
-/* Its two lines are always kept free, so that nothing moves when it comes or goes. */
-.holdup { min-height: 2.5em; margin: 0; color: var(--gold); font-size: 0.8rem; line-height: 1.25 }

@@ -1,9 +1,8 @@
 // Where every millilitre is.
 import ./exhibit
 
-pub const stall_words = "The spout is full. Tip the jar toward the bird to make room."
-
-pub view Ledger() {
+// The children go under the figures.
+pub view Ledger(children: view()) {
   live tally = exhibit.jar.water.tally()
   live poured = exhibit.jar.water.poured
 
@@ -33,8 +32,6 @@ pub view Ledger() {
       <div class="in-spill"><dt>"Spilled"</dt><dd>{@tally.spill}</dd></div>
       <div class="total"><dt>"Poured in"</dt><dd>"{@poured.with_commas()} ml"</dd></div>
     </dl>
-    <p class="holdup" aria-live="polite">
-      if exhibit.jug.says_spout_is_full() { {stall_words} }
-    </p>
+    children()
   </section>
 }

@@ -53,6 +53,11 @@ pub view Range(
   />
 }
 
+// The page's outermost element has to call this at every touchstart. It does nothing, but a touch
+// that lands where nothing listens can't be canceled. The browser passes a touch that's just beside
+// a slider on to it, and `land` would then take that tap for a stop to a scroll.
+pub fn keep_touch_cancelable() {}
+
 fn touch_of(handle: EventHandle) -> TouchEvent {
   browser.event_of(handle)?.as<TouchEvent>() else panic("it isn't a touch")
 }

@@ -5,7 +5,7 @@ import ./speaker { Speaker }
 
 with test_tabs, Speaker = QuietSpeaker {}
 
-test "a pour that's held up says why, from the slider or from the basin" {
+test "a stalled pour says why, from the slider or from the basin" {
   tab = open_tab("/")
   tab.set_frame_rate(12)
   tab.type("Tilt", "-35")

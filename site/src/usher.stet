@@ -3,7 +3,7 @@ import ./exhibit
 import ./input
 import ./search { Step }
 
-// These are the screens on which app.css keeps the jar and the step in view.
+// These are the screens on which layout.css keeps the jar and the step in view.
 const upright_phone = "(max-width: 56rem) and (min-height: 40rem) and (orientation: portrait)"
 
 live step = exhibit.search?.step

@@ -1,11 +1,21 @@
 :global(html) {
   --potter-height: 4.25rem;
 
+  /* stage.stet draws the picture 500 wide and 335 high. */
+  --jar-width-per-height: 1.49;
+  --jar-height-per-width: 0.67;
+
+  /* The height of all else in the picture's column on a laptop: the header, the caption, the
+     rocking controls, the instruments, and the space around them. */
+  --rest-of-column: 19.75rem;
+
   /* The picture is as large as it can be while the controls under it stay on the screen. */
-  --jar-width: max(30rem, (100dvh - 19.75rem - var(--potter-height)) * 1.49);
+  --jar-width: max(30rem, (100dvh - var(--rest-of-column) - var(--potter-height)) * var(--jar-width-per-height));
 }
 
 main {
+  /* A search scrolls to the rocking controls, and rocker.css leaves this much above them, so that
+     the jar shows too. */
   --room-for-jar: 60vh;
   display: grid;
   grid-template:
@@ -30,7 +40,10 @@ header p { flex-basis: 100%; margin: 0.25rem 0 0; color: var(--faded); font-size
 .caption { display: flex; align-items: center; justify-content: space-between; padding-inline: 2% }
 .case > :global(.potter) { margin-top: 0.25rem }
 .caption > * { margin: 0; color: var(--faded); font-size: 0.85rem; font-weight: 400 }
-.stall { display: none }
+
+/* Under the figures, a stall's two lines are always kept free, so that nothing moves. */
+.panel .stall { min-height: 2.5em; margin: 0; color: var(--gold); font-size: 0.8rem; line-height: 1.25 }
+.caption > .stall { display: none }
 
 /* The jar can't swing into this corner. The words shrink with the picture, so as to stay in it. */
 .tap-for-sound {
@@ -87,7 +100,15 @@ header p { flex-basis: 100%; margin: 0.25rem 0 0; color: var(--faded); font-size
 /* On an upright phone, the jar stays in view while the controls scroll under it. The case's clear
    borders carry its background out to the screen's edges. usher.stet has the same query. */
 @media (max-width: 56rem) and (min-height: 40rem) and (orientation: portrait) {
-  :global(html) { scroll-padding-block: calc(0.67 * min(100vw, var(--jar-width)) + 3.25rem + var(--potter-height)) 0.5rem }
+  /* A control that's scrolled to stops below the case. Besides the picture and the potter's box,
+     that takes 2rem for the caption, 0.65rem for the case's own spacing and 0.6rem for a gap. */
+  :global(html) {
+    --jar-height: calc(var(--jar-height-per-width) * min(100vw, var(--jar-width)));
+    --rest-of-case: 3.25rem;
+    scroll-padding-block: calc(var(--jar-height) + var(--rest-of-case) + var(--potter-height)) 0.5rem;
+  }
+
+  /* That padding already leaves room for the jar. */
   main { --room-for-jar: 0px }
 
   .case {
@@ -108,5 +129,7 @@ header p { flex-basis: 100%; margin: 0.25rem 0 0; color: var(--faded); font-size
   .caption > label { flex: none }
   .caption > .stall { display: block; color: var(--gold); font-size: 0.8rem; line-height: 1.2 }
   .stall + .hint { display: none }
-  .panel :global(.holdup) { position: absolute; width: 1px; height: 1px; min-height: 0; overflow: hidden; clip-path: inset(50%); white-space: nowrap }
+
+  /* The copy under the figures is left for a screen reader alone. */
+  .panel .stall { position: absolute; width: 1px; height: 1px; min-height: 0; overflow: hidden; clip-path: inset(50%); white-space: nowrap }
 }
