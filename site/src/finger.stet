@@ -8,7 +8,21 @@ const wander = 10.0
 // `setting` is held back for a tap. A finger that lands on a coasting page has come to stop it.
 pub data Landing { at: Point, is_braking: Bool, setting: Int? = none }
 
-pub type Finger = away | undecided(Landing) | sliding | scrolling
+// `arriving` is a pointer that has gone down with no touch to follow it yet, as a mouse's stays.
+pub type Finger = away | arriving | undecided(Landing) | sliding | scrolling
+
+pub fn Finger.pointer_down(edit self) {
+  if self is :away { self = :arriving }
+}
+
+pub fn Finger.pointer_up(edit self) {
+  if self is :arriving { self = :away }
+}
+
+// A finger that joins another's scroll gets no pointer events, so it lands without having arrived.
+pub fn Finger.land(edit self, landing: Landing) {
+  self = if self is :arriving { :undecided(landing) } else { :scrolling }
+}
 
 // A move that's exactly diagonal might scroll, so it doesn't slide.
 pub fn Finger.move(edit self, to: Point) {
@@ -24,21 +38,21 @@ pub fn Finger.move(edit self, to: Point) {
 
 // The browser has taken the touch, to scroll with.
 pub fn Finger.cancel(edit self) {
-  claim if old self is :away { self is :away } else { self is :scrolling }
+  claim if old self is :away | :arriving { self is :away } else { self is :scrolling }
 
-  if self is not :away { self = :scrolling }
+  self = if self is :away | :arriving { :away } else { :scrolling }
 }
 
 // Whether the slider may take this setting now. With no finger down, it's from a mouse or a key.
 pub fn Finger.allows(edit self, setting: Int) -> Bool {
-  claim result == (old self is :away | :sliding)
+  claim result == (old self is :away | :arriving | :sliding)
   claim if old self is not :undecided(_) { identical(self, old self) }
   claim if old self is :undecided(landing) {
     identical(self, :undecided(Landing { ..landing, setting }))
   }
 
   if edit self is :undecided(landing) { landing.setting = setting }
-  self is :away | :sliding
+  self is :away | :arriving | :sliding
 }
 
 // Returns the setting that was tapped, if this was a tap.

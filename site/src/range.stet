@@ -13,18 +13,12 @@ pub view Range(
   on.input: Int,
 ) {
   var finger = Finger.away
-  var has_pointer = false
 
-  // A finger that joins another's scroll gets no pointer events. A lone one that lands on a
-  // coasting page does, but can't be canceled.
+  // A lone finger that lands on a coasting page can't be canceled.
   fn land(touch: TouchEvent) {
     if touch.target_touches.size > 1 { return }
     is_braking = touch.touches.size == 1 and not touch.cancelable
-    @finger = if @has_pointer {
-      :undecided(Landing { at: place_of(touch), is_braking })
-    } else {
-      :scrolling
-    }
+    @finger.land(Landing { at: place_of(touch), is_braking })
   }
 
   fn lift(touch: TouchEvent) {
@@ -40,12 +34,9 @@ pub view Range(
     step={step}
     value={amount}
     on.input={if @finger.allows(value) { on.input(value) }}
-    on.pointerdown={@has_pointer = true}
-    on.pointerup={@has_pointer = false}
-    on.pointercancel={
-      @has_pointer = false
-      @finger.cancel()
-    }
+    on.pointerdown={@finger.pointer_down()}
+    on.pointerup={@finger.pointer_up()}
+    on.pointercancel={@finger.cancel()}
     on.touchstart={land(touch_of(event.handle))}
     on.touchmove={@finger.move(place_of(touch_of(event.handle)))}
     on.touchend={lift(touch_of(event.handle))}
