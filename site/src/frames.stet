@@ -1,4 +1,5 @@
-// The loop that keeps the exhibit moving, and hands each frame's sound to the speaker.
+// The loop that keeps the exhibit moving, and hands each frame's sound to the speaker. It starts
+// with the page, because app.stet imports this file.
 import ./air { tick_seconds }
 import ./exhibit { tick }
 import ./speaker { Speaker }

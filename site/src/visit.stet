@@ -14,8 +14,7 @@ import ./synth { Cue }
 
 const opening_design = Design { fill: 450, bore: 19, cavity: 3 }
 
-// Other files may work the hand and the jug. The rest have to change together, so only this one
-// can.
+// Other files may work the hand and the jug. The rest change together, and only in this file.
 pub type Visit {
   pub hand: Hand = :away,
   pub jug: Jug = Jug(),
@@ -113,8 +112,7 @@ fn Visit.listen_to(edit self, cue: Cue) -> List<Call> {
   calls
 }
 
-// The jar has a new shape of the visitor's own, so what it sang or hissed before says nothing of
-// it.
+// The jar now has a shape of the visitor's own, which has yet to sing or hiss.
 fn Visit.take_over_jar(edit self) {
   @notebook.own()
   @hiss_watch = HissWatch()
