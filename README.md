@@ -1,271 +1,227 @@
 # The Jar That Whistles
 
-A museum exhibit in a web page. You rock a two-chambered clay jar, seen in cutaway, and its water
-pushes air through the whistles in a bird's head. The jar is invented, on the principle of the
-whistling vessels of the ancient Andes. Every sound is synthesized as the water moves.
+This is a museum exhibit in a web page. It shows how the whistling vessels of the ancient Andes
+work, on an invented jar that's cut open. A visitor rocks the jar, and its water pushes air through
+the whistles in a bird's head. By changing the water, the tube and the whistles, they can find six
+different calls. The page synthesizes every sound as the water moves.
 
-- **Rock it** by dragging, by holding ← or →, or with the Tilt slider. Or press "Rock it for me".
-- **Shape it** by changing the water, the tube and the whistles. A narrow tube makes one long sigh.
-  A wide one lets air gulp back past the water, which breaks the note into a warble or chirps.
-- **Press "Try the whistle"** to give it a puff, and hear its note without rocking the jar.
-- **Find its six calls** on a jar of your own. The page can play each one for you, and if you press
-  "Help me find it", a potter advises you a step at a time.
-- **Switch off Cutaway** to see the painted outside.
-- **Press "Start again"** to ready the page for the next visitor.
+## Running it
 
-It's written in Stet, whose pages are experimental, and has been tried only in Chromium. Its sound
-needs https or localhost.
+You need Stet and node. Run this in the project's folder:
 
-    stet run --watch        # serves it at http://127.0.0.1:8080
+    stet run
+
+1. Open http://127.0.0.1:8080. Sound needs either an address like that one, or https.
+2. Press "Rock it for me". The jar tips toward the bird, and you hear a run of high chirps. Within
+   two seconds, "Run of chirps" is marked as found.
+3. Wait while the jar tips back and sucks in air with a gurgle. Five seconds after your press,
+   "Drawn breath" is found too, and the score reads "2 of 6 found".
+4. Press "Help me find it" beside "Duet". The potter tells you to open up the second whistle, so set
+   that slider to 3 ml. As the jar rocks on, you hear two notes at once, and within ten seconds the
+   potter says "Well done!".
+
+You can also rock the jar by dragging it, by holding ← or →, or with the Tilt slider. "Try the
+whistle" blows a puff through it, and switching off Cutaway shows its painted outside.
+
+These commands are for working on it:
+
+    stet run --watch        # serves it, and reloads it at each edit
     stet prove              # proves the claims
-    stet test --scripts     # runs the tests, some of them in Chromium
+    stet test --scripts     # runs the tests, some of them in Chromium, in about ten minutes
     stet release            # writes the site to site/dist
 
 After a change to the physics, the listener, the rocking hand or the words for rocking, check the
-advice, which takes about six minutes: `stet build slow/survey.stet && tmp/survey`.
+potter's advice with `stet build slow/survey.stet && tmp/survey`, which takes about six minutes.
 
-## The rules that it keeps
+## The rules
 
-The jar moves in ticks, 240 to the second. Each rule below is proved of the parts that keep it, such
-as the water, the puff or the record of found calls. That each control works the right part, that
-nothing else resets that part, and that the page shows its answer, are only tested.
+A rule that's *proved* holds for every input of the part that keeps it, such as the water or the
+record of found calls. Unless it says otherwise, it's only tested that a control works the right
+part, that nothing else resets that part, and that the page shows its answer. The jar moves in
+ticks, 240 to the second.
 
-**The water always totals the whole millilitres poured in.** These are proved:
+### The water
 
-- The two chambers, the tube and the spill add up to exactly what has been poured in, and none of
-  them is ever negative.
-- Neither chamber holds more than fits, even while it spills. That's 716.702 ml for the spout's, and
-  699.737 ml for the bird's.
-- Rocking never changes what has been poured in, and never moves spilled water back into the jar.
-- Spill goes back through the spout, a millilitre a tick, when there's room and either the visitor
-  has asked for it, or a call is playing and the whistle isn't flooded. Otherwise it stays in the
-  basin, until the Water slider takes it or the jar is filled afresh. Pouring it back never changes
-  what has been poured in.
-- The four rounded figures add up to that total too, and each is within a millilitre of the truth.
+These rules are proved.
 
-**A pour that the visitor asked for never stays stalled without the page saying why.** These are
-proved:
+- The two chambers, the tube and the spill always add up to the whole millilitres poured in, and
+  none is negative. The four rounded figures add up too, and each is within a millilitre of the
+  truth.
+- The spout's chamber never holds more than 716.702 ml, or the bird's more than 699.737 ml.
+- Neither rocking nor pouring the spill back changes what has been poured in, and rocking never
+  moves spilled water back into the jar.
+- While the spout has room, the spill goes back a millilitre a tick if the visitor has asked for it,
+  or if a call is playing and the whistle isn't flooded. Otherwise it stays in the basin, until the
+  Water slider takes it or the jar is filled afresh.
+- Whenever the visitor is waiting for water and none goes in, the message that the spout is full is
+  on. It comes on only for their own pour, when the spout is within 15 ml of its brim. It stays
+  until that pour is finished or called off, and for at most half a second more.
 
-- In any tick in which the visitor is waiting for water and none goes in, the message that the spout
-  is full is on.
-- It comes on only when the spout is within 15 ml of its brim and the visitor is waiting, so never
-  for a call's own pouring. It stays until that pour is finished or called off, and for at most half
-  a second more.
+These are only tested.
 
-**A whistle sounds only while air is driven out through it fast enough, and a flooded whistle only
-bubbles.** These are proved, for both whistles:
+- Turning Water down takes whole millilitres back out, from the spill first.
+- The spout runs over only when it's full, and the beak dribbles when the whistle is under water.
+- The tube holds what fits, to within 0.01 ml, though it may take a second to drain when narrowed.
+- The full spout's message says to tip the jar toward the bird. It shows under the water's figures,
+  except on a phone, and a screen reader is told it once.
 
-- An unplugged whistle has a note exactly when it isn't flooded and air is leaving at its threshold
-  or faster. That threshold is between 20 and 80 ml a second for every cavity.
-- Apart from a puff, air counts as leaving only if the bird's air was squeezed, and lost at least
-  that much in that tick. What escapes along the tube doesn't count. Pouring and reshaping add no
-  air, and a freshly filled jar has none squeezed.
-- Only water squeezes that air, since the bird never draws in more than it has room for. Air starts
-  a gulp along the tube only while water is running the other way.
-- A flooded whistle bubbles, or is silent.
-- It's flooded exactly when the bird's water fills the room below it, allowing for the tilt and the
-  slosh. Working out that room is only tested. A full bird's whistle is always flooded.
+### The whistles and their sound
+
+These rules are proved.
+
+- An open whistle has a note exactly when it isn't flooded and air is leaving at its threshold or
+  faster. That threshold is between 20 and 80 ml a second for every cavity.
+- A whistle is flooded exactly when the bird's water fills the room below it, as a full bird's
+  always does. It then bubbles or is silent.
+- The jar's air counts as leaving only if it was squeezed, and the bird lost at least that much of
+  it. What escapes along the tube doesn't count.
+- Only water squeezes that air. Pouring and reshaping add none, the bird never draws in more than it
+  has room for, and a freshly filled jar has none squeezed.
+- Air starts a gulp along the tube only while water is running the other way.
 - Each frame hands the speaker either silence or the sound of each of its ticks, unchanged and in
-  order, and nothing else hands it any sound. That it's silence just when muted is only tested.
-- Once the synthesizer has loaded, those ticks are packed for it unchanged and in order, and it
-  queues each batch that reaches it. Their delivery is only tested.
-- It keeps the latest fifth of a second of them. If it runs out, it holds the last sound for a tenth
-  of a second, and then stops.
-- It sings one note for each whistle that has a note in the tick that it's playing, and no other.
+  order, and nothing else hands it any sound.
+- The synthesizer queues the ticks that reach it in order, and keeps the latest fifth of a second.
+  If it runs out, it holds the last sound for a tenth of a second. It sings one note for each
+  whistle that has one, and no other.
 
-**No sound from a borrowed jar counts toward finding a call.** That a lent jar stays noted as
-borrowed, and that no control but "Start again" wipes the score, are only tested. These are proved:
+These are only tested.
 
-- A call becomes found exactly when it's recognized while the jar is noted as the visitor's own.
-  Hearing more calls never takes it back, and the score counts it once.
-- A play button notes its jar as borrowed before it lends it. When reshaping or a search makes that
-  jar the visitor's own, any call that was under way has to begin again.
-- Starting a search on a borrowed jar stops the rocking, and brings back the settings that were set
-  aside, with fresh water and an empty basin. On the visitor's own jar, it changes nothing about the
-  jar, its pouring or its rocking.
-- Bringing the advice up to date changes none of those either, and makes no sound.
+- The room below the whistle allows for the tilt and the slosh. It's within 2 microlitres of a
+  separate formula.
+- A narrow tube makes one long note. A wide one lets air gulp back, which breaks the note into a
+  warble or chirps.
+- The speaker gets silence just when the page is muted, and otherwise the ticks reach the
+  synthesizer. test/listen.py listens at Chromium's loudspeaker, but would miss the odd lost frame,
+  a lag, or a faint note that slides or lasts under two thirds of a second.
+- A note has its pitch, and fades within a thirtieth of a second of its end. No breath, bubble or
+  splash holds a tone. After a late frame, the sound catches up within a second.
+- A browser allows sound on a touch screen only once a finger has lifted, so a first drag is silent.
+  There the picture says "Tap for sound" whenever sound isn't running, and a tap anywhere will do.
+  Those words don't show while the page is muted or says that it can't play sound.
+- If the browser refuses sound, a notice takes the place of Mute until the sound comes back.
 
-**A puff never counts toward a call, and moves no water, no slider and no tilt.** These are proved:
+### Trying the whistle
 
-- Calls and the words about slow air go only by the sound of the jar's own air, and never by a
-  puff's. That they come just as they would without the puff is only tested.
-- Neither the press nor the blowing changes the jar, its sliders, its pouring or its rocking, the
-  calls heard and found, the words about slow air or the search.
-- Asking for a puff during one does nothing. Left alone, a puff blows for half a second.
-- During a puff, each open whistle that isn't flooded has a note within a tenth of its cavity's
-  pitch, on any jar. A flooded one has none.
+These rules are proved.
 
-**The advice leads straight to a jar that makes the call.** Each call has a few zones, which are
-ranges of the four sliders. That their jars make the call is only tested. So are reading the jar's
-settings, comparing them with a zone, and putting the move into words. These are proved of the
-choice of move:
+- A puff begins within a second and blows for half a second. Asking for another meanwhile does
+  nothing.
+- During a puff, each open whistle that isn't flooded sings within a tenth of its cavity's pitch, on
+  any jar, even a dry one.
+- Neither the press nor the blowing changes the jar, its sliders, its pouring, its rocking, whose it
+  is, the calls heard and found, or the search.
+- The calls, the words about slow air and the hand that rocks for the visitor go by the jar's own
+  air, and never by a puff's.
 
-- A slider is asked for exactly when the jar is in none of the zones, and toward its mark.
-- Every setting that's marked is on a way into a zone that takes the fewest moves. So a visitor who
-  moves only the slider that's asked for, to anywhere in its mark, is never asked for one twice.
-- A mark on Water spans at least 100 ml.
+These are only tested.
 
-**Notes shorter than a twentieth of a second never count as chirps.** It's proved that a note adds
-to a run only in its twelfth unbroken tick, and that the run is named just as its fourth chirp
-counts. That a pause or a flood ends a run is only tested.
+- Calls, messages and the jar's turns come at just the same moments with a puff as without one.
+- A press by mouse, finger or key gives one puff, however long it's held. That puff waits for sound
+  that's still starting, as at a fresh page's first press, so that all of it is heard.
+- A puff is 105 ml a second. The speaker, the trace, the gauge and the picture follow it in place of
+  the jar's own air. Moving a cavity slider changes its note, and only "Start again" cuts it off.
 
-**Scrolling the page never changes the jar, its sliders or whose it is.** It's proved that a slider
-takes no setting while its finger is undecided or scrolling, that only a move that's more sideways
-than upright starts a drag, and that a finger which scrolled or stopped a scroll sets nothing as it
-lifts. Telling those apart from the browser's events, and putting the thumb back, are only tested.
+### Hearing and finding the calls
 
-## Finding the calls
+Playing a call lends the visitor its jar, which is then *borrowed*. Any other jar is their *own*,
+even one that's shaped just like a call's. These rules are proved.
 
-- **Playing a call lends the visitor its jar.** That stays borrowed, even after the call stops,
-  until they move a shaping slider or start a search. Any other jar is their own, even one that's
-  shaped just like a call's.
-- **A call is "heard" on a borrowed jar, and "found" if it's made wholly on their own,** however
-  it's rocked, with or without a search. Only found calls score, and none goes back to heard.
-- **A run takes four chirps, and a note is a chirp only if it lasts a twentieth of a second.** That
-  goes for heard, found and the trace's names alike.
-- **"Help me find it" starts a search,** in place of any other. On a borrowed jar, that stops the
-  rocking and brings back the visitor's own last settings, level, with fresh water and an empty
-  basin. Otherwise a search never touches the jar. It ends when its call is next made, or when the
-  visitor gives up or presses a call's play button. Its congratulations stay until the next search,
-  play button or fresh start.
-- **Advice is one step at a time:** move a slider to the stretch that's marked on it, pour the spill
-  back, or rock the jar. It starts from the visitor's jar, and follows each slider as it moves. The
-  zones keep clear of jars that only sometimes work, so it may change one that would have done.
-- **The spill is asked for only if the jar has too little water without it.** That step says to
-  stand the jar level first, since one that's left tipped toward the bird can leak it all again.
-- **Whoever follows the advice finds the call,** from any jar and any state of its water. That takes
-  at most one move of each slider, one pouring back, and then 30 seconds of "Rock it for me".
-- **"Bubbles" is found by hand too,** by doing what each step says with full tilts. That takes at
-  most one pouring back and a minute of rocking. Its step says to let the jar stand level, and then
-  to hold it toward the bird, since a tip to the spout would spill it.
-- **A jar that only hisses says why.** Outside a search, once the visitor's own jar has hissed for
-  two seconds in all without having sung, the page says that the air is too slow. It counts from
-  half a second after the jar was last shaped. The words go at the jar's own next note, or at a
-  reshaping or a search. On any screen, they're hidden while the page says that the spout is full.
-- **"Start again"** brings back the opening jar, level and still, unmuted and in cutaway, with no
-  spill, waiting pour, puff, message, mark, search or trace.
-- **The potter's words have a box of their own under the jar,** so they never move a control. On a
-  phone, the sliders come straight after the rocking controls. On a tall screen, the jar has the
-  whole width.
+- A call becomes found exactly when it's recognized on the visitor's own jar. Hearing more calls
+  never takes it back, and the score counts it once.
+- A play button notes its jar as borrowed. Of the other controls, only a shaping slider or "Help me
+  find it" can take that jar over, and a call that was under way then has to begin again.
+- A note counts as a chirp only once it has lasted a twentieth of a second, and a run is named just
+  as its fourth chirp counts.
 
-## On a phone
+These are only tested.
 
-- **A touch that scrolls the page moves no slider,** even for a moment, so it takes over no borrowed
-  jar and stops no rocking. Nor does one that only stops a coasting page. A tap sets a slider as the
-  finger lifts, and a sideways drag moves it while the finger is down.
-- **The jar and the potter's words stay in view** while the controls scroll under them. This rule
-  and those below cover upright phones of 360 by 640 and larger, up to 896 px wide, where the page
-  stops being one column.
-- **The reason for a stalled pour shows just under the jar,** in place of "Drag the jar to rock it".
-  So it's whole and in view whenever the Water slider or "Pour the spill back" is. It moves no
-  control, and hides no control or step.
-- **Each step shows together with the jar and the control that it names,** which is the marked
-  slider, "Pour the spill back" or "Rock it for me". The page scrolls there by itself as a search
-  starts, and whenever its step changes. In between, the visitor may scroll where they like.
-- **Advice never moves a control that's being held.** That scroll waits until every finger, the
-  mouse's button and any key on a slider have been let go. It doesn't wait for a hold on a jar
-  that's already at the top of the screen, which it leaves where it is.
+- A call that's made on a borrowed jar is marked as heard. Calls count however the jar is rocked,
+  with or without a search, and while the page is muted.
+- A pause or a flood ends a run of chirps, and "Rock it for me" makes no run on a tube of 10 mm or
+  less.
+- A call starts with fresh water and an empty basin, and goes on being made for as long as it plays,
+  which has been tried for ten minutes. It's playing, and its button says so, whenever the jar has
+  its shape and is rocking itself, even if that jar is the visitor's own.
 
-## Trying the whistle
+### The potter's help
 
-- **A press blows one puff, half a second long,** by mouse, finger or key, on a still jar or a
-  rocked one. Holding the button gives just one, and a press during a puff does nothing.
-- **Each open whistle sings within a tenth of the pitch that its slider shows,** whatever the tube,
-  and on a dry jar too. Moving a cavity slider during a puff changes its note.
-- **A flooded whistle still only bubbles,** even for a puff.
-- **While it lasts, the puff takes the place of the jar's own air at the whistles.** It's 105 ml a
-  second, and the speaker, the trace, the gauge and the picture all follow it. Mute silences it.
-  Only "Start again" cuts it off.
-- **A puff never counts toward a call,** heard or found. Calls and the words about slow air go by
-  the jar's own air alone, which runs on under a puff, so they come just as they would without it.
-- **A puff moves no water, no slider and no tilt.** A borrowed jar stays borrowed, a playing call
-  goes on playing, and a search keeps its step.
-- **A puff waits for sound that's still starting,** as it is at the first press on a fresh page, so
-  that all of it is heard. After a second it goes ahead anyway.
+"Help me find it" starts a *search*. Each call has a few *zones*, which are ranges of the four
+sliders that make it, and the potter leads the visitor into one. These rules are proved.
 
-## Its other rules
+- On a borrowed jar, starting a search stops the rocking and brings back the visitor's own last
+  settings, with fresh water and an empty basin. On their own jar it changes nothing about the jar,
+  its pouring or its rocking. Later advice changes none of those either, and makes no sound.
+- A slider is asked for exactly when the jar is in none of the zones, and toward the stretch that's
+  marked on it. A mark on Water spans at least 100 ml.
+- Every marked setting is on a way into a zone that takes the fewest moves. So a visitor who moves
+  only the slider that's asked for, to anywhere in its mark, is never asked for one twice.
+- Only a hiss counts toward the potter's words about slow air.
 
-- **"Poured in" is a net figure.** Turning the Water slider down takes whole millilitres back out,
-  from the spill first. Playing one of the six calls starts with fresh water and an empty basin.
-- **A playing call refills itself.** While a call's button shows it as playing, the page pours the
-  spill back between floods. That ends as soon as the call stops, however it's stopped. The button
-  also shows the visitor's own jar as playing, if it's shaped like the call's and rocking itself.
-- **A pour that's held up says why,** under the water's figures, or on a phone under the jar: the
-  spout is full, and tipping toward the bird makes room. The message stays for the rest of that
-  pour, even once the water runs freely, so that it can't flicker and a screen reader is told once.
-- **A narrowed tube** may take a second to drain, and may keep 0.01 ml too much.
-- **A first drag on a touch screen is silent,** because the browser allows sound only once a finger
-  has lifted. So on a device with a touch screen, the picture says "Tap for sound" whenever sound
-  isn't running, unless the page is muted or says that it can't play sound. A tap anywhere will do.
-  A mouse or a keyboard needs no extra step.
-- **The sound may trail the picture,** by a fifth of a second at most after a stall.
-- **A call counts while the page is muted,** since a visitor who can't hear can still see it.
+These are only tested.
 
-## Where the proofs stop
+- The advice reads the sliders and the zones rightly, and gives one step at a time: move a slider,
+  pour the spill back, or rock the jar. It follows each slider as it moves, but a step holds still
+  while the water sloshes or its slider is on the way. A screen reader is told each step once.
+- The zones keep clear of jars that only sometimes work, so the advice may change one that would
+  have done.
+- A jar that a search brings back is level.
+- The spill is asked for only if the jar has too little water without it. That step says to stand
+  the jar level first, so that it doesn't all leak out again.
+- Whoever follows the advice finds the call, from any jar, with at most one pouring back and then 30
+  seconds of "Rock it for me". "Bubbles" is also found within a minute of full tilts by hand, by
+  letting the jar stand level and then holding it toward the bird, as its step says. The other calls
+  usually work by hand too. slow/survey.stet tries 321,860 searches.
+- A search ends when its call is next made, or when the visitor gives up, plays a call or starts
+  another search. Its congratulations stay until the next search or play button.
+- Outside a search, once the visitor's own jar has hissed for two seconds in all without having
+  sung, the potter says that the air is too slow. The count starts half a second after the jar was
+  last shaped. The words go at the jar's own next note, a reshaping or a search, and on every screen
+  they're hidden while the spout is said to be full.
 
-These are only tested:
+### Touching the sliders
 
-- **That following the advice finds the call in time.** The zones were measured by simulation.
-  slow/survey.stet follows 321,860 searches, from every setting of Water and Tube, with random
-  whistles, tilts, spills and pauses, and all keep to the limits. Of those, 45,980 seek "Bubbles" by
-  hand, as the step's words say. The tests follow 1,242, and try every zone's corners. By hand, the
-  other five calls usually work too, but for them only "Rock it for me" is promised.
-- **That a tube of 10 mm or less makes no run of chirps** under "Rock it for me", on 200 drawn jars.
-- **What's in view on a phone,** on nine upright screens from 360 by 640 to 896 by 900, and **what a
-  touch does to a slider,** at 17 angles. Both use Chromium's emulated touch screen.
-- **When the spill is asked for, and that a step holds still** while the water sloshes or its slider
-  is on its way. test/announce.py watches that each step changes the live region once.
-- **The potter's words and marks, "Start again", and the layouts.** Of the complaint that the air is
-  too slow, it's proved that only a hiss brings it nearer and that a note ends it, but its timing is
-  tested.
-- **The puff's button, what's drawn of a puff, and that "Start again" cuts one off.** Four jars are
-  rocked with and without puffs, and show the same figures, tilt, marks and messages. test/puff.py
-  holds Enter, the mouse and a finger on the button in Chromium, and times a fresh page's first puff
-  at the loudspeaker while the synthesizer loads late.
-- **The room below the whistle** takes trigonometry. It's within 2 microlitres of a separate formula
-  at 20 mixes of tilt and slosh, and flooding is compared with the drawn water frame by frame.
-- **How fast the water runs, and when it spills.** The spout runs over only once it's full, and the
-  beak dribbles when the whistle is under water.
-- **That a call goes on.** "Bubbles" is made in each of 20 minutes, and every call in each of ten.
-  That the jug takes a call as playing just when its button does is only tested too.
-- **That the full spout's message is drawn,** moves no control, and changes its live region only as
-  it comes and goes, which test/announce.py watches. No real screen reader has been tried.
-- **The tube holds no more than fits,** to within 0.01 ml, except that it takes up to a second to
-  drain after it's narrowed.
-- **The last hop, from the speaker's line to the audio thread.** `feed_synth` can't open a batch of
-  ticks, but it could still drop, repeat or delay a whole one, give the synthesizer a wrong sample
-  rate, or wire or alter its output. So test/listen.py listens to a real browser's loudspeaker. It
-  hears a note, two at once for a second in the duet, a hiss from slow air, bubbles from a flood,
-  and silence when it's muted. In slow air or a flood it finds no held note, even the faintest that
-  a whistle sings, and in an indrawn breath no loud one. It would miss the odd lost batch, a lag, or
-  a faint note that slides or lasts under two thirds of a second.
-- **A browser that refuses sound.** A notice takes the place of Mute, until the sound comes back.
-  test/mishaps.py tries that, and a drag whose release never arrives.
-- **"Tap for sound".** test/touch.py checks when the words show, and that they're clear of the jar,
-  on Chromium's emulated touch screen. No real phone has been tried.
-- **What the samples sound like, and when.** A note has its pitch, and fades within a thirtieth of a
-  second of its end, even into a flood. No breath, bubble or splash holds a tone, and the second
-  whistle adds nothing unless it has a note. The sound catches up within a second of a stall.
-- **The controls, muting, the naming of calls and what the page draws.**
+It's proved that a slider takes no setting while its finger is undecided or scrolling, that only a
+move that's more sideways than upright starts a drag, and that a finger which scrolled or stopped a
+scroll sets nothing as it lifts. Telling those apart from the browser's events is only tested.
 
-The claims about the page's loop assume that its vars behave as Stet's experimental model says. The
-proofs are about calls that return: arithmetic, indexes and the sliders' ranges are checked at run
-time wherever they aren't proved. The sound has been measured, but nobody has yet judged it by ear.
+So a touch that scrolls the page, or stops it coasting, moves no slider even for a moment. A tap
+sets a slider as the finger lifts, and a sideways drag moves it while the finger is down.
 
-The physics is a sketch. It has gravity, inertia, springy air and a Helmholtz resonator, but the
-gulps and the thresholds are tuned by hand, and aren't measured from a real jar.
+### The page
+
+These rules are all only tested. A *phone* is any upright screen from 360 by 640 up to 896 px wide.
+
+- "Start again" brings back the opening page at once: 450 ml, a 19 mm tube, a 3 ml cavity and a
+  plugged second whistle, level and still, unmuted and in cutaway. Nothing of the last visit is
+  kept, and nothing else wipes the score.
+- No step, mark or message moves a control, and the potter's words fit their box under the jar. On a
+  tall screen, the jar has the whole width.
+- On a phone, the jar and the potter's words stay in view while the controls scroll under them, and
+  the shaping sliders come straight after the rocking controls.
+- On a phone, the full spout's message takes the place of "Drag the jar to rock it". It's whole and
+  in view whenever the Water slider or "Pour the spill back" is, and hides no control or step.
+- On a phone, the page scrolls as a search starts and whenever its step changes, to show the jar,
+  the step and the control that it names. In between, the visitor may scroll where they like.
+- That scroll waits until every finger, the mouse's button and any key on a slider have been let go,
+  or the visitor has left the window. It doesn't wait for a hold on a jar that's already at the top
+  of the screen, since that jar won't move.
 
 ## Known limits
 
-These are from REVIEWS.md.
-
+- Stet's pages are experimental, and the claims about the page's vars assume that those behave as
+  its model says. The proofs are about calls that return, so arithmetic, indexes and the sliders'
+  ranges are checked at run time wherever they aren't proved.
+- The page has been tried only in Chromium, with an emulated touch screen. No real phone or screen
+  reader has been tried, and the sound has been measured but not judged by ear.
+- The physics is a sketch. It has gravity, inertia, springy air and a Helmholtz resonator, but the
+  gulps and the thresholds are tuned by hand, and aren't measured from a real jar.
 - A first puff is traced in silence if the sound takes over a second to load, and is late if it
   takes nearly that long.
 - A second finger can't call off a puff by sliding away, or press Mute or "Start again".
 - On a phone, a double tap on "Help me find it" can move a slider that the first tap brought under
   the finger. With a mouse, a double click starts the search and gives it up.
-- On a phone that's held sideways, or is smaller than 360 by 640, a step's control or the reason for
-  a stalled pour may be off the screen.
+- On a phone that's held sideways, or is smaller than 360 by 640, a step's control or the full
+  spout's message may be off the screen.
 - At 1280 by 800, a touch screen scrolls by 17 px.
 - A screen reader is told "Found" again for as long as the jar rocks, even on a borrowed jar.
 - In a light high-contrast theme, the names of the jar's parts can't be read, and the water's bar
@@ -273,19 +229,33 @@ These are from REVIEWS.md.
 
 ## The code
 
-All of it is in site/src.
+All of it is in site/src. To follow a tick, read frames, exhibit, state and then visit.
 
 | For | Files |
 |-|-|
-| The rules | water, air and whistle, which jar puts together, and jug and puff |
+| The start, and the claims about the whole page | app |
+| The state, its actions and its loop | visit, state, exhibit and frames |
+| The jar's rules | design, water, air and whistle, which jar puts together, and jug and puff |
 | The physics | shape, tube, gulp and sway |
 | Holding the jar, and hearing it | hand, listener, recipes and paper |
 | Finding the calls | notebook, zones, advice, search, wording and hiss |
 | Sound | noises, synth and speaker |
-| The page's state and its loop | exhibit |
-| The picture | stage, clay, cutaway, paintwork, labels, currents, specks and spray |
-| The controls and instruments | app, rocker, workshop, guide, potter, ledger, gauge and sonogram |
-| Touching a slider, and scrolling to a step | finger, range and usher |
+| The picture | stage, clay, cutaway, paintwork, labels, currents, specks, spray, point and svg |
+| The controls and instruments | layout, rocker, workshop, guide, potter, ledger, gauge and sonogram |
+| Keys, touches and scrolling | input, hold, range, finger and usher |
+
+A file's tests are in the .tests file of the same name, and the helpers that they share are in
+page.tests, test/rig.stet and test/visitor.stet. These rules span several files:
+
+| Rule | Tests |
+|-|-|
+| A stalled pour, and a call's refilling | stall.tests and refill.tests |
+| Heard, found and borrowed | guide.tests |
+| What counts as each call | listener.tests |
+| Searches, and the words about slow air | potter.tests and hiss.tests |
+| Dragging, the arrow keys and "Start again" | rocker.tests and exhibit.tests |
+| What's in view, and scrolling to a step | layout.tests and usher.tests |
+| What only a real browser shows | the scripts in test/, each of which says what it's for |
 
 The page uses Stet's look and icons. It leaves out widgets/shortcuts, which runs a command for each
 press, because the arrow keys here act for as long as they're held. It leaves out widgets/toasts,
