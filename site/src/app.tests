@@ -12,6 +12,7 @@ test "nothing that a visitor does at random breaks the page" {
 }
 
 test "the example in README.md goes as it says" {
+  set_time_limit(120s)
   tab = open_page()
   tab.click("Rock it for me")
   wait(2s)

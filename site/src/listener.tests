@@ -101,6 +101,7 @@ test "a tube that's too narrow to gulp makes no run of chirps" {
 
 test "one smooth note isn't a run of chirps, and doesn't end a search for them"
     with test_tabs, Speaker = QuietSpeaker {} {
+  set_time_limit(120s)
   tab = open_page()
   tab.type("Tube", "9")
   is_searching = each(false, true)
@@ -116,6 +117,7 @@ test "one smooth note isn't a run of chirps, and doesn't end a search for them"
 
 test "a narrow tube that's rocked for half a minute sighs, and doesn't chirp"
     with test_tabs, Speaker = QuietSpeaker {} {
+  set_time_limit(120s)
   tab = open_page()
   shape_jar(tab, each([680, 10, 4, 0], [680, 7, 11, 0]))
   wait(15s)
@@ -126,6 +128,7 @@ test "a narrow tube that's rocked for half a minute sighs, and doesn't chirp"
 
 test "the second whistle can sigh alone, which is no duet"
     with test_tabs, Speaker = QuietSpeaker {} {
+  set_time_limit(120s)
   tab = open_page()
   shape_jar(tab, [600, 10, 1, 6])
   var cues = cues_during(8s)

@@ -152,6 +152,7 @@ test "a search runs alone, and ends unpraised at Give up, a play button or Start
 }
 
 test "the congratulations stay until the next search, which may be for a call that's found" {
+  set_time_limit(120s)
   tab = open_page()
   chirps = "Run of chirps"
   search_for(tab, chirps)

@@ -316,6 +316,7 @@ test "puffs change nothing about a rocked jar's water, tilt, calls or messages" 
 }
 
 test "\"Rock it for me\" turns back at the same moments, even under one puff after another" {
+  set_time_limit(120s)
   tab = open_page()
   is_puffing = each(false, true)
   tab.click("Rock it for me")

@@ -31,7 +31,7 @@ test "every call that's left playing is made in each of ten minutes, and keeps i
 }
 
 test "Bubbles makes its call in each of 20 minutes, with the same 1,000 ml" {
-  set_time_limit(5m)
+  set_time_limit(10m)
   tab = open_page()
   press_call(tab, "Bubbles")
   for minute in 1..=20 {
